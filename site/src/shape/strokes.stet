@@ -1,0 +1,145 @@
+// The strokes that parts are built from. Lengths are in units. Headings are in degrees, where 0 is
+// the way that the creature faces and 90 is up.
+import ./figure { Figure, Joint, Point, Radius, thinnest, ticks_per_unit }
+
+// A curve turns evenly by `turn` degrees, and by `curl` more, most of which comes near its tip.
+// `radii` are spread evenly along it.
+pub data Curve {
+  heading: F64,
+  length: F64,
+  radii: List<F64>,
+  turn: F64 = 0,
+  curl: F64 = 0,
+  steps: Int = 8,
+}
+
+fn ticks(units: F64) -> Int {
+  (units * ticks_per_unit).round().to_int() else panic("a measure is always finite")
+}
+
+fn radius_of(units: F64) -> Radius { max(ticks(units), thinnest) }
+
+// Grows one bone to a place that's `forward` and `up` from the joint.
+pub fn reach(
+  edit figure: Figure,
+  from: Joint,
+  forward: F64,
+  up: F64,
+  start_radius: F64,
+  end_radius: F64,
+) -> ignorable Joint {
+  offset = Point { x: ticks(forward), y: -ticks(up) }
+  figure.grow(from, offset, radius_of(start_radius), radius_of(end_radius))
+}
+
+// Grows one bone along a heading.
+pub fn rod(
+  edit figure: Figure,
+  from: Joint,
+  heading: F64,
+  length: F64,
+  start_radius: F64,
+  end_radius: F64,
+) -> ignorable Joint {
+  angle = heading.to_radians()
+  reach(edit figure, from, length * angle.cos(), length * angle.sin(), start_radius, end_radius)
+}
+
+// Returns every joint along the curve, beginning with `from`.
+pub fn curve(edit figure: Figure, from: Joint, path: Curve) -> ignorable List<Joint> {
+  var joints: List<Joint> = [from]
+  steps = F64(path.steps)
+  for step in 0..path.steps {
+    middle = (F64(step) + 0.5) / steps
+    heading = path.heading + path.turn * middle + path.curl * middle * middle * middle
+    start_radius = smooth_sample(path.radii, F64(step) / steps)
+    end_radius = smooth_sample(path.radii, F64(step + 1) / steps)
+    joints.push(
+      rod(edit figure, tip(joints), heading, path.length / steps, start_radius, end_radius)
+    )
+  }
+
+  joints
+}
+
+pub fn tip(joints: [Joint]) -> Joint { joints[joints.size - 1] }
+
+// A claw, a tooth or a quill, which tapers to a point.
+pub fn thorn(
+  edit figure: Figure,
+  from: Joint,
+  heading: F64,
+  length: F64,
+  radius: F64,
+  turn: F64 = 0,
+) -> ignorable Joint {
+  steps = 1 + (turn.abs() / 12).to_int_clamped(0, 12)
+  tip(curve(edit figure, from, Curve { heading, length, radii: [radius, 0], turn, steps }))
+}
+
+// A feather, an ear or a fin, which swells before it comes to a point.
+pub fn leaf(
+  edit figure: Figure,
+  from: Joint,
+  heading: F64,
+  length: F64,
+  radius: F64,
+  turn: F64 = 0,
+) {
+  radii: List<F64> = [radius * 0.4, radius * 0.85, radius, radius * 0.65, 0]
+  curve(edit figure, from, Curve { heading, length, radii, turn })
+}
+
+// Stretches skin between neighboring ribs that fan out from `hub`. Its edge sags toward the hub.
+pub fn membrane(edit figure: Figure, hub: Joint, rib_tips: [Joint], sag: F64 = 0.25) {
+  center = figure.bones[hub.bone].end
+  for i in 1..rib_tips.size {
+    first = figure.bones[rib_tips[i - 1].bone].end
+    second = figure.bones[rib_tips[i].bone].end
+    var last = rib_tips[i - 1]
+    for along in spread(0.125, 0.875, 7) {
+      pull = (1 - 4 * sag * along * (1 - along)) / ticks_per_unit
+      forward = mix(F64(first.x - center.x), F64(second.x - center.x), along) * pull
+      up = mix(F64(center.y - first.y), F64(center.y - second.y), along) * pull
+      next = reach(edit figure, hub, forward, up, 0, 0)
+      figure.web(hub, last, next)
+      last = next
+    }
+
+    figure.web(hub, last, rib_tips[i])
+  }
+}
+
+// Grows a thorn from each joint, `lean` degrees off its bone, which clears the skin by `length`.
+pub fn bristle(edit figure: Figure, joints: [Joint], lean: F64, length: F64, turn: F64 = 0) {
+  for joint in joints {
+    radius = F64(figure.bones[joint.bone].end_radius) / ticks_per_unit
+    heading = heading_at(figure, joint) + lean
+    thorn(edit figure, joint, heading, radius + length, 2 + radius * 0.55, turn: turn)
+  }
+}
+
+pub fn heading_at(figure: Figure, joint: Joint) -> F64 {
+  bone = figure.bones[joint.bone]
+  F64(bone.start.y - bone.end.y).atan2(F64(bone.end.x - bone.start.x)).to_degrees()
+}
+
+// `count` evenly spaced numbers, from `first` to `last`.
+pub fn spread(first: F64, last: F64, count: Size) -> List<F64> {
+  require count >= 2
+
+  List.filled_by(count, i => mix(first, last, F64(i) / F64(count - 1)))
+}
+
+pub fn mix(first: F64, last: F64, along: F64) -> F64 { first + (last - first) * along }
+
+// Reads a Catmull-Rom spline through the values, where `along` runs from 0 to 1.
+fn smooth_sample(values: [F64], along: F64) -> F64 {
+  place = along * F64(values.size - 1)
+  i = place.floor().to_int_clamped(0, values.size - 2)
+  t = place - F64(i)
+  rise = values[i + 1] - values[i]
+  slope_in = if i == 0 { rise } else { (values[i + 1] - values[i - 1]) / 2 }
+  slope_out = if i + 2 == values.size { rise } else { (values[i + 2] - values[i]) / 2 }
+  values[i] + rise * t + t * (1 - t) * mix(slope_in - rise, rise - slope_out, t)
+}
