@@ -103,6 +103,11 @@ pub fn Figure.corners_of(self, web: Web) -> [Point; 3] {
 // The same place, as the start of another part.
 pub fn Joint.socket_for(self, part: Part) -> Joint { Joint { bone: @bone, part } }
 
+// This is positive if going from here to `first` and on to `second` turns clockwise on the screen.
+pub fn Point.turn_between(self, first: Point, second: Point) -> Int {
+  (first.x - @x) * (second.y - @y) - (first.y - @y) * (second.x - @x)
+}
+
 pub fn Bone.bounds(self) -> Bounds {
   Bounds.around(@start, @start_radius).joined(Bounds.around(@end, @end_radius))
 }

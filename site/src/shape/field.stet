@@ -1,0 +1,83 @@
+// A field is a silhouette sampled on a grid. Creatures and the artist's own pictures both become
+// fields, so they're compared and traced by the same code.
+import ./figure { Bone, Bounds, Figure, Point }
+
+// Each depth is positive in the ink and negative outside it, and is zero on the edge.
+pub data Field { width: Size, height: Size, depths: List<F64> }
+
+const far_outside = -1000.0
+
+pub fn Field.blank(width: Size, height: Size) -> Field {
+  Field { width, height, depths: List.filled(width * height, far_outside) }
+}
+
+pub fn Field.depth(self, column: Int, row: Int) -> F64 {
+  if 0 <= column < @width and 0 <= row < @height {
+    @depths[row * @width + column]
+  } else {
+    far_outside
+  }
+}
+
+pub fn Field.is_ink(self, column: Int, row: Int) -> Bool { @depth(column, row) > 0 }
+
+// Samples a figure every `step` ticks.
+pub fn Field.of_figure(figure: Figure, step: Int) -> Field {
+  require step > 0
+
+  frame = figure.bounds().padded(2 * step)
+  var field = Field.blank(frame.width() / step + 1, frame.height() / step + 1)
+  for bone in figure.bones {
+    field.paint(frame, step, bone.bounds(), point => depth_in_bone(bone, point))
+  }
+
+  for web in figure.webs {
+    [a, b, c] = figure.corners_of(web)
+    area = Bounds.around(a, 0).joined(Bounds.around(b, 0)).joined(Bounds.around(c, 0))
+    field.paint(frame, step, area, point => depth_in_triangle(a, b, c, point))
+  }
+
+  field
+}
+
+// Adds a shape that lies within `area`. The samples just outside it are needed to place its edge.
+fn Field.paint(edit self, frame: Bounds, step: Int, area: Bounds, depth_at: fn(Point) -> F64) {
+  near = area.padded(step)
+  for row in (near.top - frame.top) / step..=(near.bottom - frame.top) / step {
+    for column in (near.left - frame.left) / step..=(near.right - frame.left) / step {
+      depth = depth_at(Point { x: frame.left + column * step, y: frame.top + row * step })
+      if depth > @depths[row * @width + column] { @depths[row * @width + column] = depth }
+    }
+  }
+}
+
+// A bone is a circle that changes size as it slides. This finds where it best covers the point.
+fn depth_in_bone(bone: Bone, point: Point) -> F64 {
+  (run, rise) = (F64(bone.end.x - bone.start.x), F64(bone.end.y - bone.start.y))
+  (x, y) = (F64(point.x - bone.start.x), F64(point.y - bone.start.y))
+  swell = F64(bone.end_radius - bone.start_radius)
+  length_squared = run * run + rise * rise
+  along = if length_squared > swell * swell {
+    slant = swell / (length_squared - swell * swell).sqrt()
+    ((x * run + y * rise + slant * (x * rise - y * run).abs()) / length_squared).clamp(0, 1)
+  } else if swell > 0 {
+    1.0
+  } else {
+    0.0
+  }
+
+  F64(bone.start_radius) + swell * along - length(x - run * along, y - rise * along)
+}
+
+fn depth_in_triangle(a: Point, b: Point, c: Point, point: Point) -> F64 {
+  winding = a.turn_between(b, c)
+  if winding == 0 { return far_outside }
+  if winding < 0 { return depth_in_triangle(a, c, b, point) }
+  min(depth_past(a, b, point), min(depth_past(b, c, point), depth_past(c, a, point)))
+}
+
+fn depth_past(from: Point, to: Point, point: Point) -> F64 {
+  F64(from.turn_between(to, point)) / length(F64(to.x - from.x), F64(to.y - from.y))
+}
+
+fn length(x: F64, y: F64) -> F64 { (x * x + y * y).sqrt() }
