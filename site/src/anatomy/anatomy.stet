@@ -1,0 +1,15 @@
+// Builds the figure that a genome describes. Each part is given its own gene and no other, which is
+// why a locked gene keeps its shape whatever it's attached to.
+import ../rules/genome { Gene, Genome, Part }
+import ../shape/figure { Figure, hip }
+import ./arms { ArmForm, grow_forelimbs }
+import ./body { BodyForm, grow_body }
+import ./legs { LegForm, grow_hind_legs }
+
+pub fn figure_of(genome: Genome) -> Figure {
+  var sketch = Figure()
+  sockets = grow_body(edit sketch, genome.gene(:body))
+  grow_forelimbs(edit sketch, sockets.shoulder.socket_for(:forelimbs), genome.gene(:forelimbs))
+  grow_hind_legs(edit sketch, hip.socket_for(:hindlimbs), genome.gene(:hindlimbs))
+  sketch
+}

@@ -1,0 +1,62 @@
+import random
+import ../shape/field { Field }
+import ../shape/figure { Bone, Point }
+
+fn random_genome(seed: Int) -> Genome {
+  var rng = random.new(seed)
+  Genome.random(edit rng)
+}
+
+// A part's bones and skin, measured from its socket.
+fn shape_of(genes: Genome, part: Part) -> (List<Bone>, List<Point>) {
+  sketch = figure_of(genes)
+  bones = sketch.bones.filter(bone => bone.part == part)
+  socket = bones.first()?.start else Point { x: 0, y: 0 }
+  var corners = List<Point>()
+  for web in sketch.webs {
+    if web.part == part { corners.extend(sketch.corners_of(web)) }
+  }
+
+  (
+    bones.map(bone => Bone {
+      ..bone,
+      parent: 0,
+      start: from(socket, bone.start),
+      end: from(socket, bone.end),
+    }),
+    corners.map(corner => from(socket, corner)),
+  )
+}
+
+fn from(origin: Point, point: Point) -> Point {
+  Point { x: point.x - origin.x, y: point.y - origin.y }
+}
+
+// Floods the ink from one spot, and sees whether any is left.
+fn is_one_piece(take ink: Field) -> Bool {
+  var waiting: List<Int> = [ink.depths.find_where(depth => depth > 0) else return false]
+  while waiting.pop() is some(at) {
+    if ink.depths[at] <= 0 { continue }
+    ink.depths[at] = 0
+    waiting.extend([at - 1, at + 1, at - ink.width, at + ink.width])
+  }
+
+  ink.depths.all(depth => depth <= 0)
+}
+
+test "a gene draws exactly the same part on any creature" (seed: u32, part: Part, gene: Gene) {
+  var first = random_genome(seed), second = random_genome(Int(seed) + 1)
+  first.set(part, gene)
+  second.set(part, gene)
+  expect shape_of(first, part) == shape_of(second, part)
+}
+
+test "the ink of a random creature is one piece" {
+  expect is_one_piece(Field.of_figure(figure_of(random_genome(each(0..100))), 12))
+}
+
+test "every form is one piece with its dials at either end" {
+  (size, shape) = (each(0, 99), each(0, 99))
+  gene = Gene { form: each(0..15) * 7, length: size, girth: 99 - size, bend: shape, flair: shape }
+  expect is_one_piece(Field.of_figure(figure_of(Genome { genes: [gene; 8] }), 12))
+}
