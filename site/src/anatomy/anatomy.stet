@@ -4,11 +4,17 @@ import ../rules/genome { Gene, Genome, Part }
 import ../shape/figure { Figure, hip }
 import ./arms { ArmForm, grow_forelimbs }
 import ./body { BodyForm, grow_body }
+import ./head { HeadForm, grow_head }
+import ./horns { HornForm, grow_horns }
+import ./neck { NeckForm, grow_neck }
 import ./legs { LegForm, grow_hind_legs }
 
 pub fn figure_of(genome: Genome) -> Figure {
   var sketch = Figure()
   sockets = grow_body(edit sketch, genome.gene(:body))
+  nape = grow_neck(edit sketch, sockets.shoulder.socket_for(:neck), genome.gene(:neck))
+  crown = grow_head(edit sketch, nape.socket_for(:head), genome.gene(:head))
+  grow_horns(edit sketch, crown.socket_for(:horns), genome.gene(:horns))
   grow_forelimbs(edit sketch, sockets.shoulder.socket_for(:forelimbs), genome.gene(:forelimbs))
   grow_hind_legs(edit sketch, hip.socket_for(:hindlimbs), genome.gene(:hindlimbs))
   sketch
