@@ -3,6 +3,8 @@
 import ../rules/genome { Gene, Genome, Part }
 import ../shape/figure { Figure, hip }
 import ./arms { ArmForm, grow_forelimbs }
+import ./back { BackForm, grow_back }
+import ./tail { TailForm, grow_tail }
 import ./body { BodyForm, grow_body }
 import ./head { HeadForm, grow_head }
 import ./horns { HornForm, grow_horns }
@@ -17,5 +19,20 @@ pub fn figure_of(genome: Genome) -> Figure {
   grow_horns(edit sketch, crown.socket_for(:horns), genome.gene(:horns))
   grow_forelimbs(edit sketch, sockets.shoulder.socket_for(:forelimbs), genome.gene(:forelimbs))
   grow_hind_legs(edit sketch, hip.socket_for(:hindlimbs), genome.gene(:hindlimbs))
+  grow_back(edit sketch, sockets.withers.socket_for(:back), genome.gene(:back))
+  grow_tail(edit sketch, hip.socket_for(:tail), genome.gene(:tail))
   sketch
+}
+
+pub fn form_name(part: Part, gene: Gene) -> Text {
+  match part {
+    :body => gene.pick(BodyForm.all).label
+    :neck => gene.pick(NeckForm.all).label
+    :head => gene.pick(HeadForm.all).label
+    :horns => gene.pick(HornForm.all).label
+    :forelimbs => gene.pick(ArmForm.all).label
+    :hindlimbs => gene.pick(LegForm.all).label
+    :back => gene.pick(BackForm.all).label
+    :tail => gene.pick(TailForm.all).label
+  }
 }

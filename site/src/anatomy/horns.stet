@@ -1,7 +1,7 @@
 // Horns, and whatever else grows on top of a head.
 import ../rules/genome { Gene, between }
 import ../shape/figure { Figure, Joint }
-import ../shape/strokes { Curve, bristle, curve, leaf, membrane, rod, spread, thorn, tip }
+import ../shape/strokes { Curve, ball, bristle, curve, leaf, membrane, rod, spread, thorn, tip }
 
 pub table HornForm | label: Str {
   nubs             | "Nubs"
@@ -89,5 +89,5 @@ pub fn grow_horns(edit figure: Figure, crown: Joint, gene: Gene) {
 
 fn grow_bobble(edit figure: Figure, crown: Joint, stalk: Curve, radius: F64) {
   end = tip(curve(edit figure, crown, stalk))
-  rod(edit figure, end, 0, 0, radius, radius)
+  ball(edit figure, end, radius)
 }

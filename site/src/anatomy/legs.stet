@@ -33,7 +33,7 @@ pub fn grow_legs(edit figure: Figure, socket: Joint, gene: Gene, form: LegForm, 
   if form == :tentacles { return grow_tentacles(edit figure, socket, gene, stance) }
   girth = between(gene.girth, 0.75, 1.3)
   crouch = between(gene.bend, 0.6, 1.4) * min(stance.height, 150)
-  stride = between(gene.flair, 20, 40)
+  stride = between(gene.flair, if form == :pillars { 34 } else { 22 }, 42)
   joints = if stance.outward > 0 { fore_knees(form) } else { hind_knees(form) }
   for step in [-stride, stride * 0.8] {
     var joint = socket

@@ -64,6 +64,10 @@ pub fn curve(edit figure: Figure, from: Joint, path: Curve) -> ignorable List<Jo
 
 pub fn tip(joints: [Joint]) -> Joint { joints[joints.size - 1] }
 
+pub fn ball(edit figure: Figure, at: Joint, radius: F64) {
+  rod(edit figure, at, 0, 0, radius, radius)
+}
+
 // A claw, a tooth or a quill, which tapers to a point.
 pub fn thorn(
   edit figure: Figure,
