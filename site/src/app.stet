@@ -1,12 +1,13 @@
 import random
 import ./anatomy/anatomy { figure_of }
+import ./anatomy/posture { settled }
 import ./rules/genome { Genome }
 import ./shape/figure { Figure }
 import ./shape/paths { path_of, view_box }
 
 fn specimen(seed: Int) -> Figure {
   var rng = random.new(seed)
-  figure_of(Genome.random(edit rng))
+  figure_of(settled(Genome.random(edit rng), Map()))
 }
 
 view Page() {
