@@ -1,0 +1,19 @@
+import ./family { Creature, Family }
+import ./genome { Gene, Genome }
+import ./likeness { Stamp }
+
+// Keeps a creature for each list of parents. They're named A, B, C and so on.
+pub fn family_of(parents_of_each: [List<Int>]) -> Family {
+  var kin = Family()
+  for i, parents in parents_of_each {
+    genes = Genome { genes: [Gene { form: i * 10 }; 8] }
+    kin.keep(Creature {
+      name: "ABCDEFGHIJ"[i..i + 1],
+      genome: genes,
+      stamp: Stamp { words: [0; 128] },
+      parents,
+    })
+  }
+
+  kin
+}
