@@ -1,0 +1,75 @@
+// How one child comes from the line's keepers.
+import json { Json }
+import random { Rng }
+import ../anatomy/anatomy { figure_of }
+import ../anatomy/posture { settled }
+import ../shape/field { Field }
+import ./family { Creature, Family }
+import ./genome { Dial, Gene, Genome, Locks, Part, dial_steps }
+import ./likeness { Stamp }
+import ./names { creature_name }
+
+// How far children stray from their parents. `mutation` is the percentage of parts that are new,
+// and `nudge` is how far a dial can move. A child seems fresh below `familiar` percent likeness.
+pub table Drift | label: Str | mutation: Int | nudge: Int | familiar: Int {
+  close         | "Close"    | 6             | 10         | 86
+  roaming       | "Roaming"  | 18            | 20         | 68
+  wild          | "Wild"     | 40            | 35         | 58
+}
+
+pub Drift is Json
+
+// One parent is always among this many of the latest keepers, so the line follows recent taste.
+const recent_keepers = 6
+
+// While the line is smaller than this, it gets plenty of founders, so that it starts out varied.
+const founding_stock = 4
+
+const ticks_per_sample = 30
+
+pub fn stamp_of(genome: Genome) -> Stamp {
+  Stamp.of_field(Field.of_figure(figure_of(genome), ticks_per_sample)) else panic("a body has ink")
+}
+
+// `unrest` is added to the percentage of parts that are new.
+pub fn breed(edit rng: Rng, family: Family, locks: Locks, drift: Drift, unrest: Int) -> Creature {
+  claim every part, gene in locks { result.genome.gene(part) == gene }
+  claim every parent in result.parents { family.line.has(parent) }
+  claim family.ancestor is none or not result.parents.is_empty()
+  claim result.stamp == stamp_of(result.genome)
+
+  parents = choose_parents(edit rng, family)
+  var genes = Genome.random(edit rng)
+  for part in Part.all {
+    parent = rng.choice(parents) else break
+    if rng.below(100) < drift.mutation + unrest { continue }
+    inherited = family.keepers[parent].creature.genome.gene(part)
+    genes.set(part, nudged(edit rng, inherited, drift.nudge))
+  }
+
+  child = settled(genes, locks)
+  Creature { name: creature_name(edit rng), genome: child, stamp: stamp_of(child), parents }
+}
+
+fn choose_parents(edit rng: Rng, family: Family) -> List<Int> {
+  line = family.line
+  founder_percent = if line.size < founding_stock { 55 } else { 8 }
+  if line.is_empty() or (family.ancestor is none and rng.below(100) < founder_percent) { return [] }
+  recent = line[line.size - 1 - rng.below(min(line.size, recent_keepers))]
+  mate = line[rng.below(line.size)]
+  if mate == recent { [recent] } else { [recent, mate] }
+}
+
+fn nudged(edit rng: Rng, gene: Gene, most: Int) -> Gene {
+  Gene {
+    form: gene.form,
+    length: nudged_dial(edit rng, gene.length, most),
+    girth: nudged_dial(edit rng, gene.girth, most),
+    bend: nudged_dial(edit rng, gene.bend, most),
+    flair: nudged_dial(edit rng, gene.flair, most),
+  }
+}
+
+fn nudged_dial(edit rng: Rng, dial: Dial, most: Int) -> Dial {
+  (dial - most + rng.below(2 * most + 1)).clamp(0, dial_steps - 1)
+}
