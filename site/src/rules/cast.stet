@@ -1,0 +1,63 @@
+// The shapes that the game already uses, and how far new ones have to stay from them.
+import json { Json }
+import ../anatomy/posture { settled }
+import ./breeding { stamp_of }
+import ./genome { Gene, Genome }
+import ./likeness { Stamp, likeness }
+
+pub const strictest_limit = 30
+pub const loosest_limit = 90
+pub type Limit = Int where strictest_limit <= it <= loosest_limit
+
+pub data Member { key id: Int, name: Text, stamp: Stamp, genome: Genome }
+pub Member is Json
+
+pub data Cast { members: List<Member> = [], limit: Limit = 55, next_id: Int = 0 }
+pub Cast is Json
+
+// A few stock monsters, to stand in until the artist adds her own.
+pub fn Cast.sample() -> Cast {
+  var sample = Cast {}
+  for (name, forms) in [
+    ("Dire wolf", [20, 5, 15, 65, 5, 5, 5, 45]),
+    ("Dragon", [5, 35, 25, 25, 40, 5, 22, 65]),
+    ("Mammoth", [30, 5, 75, 5, 28, 35, 12, 5]),
+    ("Mantis", [95, 20, 85, 75, 85, 80, 40, 5]),
+  ] {
+    genes = stock_genome(forms)
+    sample.add(name, stamp_of(genes), genes)
+  }
+
+  sample
+}
+
+fn stock_genome(forms: [Int; 8]) -> Genome {
+  var stock = Genome { genes: [Gene { form: 0 }; 8] }
+  for i, form in forms { stock.genes[i].form = form }
+  settled(stock, Map())
+}
+
+pub fn Cast.add(edit self, name: Str, stamp: Stamp, genome: Genome) {
+  @members.push(Member { id: @next_id, name, stamp, genome })
+  @next_id += 1
+}
+
+pub fn Cast.remove(edit self, id: Int) { @members.retain(member => member.id != id) }
+
+pub fn Cast.has(self, stamp: Stamp) -> Bool { @members.any(member => member.stamp == stamp) }
+
+// A shape that's exactly at the limit counts as within it.
+pub fn Cast.allows(self, stamp: Stamp) -> Bool {
+  claim result == (every member in @members { likeness(stamp, member.stamp) < @limit })
+
+  // However loose the limit is, a member's double is refused, whichever way it faces.
+  claim every member in @members {
+    if stamp == member.stamp or stamp == member.stamp.mirrored() { not result }
+  }
+
+  @members.all(member => likeness(stamp, member.stamp) < @limit)
+}
+
+pub fn Cast.nearest(self, stamp: Stamp) -> Member? {
+  @members.max_by(member => likeness(stamp, member.stamp))
+}

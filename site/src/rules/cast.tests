@@ -1,0 +1,35 @@
+// Stamps of 10 and of n full words have a likeness of n * 10 percent.
+fn stripes(count: Int) -> Stamp {
+  var stamp = Stamp { words: [0; 128] }
+  for i in 0..count { stamp.words[i] = u32.max_value() }
+  stamp
+}
+
+fn cast_of(counts: [Int], limit: Limit) -> Cast {
+  var troupe = Cast { limit }
+  for count in counts { troupe.add("{count}", stripes(count), stock_genome([0; 8])) }
+  troupe
+}
+
+test "a shape at the limit is refused, and one just under it is allowed" {
+  expect not cast_of([1, 10], 60).allows(stripes(6))
+  expect cast_of([1, 10], 61).allows(stripes(6))
+}
+
+test "an empty cast allows anything" {
+  expect cast_of([], 30).allows(stripes(6)) and cast_of([], 30).nearest(stripes(6)) is none
+}
+
+test "the nearest member is the most alike, until it's removed" {
+  var troupe = cast_of([1, 10, 30], 90)
+  expect troupe.nearest(stripes(6))?.name == "10"
+  troupe.remove(1)
+  expect troupe.nearest(stripes(6))?.name == "30"
+}
+
+test "a member with new horns is still too like itself" {
+  member = Cast.sample().members[each(0..4)]
+  var disguised = copy member.genome
+  disguised.set(:horns, Gene { form: 45 })
+  expect not Cast.sample().allows(stamp_of(disguised))
+}
