@@ -12,9 +12,9 @@ import ./names { creature_name }
 // How far children stray from their parents. `mutation` is the percentage of parts that are new,
 // and `nudge` is how far a dial can move. A child seems fresh below `familiar` percent likeness.
 pub table Drift | label: Str | mutation: Int | nudge: Int | familiar: Int {
-  close         | "Close"    | 6             | 10         | 86
-  roaming       | "Roaming"  | 18            | 20         | 68
-  wild          | "Wild"     | 40            | 35         | 58
+  close         | "Close"    | 6             | 10         | 76
+  roaming       | "Roaming"  | 18            | 20         | 56
+  wild          | "Wild"     | 40            | 35         | 48
 }
 
 pub Drift is Json

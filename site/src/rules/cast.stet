@@ -5,14 +5,15 @@ import ./breeding { stamp_of }
 import ./genome { Gene, Genome }
 import ./likeness { Stamp, likeness }
 
-pub const strictest_limit = 30
+// Two creatures that are picked at random are about 30% alike.
+pub const strictest_limit = 25
 pub const loosest_limit = 90
 pub type Limit = Int where strictest_limit <= it <= loosest_limit
 
 pub data Member { key id: Int, name: Text, stamp: Stamp, genome: Genome }
 pub Member is Json
 
-pub data Cast { members: List<Member> = [], limit: Limit = 55, next_id: Int = 0 }
+pub data Cast { members: List<Member> = [], limit: Limit = 45, next_id: Int = 0 }
 pub Cast is Json
 
 // A few stock monsters, to stand in until the artist adds her own.

@@ -1,0 +1,96 @@
+// Finds the next creature to offer. The answer depends on the plan and on nothing else.
+import json { Json }
+import random
+import ../anatomy/anatomy { figure_of }
+import ../anatomy/posture { clears_the_ground }
+import ./breeding { Drift, breed, stamp_of }
+import ./cast { Cast }
+import ./family { Creature, Family }
+import ./genome { Locks }
+import ./likeness { overlap }
+
+// Everything that the artist has chosen. `misses` counts her discards since she last kept one.
+pub data Plan {
+  seed: Text,
+  cast: Cast,
+  drift: Drift = :roaming,
+  family: Family = Family(),
+  locks: Locks = Map(),
+  recent_discards: List<Creature> = [],
+  verdicts: Size = 0,
+  misses: Size = 0,
+}
+
+pub Plan is Json
+
+// `turned_away` counts the shapes that were bred on the way, and were too like the cast.
+pub data Outcome { offer: Creature?, turned_away: Int }
+pub Outcome is Json
+
+// With tight locks or a strict limit there may be no answer, so the search has to give up.
+pub const most_attempts = 150
+
+// If none of this many allowed children is fresh, the freshest of them will do.
+const shortlist_size = 10
+
+// The rules that every offer has to keep.
+pub fn Plan.permits(self, creature: Creature) -> Bool {
+  creature.genome.carries(@locks)
+    and creature.stamp == stamp_of(creature.genome)
+    and @cast.allows(creature.stamp)
+    and creature.parents.all(parent => @family.line.has(parent))
+    and (@family.ancestor is none or not creature.parents.is_empty())
+}
+
+pub fn find_offer(plan: Plan) -> Outcome {
+  claim if result.offer is some(creature) { plan.permits(creature) }
+
+  var rng = random.stream(number_of(plan.seed), plan.verdicts)
+  var outcome = Outcome { offer: none, turned_away: 0 }
+  var least_staleness = Int.max_value(), allowed = 0
+  for attempt in 0..most_attempts {
+    // A run of discards, or a search that's going badly, calls for bolder changes.
+    unrest = min(3 * plan.misses, 30) + attempt / 2
+    child = breed(edit rng, plan.family, plan.locks, plan.drift, unrest)
+    if not plan.cast.allows(child.stamp) {
+      outcome.turned_away += 1
+      continue
+    }
+
+    if plan.has_judged(child) { continue }
+    staleness = plan.staleness_of(child)
+    if staleness < least_staleness {
+      least_staleness = staleness
+      outcome.offer = child
+    }
+
+    allowed += 1
+    if least_staleness < plan.drift.familiar or allowed == shortlist_size { break }
+  }
+
+  outcome
+}
+
+fn Plan.has_judged(self, child: Creature) -> Bool {
+  @family.keepers.any(keeper => keeper.creature.genome == child.genome)
+    or @recent_discards.any(discard => discard.genome == child.genome)
+}
+
+// How like a child is to anything that's been kept or lately discarded. One that drags on the
+// ground is a last resort.
+fn Plan.staleness_of(self, child: Creature) -> Int {
+  var closest = 0
+  for keeper in @family.keepers {
+    closest = max(closest, overlap(child.stamp, keeper.creature.stamp))
+  }
+
+  for discard in @recent_discards { closest = max(closest, overlap(child.stamp, discard.stamp)) }
+  if clears_the_ground(child.genome, figure_of(child.genome)) { closest } else { closest + 100 }
+}
+
+// This is the FNV-1a hash.
+fn number_of(seed: Str) -> u64 {
+  var hash: u64 = 0xcbf29ce484222325
+  for byte in seed.bytes { hash = (hash ^ u64(byte)) *% 0x100000001b3 }
+  hash
+}
