@@ -1,0 +1,115 @@
+// A whole session: the artist's choices so far, and the creature that awaits her verdict.
+import json { Json }
+import ./breeding { Drift, stamp_of }
+import ./cast { Cast }
+import ./genome { Gene, Part }
+import ./likeness { likeness }
+import ./search { Outcome, Plan, find_offer }
+
+pub type Verdict = keep | discard
+
+const discards_remembered = 12
+
+pub type Studio { pub readonly plan: Plan, pub readonly outcome: Outcome }
+  claim if @outcome.offer is some(creature) { @plan.permits(creature) }
+
+// A session as it's saved, which nothing vouches for until it's resumed.
+pub data Snapshot { plan: Plan, outcome: Outcome }
+pub Snapshot is Json
+
+// This spells out what a studio's claim means for the artist.
+pub proof fn offers_keep_the_rules(studio: Studio) {
+  claim if studio.outcome.offer is some(offer) {
+    every part, gene in studio.plan.locks { offer.genome.gene(part) == gene }
+  }
+
+  claim if studio.outcome.offer is some(offer) {
+    every member in studio.plan.cast.members {
+      likeness(stamp_of(offer.genome), member.stamp) < studio.plan.cast.limit
+    }
+  }
+
+  claim if studio.outcome.offer is some(offer) {
+    every parent in offer.parents { studio.plan.family.line.has(parent) }
+  }
+}
+
+pub fn Studio.new(plan: Plan) -> Studio {
+  claim identical(result.plan, plan)
+
+  Studio { plan, outcome: find_offer(plan) }
+}
+
+// Carries on with the same offer if the plan permits it, and otherwise finds another.
+pub fn Studio.resume(plan: Plan, outcome: Outcome) -> Studio {
+  claim identical(result.plan, plan)
+
+  if outcome.offer is some(creature) and plan.permits(creature) { return Studio { plan, outcome } }
+  Studio(plan)
+}
+
+pub fn Studio.judge(edit self, verdict: Verdict) {
+  claim identical(@plan.locks, old @plan.locks) and identical(@plan.cast, old @plan.cast)
+
+  creature = @outcome.offer else return
+  var plan = Plan { ..@plan, verdicts: @plan.verdicts + 1 }
+  match verdict {
+    :keep => {
+      plan.family.keep(creature)
+      plan.misses = 0
+    }
+    :discard => {
+      plan.recent_discards.insert(0, creature)
+      plan.recent_discards.truncate(discards_remembered)
+      plan.misses += 1
+    }
+  }
+
+  self = Studio(plan)
+}
+
+pub fn Studio.lock(edit self, part: Part, gene: Gene) {
+  claim @plan.locks.get(part) == gene
+
+  var plan = @plan
+  plan.locks[part] = gene
+  self = Studio.resume(plan, @outcome)
+}
+
+pub fn Studio.unlock(edit self, parts: [Part]) {
+  var plan = @plan
+  plan.locks.retain((part, _) => not parts.has(part))
+  self = Studio.resume(plan, @outcome)
+}
+
+pub fn Studio.pull_back(edit self, id: Int) {
+  require 0 <= id < @plan.family.keepers.size
+  claim if @outcome.offer is some(offer) {
+    offer.parents.has(id) and offer.parents.all(parent => parent == id)
+  }
+
+  claim identical(@plan.locks, old @plan.locks)
+
+  var plan = Plan { ..@plan, misses: 0 }
+  plan.family.pull_back(id)
+  self = Studio(plan)
+}
+
+pub fn Studio.start_new_line(edit self) {
+  var plan = Plan { ..@plan, misses: 0 }
+  plan.family.start_new_line()
+  self = Studio(plan)
+}
+
+pub fn Studio.set_on_sheet(edit self, id: Int, is_on_sheet: Bool) {
+  @plan.family.set_on_sheet(id, is_on_sheet)
+}
+
+// A setting runs the same search again, so changing it and changing it back leaves no trace.
+pub fn Studio.set_cast(edit self, cast: Cast) { self = Studio(Plan { ..@plan, cast }) }
+pub fn Studio.set_drift(edit self, drift: Drift) { self = Studio(Plan { ..@plan, drift }) }
+
+// The cast belongs to the game and not to a session, so it stays, and so does the drift.
+pub fn Studio.restart(edit self, seed: Str) {
+  self = Studio(Plan { seed, cast: @plan.cast, drift: @plan.drift })
+}

@@ -1,0 +1,89 @@
+import ./family { Creature }
+
+fn fresh(seed: Str) -> Studio { Studio(Plan { seed, cast: Cast.sample() }) }
+
+fn offer_of(session: Studio) -> Creature { session.outcome.offer else panic("there's an offer") }
+
+// Each "k" keeps and each "d" discards. Returns the creatures that were judged.
+fn play(edit session: Studio, verdicts: Str) -> ignorable List<Creature> {
+  var judged = List<Creature>()
+  for letter in verdicts.bytes {
+    judged.push(offer_of(session))
+    session.judge(if letter == 'k' { :keep } else { :discard })
+  }
+
+  judged
+}
+
+test "only the creatures that are kept join the family" {
+  var session = fresh("moth")
+  judged = play(edit session, "kdkdd")
+  expect session.plan.family.keepers.map(keeper => keeper.creature) == [judged[0], judged[2]]
+  expect session.plan.recent_discards == [judged[4], judged[3], judged[1]]
+  expect session.plan.verdicts == 5 and session.plan.misses == 2
+}
+
+test "the same seed and verdicts give the same creatures, and others don't" {
+  var session = fresh("moth")
+  first_run = play(edit session, "kdkkdkdk")
+  session.restart("moth")
+  expect play(edit session, "kdkkdkdk") == first_run
+  session.restart("moth")
+  expect play(edit session, "dkdkkdkk") != first_run
+  session.restart("moths")
+  expect play(edit session, "kdkkdkdk").all(creature => not first_run.has(creature))
+}
+
+test "saving, tidying the sheet and trying a setting don't change what comes next" {
+  var plain = fresh("moth")
+  play(edit plain, "kkdk")
+  saved = json.decode<Snapshot>(json.encode(Snapshot { plan: plain.plan, outcome: plain.outcome }))
+  var fiddled = Studio.resume(saved.plan, saved.outcome)
+  fiddled.set_on_sheet(0, false)
+  fiddled.set_cast(Cast { ..Cast.sample(), limit: 30 })
+  fiddled.set_drift(:wild)
+  fiddled.set_cast(Cast.sample())
+  fiddled.set_drift(:roaming)
+  expect play(edit fiddled, "kdkk") == play(edit plain, "kdkk")
+}
+
+test "a saved offer that breaks a rule is replaced" {
+  session = fresh("moth")
+  impostor = Creature { ..offer_of(session), genome: Cast.sample().members[0].genome }
+  resumed = Studio.resume(session.plan, Outcome { offer: impostor, turned_away: 0 })
+  expect offer_of(resumed) == offer_of(session)
+}
+
+test "a lock leaves the offer in place, and outlasts a pull back and a new line" {
+  var session = fresh("moth")
+  liked = offer_of(session)
+  session.lock(:head, liked.genome.gene(:head))
+  expect offer_of(session) == liked
+  var seen = play(edit session, "dkkd")
+  session.pull_back(0)
+  seen += play(edit session, "kdk")
+  session.start_new_line()
+  seen += play(edit session, "kdk")
+  expect seen.all(creature => creature.genome.gene(:head) == liked.genome.gene(:head))
+}
+
+test "with every part locked, the one possible creature is offered only once" {
+  var session = fresh("moth")
+  only = offer_of(session)
+  for part in Part.all { session.lock(part, only.genome.gene(part)) }
+  session.judge(each(Verdict.keep, Verdict.discard))
+  expect session.outcome.offer is none
+  session.judge(:keep)
+  expect session.plan.verdicts == 1
+  session.unlock([:tail])
+  expect offer_of(session).genome.gene(:tail) != only.genome.gene(:tail)
+}
+
+test "fifty keepers in a row are all unlike each other" {
+  set_time_limit(120s)
+  var session = fresh("moth")
+  kept = play(edit session, "k".repeat(50))
+  for i, later in kept {
+    expect kept[..i].all(earlier => likeness(earlier.stamp, later.stamp) < 65)
+  }
+}
