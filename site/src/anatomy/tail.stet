@@ -36,7 +36,7 @@ pub fn grow_tail(edit figure: Figure, socket: Joint, gene: Gene) {
       bristle(edit figure, [3, 5, 7, 9, 11, 13].map(i => joints[i]), -70, 19 * flair, turn: 25)
     :stinger => for i in 4..16 by 2 { ball(edit figure, joints[i], radius * F64(30 - i) / 30) }
     :forked => for fan in [-32.0, 32.0] {
-      curve(edit figure, socket, Curve { ..path, heading: path.heading + fan })
+      curve(edit figure, socket, Curve { ..copy path, heading: path.heading + fan })
     }
     else => {}
   }

@@ -34,14 +34,14 @@ pub proof fn offers_keep_the_rules(studio: Studio) {
   }
 }
 
-pub fn Studio.new(plan: Plan) -> Studio {
+pub fn Studio.new(take plan: Plan) -> Studio {
   claim identical(result.plan, plan)
 
   Studio { plan, outcome: find_offer(plan) }
 }
 
 // Carries on with the same offer if the plan permits it, and otherwise finds another.
-pub fn Studio.resume(plan: Plan, outcome: Outcome) -> Studio {
+pub fn Studio.resume(take plan: Plan, take outcome: Outcome) -> Studio {
   claim identical(result.plan, plan)
 
   if outcome.offer is some(creature) and plan.permits(creature) { return Studio { plan, outcome } }
