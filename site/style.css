@@ -33,3 +33,7 @@
   .app > main { padding: 0.75rem; }
   .masthead { padding-inline: 0.75rem; column-gap: 0.5rem; }
 }
+
+.panel { display: grid; gap: 0.6rem; align-content: start; }
+.panel h2 { font-size: 1.15rem; }
+.panel p { color: var(--muted-foreground); font-size: 0.85rem; line-height: 1.4; }

@@ -1,5 +1,5 @@
 import ./session
-import ./views/stage { Stage }
+import ./views/breed { BreedScreen }
 
 view Page() {
   <div class="app dark">
@@ -7,7 +7,7 @@ view Page() {
       <h1>"Inkbrood"</h1>
     </header>
     <main>
-      <Stage/>
+      <BreedScreen/>
     </main>
   </div>
 }

@@ -1,5 +1,6 @@
 // The session that the page is showing. Every change to it goes through `change`.
 import ./rules/cast { Cast }
+import ./rules/genome { Gene, Part }
 import ./rules/search { Plan }
 import ./rules/studio { Studio, Verdict }
 
@@ -14,5 +15,13 @@ pub live turned_away = @current.outcome.turned_away
 pub live favorites = @plan.family.favorites()
 
 pub fn change(make_change: fn(edit Studio)) { make_change(edit @current) }
+
+pub fn toggle_lock(part: Part, gene: Gene) {
+  change(it => if it.plan.locks.get(part) == gene {
+    it.unlock([part])
+  } else {
+    it.lock(part, gene)
+  })
+}
 
 pub fn judge(verdict: Verdict) { change(it => it.judge(verdict)) }

@@ -112,9 +112,16 @@ pub fn Bone.bounds(self) -> Bounds {
   Bounds.around(@start, @start_radius).joined(Bounds.around(@end, @end_radius))
 }
 
-pub fn Figure.bounds(self) -> Bounds {
-  var bounds = @bones[0].bounds()
-  for bone in @bones { bounds = bounds.joined(bone.bounds()) }
+pub fn Figure.bounds(self) -> Bounds { bounds_of_all(@bones) else panic("a figure has a hip") }
+
+// Returns none for a part with no bones, such as a bare back.
+pub fn Figure.bounds_of(self, part: Part) -> Bounds? {
+  bounds_of_all(@bones.filter(bone => bone.part == part))
+}
+
+fn bounds_of_all(bones: [Bone]) -> Bounds? {
+  var bounds = (try bones.first()).bounds()
+  for bone in bones { bounds = bounds.joined(bone.bounds()) }
   bounds
 }
 

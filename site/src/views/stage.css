@@ -17,6 +17,26 @@ hgroup p { color: var(--faded-ink); }
 
 #offer { grid-column: 1 / -1; width: 100%; height: 100%; }
 
+/* A locked part is ringed and not tinted, so that the shape can still be judged as solid black. */
+.halo { stroke: var(--lock); stroke-width: 8px; stroke-linejoin: round; vector-effect: non-scaling-stroke; }
+.part { cursor: pointer; }
+
+@media (hover: hover) {
+  .part:hover, .part.pointed-at { fill: #7a2a11; }
+}
+
+.stuck {
+  display: grid;
+  place-content: center;
+  justify-items: center;
+  gap: 1rem;
+  padding: 3rem 1.5rem;
+  border-radius: 1rem;
+  text-align: center;
+}
+
+.stuck p { max-width: 26rem; }
+
 .verdicts { display: grid; grid-template-columns: 1fr 1fr; gap: 0.9rem; }
 .verdicts button { height: 3.25rem; border-radius: 0.8rem; font-size: 1.1rem; }
 

@@ -7,10 +7,12 @@ import ../session
 import ../shape/paths { path_of, view_box }
 import ./silhouette { Silhouette }
 
-pub view Stage() {
+pub view Stage(pointed_at: Part?) {
   <section class="stage" aria-label="The creature on offer">
     if session.offer is some(creature) {
-      <Specimen creature={creature} key={creature.name}/>
+      <Specimen creature={creature} pointed_at={pointed_at} key={creature.name}/>
+    } else {
+      <Stuck/>
     }
     <div class="verdicts">
       <button disabled={session.offer is none} on.click={session.judge(:discard)}>
@@ -23,7 +25,28 @@ pub view Stage() {
   </section>
 }
 
-view Specimen(creature: Creature) {
+view Stuck() {
+  <div class="stuck paper" role="alert">
+    <h2>"No new shape to offer"</h2>
+    if session.turned_away > 0 {
+      <p>
+        "All {session.turned_away} shapes that were tried came too close to your cast. "
+        "Raise the limit in the Cast tab, or give the breeding more room."
+      </p>
+    } else {
+      <p>"With these parts locked, nothing is left to vary."</p>
+    }
+    <div class="row">
+      if session.plan.locks.size > 0 {
+        <button class="primary" on.click={session.change(it => it.unlock(Part.all))}>
+          "Unlock every part"
+        </button>
+      }
+    </div>
+  </div>
+}
+
+view Specimen(creature: Creature, pointed_at: Part?) {
   live figure = figure_of(creature.genome)
 
   <div class="specimen paper">
@@ -42,8 +65,15 @@ view Specimen(creature: Creature) {
       role="img"
       aria-label="The silhouette of {creature.name}"
     >
+      <path class="halo" d={path_of(@figure, parts: session.plan.locks.keys())}/>
       for part in Part.all {
-        <path class="part" data-part={part.name} d={path_of(@figure, parts: [part])}/>
+        <path
+          class="part"
+          class.pointed-at={pointed_at == part}
+          on.click={session.toggle_lock(part, creature.genome.gene(part))}
+          data-part={part.name}
+          d={path_of(@figure, parts: [part])}
+        />
       }
     </svg>
   </div>

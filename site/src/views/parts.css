@@ -1,0 +1,31 @@
+.parts {
+  display: grid;
+  grid-template-columns: repeat(auto-fill, minmax(10rem, 1fr));
+  gap: 0.4rem;
+  margin: 0;
+  padding: 0;
+  list-style: none;
+}
+
+li { margin: 0; }
+
+button {
+  display: flex;
+  align-items: center;
+  gap: 0.6rem;
+  width: 100%;
+  padding: 0.35rem 0.65rem 0.35rem 0.35rem;
+  border: 1px solid var(--border);
+  border-radius: 0.7rem;
+  color: var(--muted-foreground);
+}
+
+button:hover { background: var(--accent); }
+button[aria-pressed="true"] { border-color: var(--lock); background: #c8461e30; color: #ffb59c; }
+
+.swatch { flex: none; width: 2.9rem; height: 2.9rem; padding: 0.3rem; border-radius: 0.45rem; }
+[aria-pressed="true"] .swatch { fill: var(--lock); }
+
+.words { display: grid; flex: 1; text-align: start; line-height: 1.25; }
+.words small { color: inherit; }
+.words b { color: var(--foreground); font-weight: 550; }

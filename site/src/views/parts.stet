@@ -1,0 +1,39 @@
+// The list of a creature's parts, each of which can be locked.
+import icons { Icon }
+import ../anatomy/anatomy { figure_of, form_name }
+import ../rules/genome { Gene, Genome, Part }
+import ../session
+import ../shape/paths { path_of, view_box }
+
+// With no creature to show, this lists the parts that are locked, so that they can be freed.
+pub view PartList(genes: Genome?, edit pointed_at: Part? = none) {
+  <ul class="parts">
+    for part in Part.all {
+      gene = genes?.gene(part) else session.plan.locks.get(part) else continue
+      is_locked = session.plan.locks.get(part) == gene
+      <li on.pointerenter={@pointed_at = part} on.pointerleave={@pointed_at = none}>
+        <button
+          class="plain"
+          aria-label="Lock {part.label.lower_ascii()}: {form_name(part, gene)}"
+          aria-pressed={is_locked}
+          data-lock={part.name}
+          on.click={session.toggle_lock(part, gene)}
+        >
+          <span class="swatch paper"><PartPicture part={part} gene={gene}/></span>
+          <span class="words"><small>{part.label}</small><b>{form_name(part, gene)}</b></span>
+          <Icon name={if is_locked { icons.lock } else { icons.lock_open }}/>
+        </button>
+      </li>
+    }
+  </ul>
+}
+
+view PartPicture(part: Part, gene: Gene) {
+  live figure = figure_of(Genome { genes: [gene; 8] })
+
+  if @figure.bounds_of(part) is some(bounds) {
+    <svg class="silhouette" viewBox={view_box(bounds)} aria-hidden="true">
+      <path d={path_of(@figure, parts: [part])}/>
+    </svg>
+  }
+}
