@@ -25,6 +25,7 @@
 }
 
 .masthead h1 { font-size: 1.6rem; font-style: italic; }
+.masthead .tools { display: flex; align-items: center; gap: 0.25rem; margin-inline-start: auto; }
 
 .paper { background: var(--paper); color: var(--ink); fill: var(--ink); }
 .silhouette { display: block; width: 100%; height: 100%; min-height: 0; }

@@ -1,13 +1,43 @@
+import icons { Icon }
+import widgets/tooltips
 import ./session
+import ./views/seed { SeedButton }
 import ./views/breed { BreedScreen }
 
 view Page() {
   <div class="app dark">
     <header class="masthead">
       <h1>"Inkbrood"</h1>
+      <div class="tools">
+        <button
+          class="ghost icon"
+          aria-label="Undo"
+          data-tip="Undo"
+          disabled={not session.can_undo}
+          on.click={session.undo()}
+        >
+          <Icon name={icons.undo_2}/>
+        </button>
+        <button
+          class="ghost icon"
+          aria-label="Redo"
+          data-tip="Redo"
+          disabled={not session.can_redo}
+          on.click={session.redo()}
+        >
+          <Icon name={icons.redo_2}/>
+        </button>
+        <SeedButton/>
+      </div>
     </header>
     <main>
+      if session.is_save_unreadable {
+        <p class="alert warning" role="alert">
+          "Your saved session couldn't be read, so this is a new one."
+        </p>
+      }
       <BreedScreen/>
     </main>
+    <tooltips.Tooltips/>
   </div>
 }

@@ -56,7 +56,7 @@ view Specimen(creature: Creature, pointed_at: Part?) {
         "Shape {session.plan.verdicts + 1} · generation {session.plan.family.generation_of(creature)}"
       </p>
     </hgroup>
-    <div class="squint" title="How it reads at a game's sizes">
+    <div class="squint" data-tip="How it reads at a game's sizes">
       for size in 0..3 { <Silhouette genes={creature.genome}/> }
     </div>
     <svg

@@ -1,0 +1,75 @@
+import test_tabs { css, open_tab }
+import ./helpers { offer_after, offered, play }
+
+with test_tabs
+
+test "a reload carries on with the same creature and locks" {
+  tab = open_tab("/")
+  play(tab, "kdk")
+  tab.click(css("[data-lock=tail]"))
+  tab.reload()
+  expect offered(tab) == offer_after("kdk").name
+  expect tab.texts(css(".parts [aria-pressed=true] small")) == ["Tail"]
+}
+
+test "a verdict that's undone leaves no trace, and can be redone" {
+  tab = open_tab("/")
+  expect tab.is_disabled("Undo")
+  play(tab, "kd")
+  tab.click("Undo")
+  expect offered(tab) == offer_after("k").name
+  tab.click("Redo")
+  expect offered(tab) == offer_after("kd").name
+  tab.click("Undo")
+  tab.reload()
+  play(tab, "kk")
+  expect offered(tab) == offer_after("kkk").name
+}
+
+test "two tabs share one session, and neither can undo the other's work" {
+  (first, second) = (open_tab("/"), open_tab("/"))
+  play(first, "k")
+  play(second, "d")
+  expect first.is_disabled("Undo")
+  play(first, "k")
+  expect offered(first) == offer_after("kdk").name and offered(second) == offered(first)
+}
+
+test "a damaged save is reported, and the page still works" {
+  tab = open_tab("/")
+  tab.store(:unsent, "session", "\{\"plan\": 3}")
+  tab.reload()
+  expect tab.is_visible("Your saved session couldn't be read, so this is a new one.")
+  expect play(tab, "k") == [offer_after("").name]
+}
+
+test "a seed gives the same creatures in another browser, whatever came before" {
+  (desk, laptop) = (open_tab("/"), open_tab("/", browser: "laptop"))
+  before = play(desk, "kdkk")
+  desk.click(css("[data-lock=body]"))
+  for tab in [desk, laptop] {
+    tab.click("Seed: ember moth")
+    tab.type("Seed", " bog witch ")
+    tab.click("Start over")
+    expect tab.is_visible("Seed: bog witch")
+  }
+
+  after = play(desk, "kdkk")
+  expect play(laptop, "kdkk") == after and after != before
+}
+
+test "starting over warns first, needs a seed, and can be canceled or undone" {
+  tab = open_tab("/")
+  play(tab, "kk")
+  tab.click("Seed: ember moth")
+  expect tab.is_visible("Starting over clears your 2 keepers. The cast stays.")
+  tab.type("Seed", "  ")
+  expect tab.is_disabled("Start over")
+  tab.click("Cancel")
+  tab.click("Seed: ember moth")
+  tab.click("Random")
+  tab.click("Start over")
+  expect not tab.is_visible("Seed: ember moth")
+  tab.click("Undo")
+  expect offered(tab) == offer_after("kk").name
+}

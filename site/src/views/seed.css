@@ -1,0 +1,1 @@
+.seed { max-width: 9rem; overflow: hidden; text-overflow: ellipsis; white-space: nowrap; }
