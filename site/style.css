@@ -13,6 +13,7 @@
 
 .app { display: grid; grid-template: auto minmax(0, 1fr) / minmax(0, 1fr); min-height: 100dvh; }
 .app > main { padding: 1.25rem; }
+[role="tabpanel"] { margin: 0; padding: 0; }
 
 .masthead {
   display: flex;
@@ -25,6 +26,7 @@
 }
 
 .masthead h1 { font-size: 1.6rem; font-style: italic; }
+.masthead [role="tablist"] { border: 0; box-shadow: none; }
 .masthead .tools { display: flex; align-items: center; gap: 0.25rem; margin-inline-start: auto; }
 
 .paper { background: var(--paper); color: var(--ink); fill: var(--ink); }
@@ -38,3 +40,8 @@
 .panel { display: grid; gap: 0.6rem; align-content: start; }
 .panel h2 { font-size: 1.15rem; }
 .panel p { color: var(--muted-foreground); font-size: 0.85rem; line-height: 1.4; }
+
+.screen { display: grid; grid-template-columns: minmax(0, 1fr); gap: 1.1rem; }
+.screen > header { display: flex; flex-wrap: wrap; align-items: center; gap: 0.6rem; }
+.screen > header hgroup { flex: 1 1 20rem; }
+.screen > header h2 { font-size: 1.5rem; }

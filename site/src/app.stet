@@ -1,13 +1,25 @@
 import icons { Icon }
+import widgets/tabs
 import widgets/tooltips
+import ./navigation { Screen }
 import ./session
 import ./views/seed { SeedButton }
+import ./views/cast_screen { CastScreen }
 import ./views/breed { BreedScreen }
 
 view Page() {
   <div class="app dark">
     <header class="masthead">
       <h1>"Inkbrood"</h1>
+      <tabs.Tabs
+        id="screens"
+        aria-label="Screens"
+        items={Screen.all}
+        selected={navigation.screen}
+        on.select={navigation.go_to(value)}
+      >
+        view label(screen) { {screen.label} }
+      </tabs.Tabs>
       <div class="tools">
         <button
           class="ghost icon"
@@ -36,7 +48,12 @@ view Page() {
           "Your saved session couldn't be read, so this is a new one."
         </p>
       }
-      <BreedScreen/>
+      <tabs.Panel id="screens">
+        match navigation.screen {
+          :breed => <BreedScreen/>
+          :cast => <CastScreen/>
+        }
+      </tabs.Panel>
     </main>
     <tooltips.Tooltips/>
   </div>

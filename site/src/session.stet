@@ -58,4 +58,10 @@ pub fn toggle_lock(part: Part, gene: Gene) {
   })
 }
 
+pub fn change_cast(make_change: fn(edit Cast)) {
+  var changed = copy @plan.cast
+  make_change(edit changed)
+  change(it => it.set_cast(changed))
+}
+
 pub fn judge(verdict: Verdict) { change(it => it.judge(verdict)) }

@@ -1,0 +1,20 @@
+.limit { display: grid; grid-template-columns: repeat(auto-fit, minmax(min(20rem, 100%), 1fr)); gap: 1rem 3rem; align-items: center; }
+.limit b { color: var(--primary-text); font-size: 1.3rem; font-variant-numeric: tabular-nums; }
+.limit input { width: 100%; }
+.ends { display: flex; justify-content: space-between; gap: 1rem; }
+
+.members {
+  display: grid;
+  grid-template-columns: repeat(auto-fill, minmax(min(19rem, 100%), 1fr));
+  gap: 1rem;
+  margin: 0;
+  padding: 0;
+  outline: none;
+}
+
+li { display: grid; grid-template-columns: minmax(0, 1fr) auto; align-items: end; margin: 0; padding: 1rem; border-radius: 0.8rem; }
+li small, li button { color: var(--faded-ink); }
+li button:hover { background: #0001; }
+h3 { font-size: 1.2rem; overflow-wrap: anywhere; }
+
+.pictures { grid-column: 1 / -1; display: grid; grid-template: 11rem / 1fr 1fr; gap: 0.5rem; }

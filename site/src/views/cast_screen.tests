@@ -1,0 +1,40 @@
+import test_tabs { BrowserTab, css, open_tab, role }
+import ../helpers { offer_after }
+
+with test_tabs
+
+fn open_cast() -> BrowserTab {
+  tab = open_tab("/")
+  tab.click(role(:tab, "Cast"))
+  tab
+}
+
+fn percentages(tab: BrowserTab) -> List<Int> {
+  tab.texts(css(".members small"))
+    .map(text => text.words().list()[2].replace("%", "").to_int() else panic("it's a number"))
+}
+
+test "each member shows its likeness to the creature on offer" {
+  tab = open_cast()
+  expect tab.texts(css(".members h3")) == ["Dire wolf", "Dragon", "Mammoth", "Mantis"]
+  stamp = offer_after("").stamp
+  expect percentages(tab) == Cast.sample().members.map(member => likeness(stamp, member.stamp))
+}
+
+test "tightening the limit withdraws an offer that's now too close" {
+  tab = open_cast()
+  expect percentages(tab).any(percent => percent >= 29)
+  tab.type("Similarity limit", "29")
+  tab.press("enter")
+  expect percentages(tab).count(percent => percent < 29) == 4
+  tab.click("Undo")
+  expect tab.texts(css(".limit b")) == ["45%"] and tab.value("Similarity limit") == "45"
+}
+
+test "members can be removed until there are none" {
+  tab = open_cast()
+  tab.click("Remove Dragon")
+  expect tab.texts(css(".members h3")) == ["Dire wolf", "Mammoth", "Mantis"]
+  for name in ["Dire wolf", "Mammoth", "Mantis"] { tab.click("Remove {name}") }
+  expect tab.is_visible("The cast is empty, so no shape is ruled out.")
+}
