@@ -5,6 +5,8 @@ import ./navigation { Screen }
 import ./session
 import ./views/seed { SeedButton }
 import ./views/cast_screen { CastScreen }
+import ./views/keeper { KeeperDialog }
+import ./views/sheet { SheetScreen }
 import ./views/breed { BreedScreen }
 
 view Page() {
@@ -51,10 +53,14 @@ view Page() {
       <tabs.Panel id="screens">
         match navigation.screen {
           :breed => <BreedScreen/>
+          :sheet => <SheetScreen/>
           :cast => <CastScreen/>
         }
       </tabs.Panel>
     </main>
+    if navigation.inspected is some(id) and session.plan.family.keepers.get(id) is some(keeper) {
+      <KeeperDialog keeper={keeper}/>
+    }
     <tooltips.Tooltips/>
   </div>
 }
