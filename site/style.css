@@ -11,6 +11,8 @@
   --lock: #c8461e;
 }
 
+h1, h2, h3 { margin: 0; font-family: var(--font-heading); }
+
 .app { display: grid; grid-template: auto minmax(0, 1fr) / minmax(0, 1fr); min-height: 100dvh; }
 .app > main { padding: 1.25rem; }
 [role="tabpanel"] { margin: 0; padding: 0; }
@@ -38,8 +40,8 @@
 }
 
 .panel { display: grid; gap: 0.6rem; align-content: start; }
-.panel h2 { font-size: 1.15rem; }
-.panel p { color: var(--muted-foreground); font-size: 0.85rem; line-height: 1.4; }
+.panel h2 { font-size: 1.25rem; }
+.panel p { margin: 0; color: var(--muted-foreground); font-size: 0.85rem; line-height: 1.4; }
 
 .screen { display: grid; grid-template-columns: minmax(0, 1fr); gap: 1.1rem; }
 .screen > header { display: flex; flex-wrap: wrap; align-items: center; gap: 0.6rem; }

@@ -12,7 +12,7 @@ import ./names { creature_name }
 // How far children stray from their parents. `mutation` is the percentage of parts that are new,
 // and `nudge` is how far a dial can move. A child seems fresh below `familiar` percent likeness.
 pub table Drift | label: Str | mutation: Int | nudge: Int | familiar: Int {
-  close         | "Close"    | 6             | 10         | 76
+  subtle        | "Subtle"   | 6             | 10         | 76
   roaming       | "Roaming"  | 18            | 20         | 56
   wild          | "Wild"     | 40            | 35         | 48
 }

@@ -18,11 +18,11 @@ fn inherited_percent(kin: Family, children: [Creature]) -> Int {
 }
 
 test "with nobody kept, every creature is a founder" {
-  expect litter(Family(), :close).all(child => child.parents.is_empty())
+  expect litter(Family(), :subtle).all(child => child.parents.is_empty())
 }
 
 test "every keeper in the line becomes a parent" {
-  parents = litter(family_of([[], [], [], []]), :close).flat_map(child => child.parents)
+  parents = litter(family_of([[], [], [], []]), :subtle).flat_map(child => child.parents)
   expect [0, 1, 2, 3].all(id => parents.has(id))
 }
 
@@ -30,7 +30,7 @@ test "children take after the ancestor that the line is pulled back to, as far a
   var kin = family_of([[], [0], [1]])
   kin.pull_back(1)
   expect litter(kin, :wild).all(child => child.parents == [1])
-  expect 90 <= inherited_percent(kin, litter(kin, :close)) < 100
+  expect 90 <= inherited_percent(kin, litter(kin, :subtle)) < 100
   expect 52 <= inherited_percent(kin, litter(kin, :wild)) <= 68
 }
 

@@ -1,4 +1,21 @@
 .breed { display: grid; grid-template-columns: minmax(0, 1fr); gap: 1.25rem 1.5rem; }
+.lineage { display: grid; gap: 1.6rem; align-content: start; }
+
+.progress { display: grid; grid-row: 2; grid-template: 5.4rem / 7.5rem minmax(0, 1fr); gap: 1.25rem; align-items: center; }
+.progress b { color: var(--foreground); font: 2rem var(--font-heading); }
+.progress progress { width: 100%; }
+
+.strip {
+  --tile-height: 4.5rem;
+  display: grid;
+  grid-auto-flow: column;
+  grid-auto-columns: 5.2rem;
+  gap: 0.4rem;
+  padding: 3px;
+  overflow-x: auto;
+  scrollbar-width: thin;
+  font-size: 0.62rem;
+}
 
 @media (width >= 62rem) {
   .breed {
@@ -6,5 +23,6 @@
     height: max(calc(100dvh - 6.3rem), 39rem);
   }
 
+  .lineage { grid-area: 1 / 3 / span 2; }
   .locks { grid-area: 1 / 1 / span 2; }
 }

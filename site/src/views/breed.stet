@@ -1,19 +1,55 @@
 // The screen where the artist spends most of her time.
 import ../rules/genome { Part }
 import ../session
+import ../navigation
+import ./lineage { DriftChoice, NearestInCast, Parents }
+import ./tile { KeeperTile }
 import ./parts { PartList }
 import ./stage { Stage }
+
+const keepers_in_strip = 12
 
 pub view BreedScreen() {
   var pointed_at: Part? = none
 
   <div class="breed">
     <Stage pointed_at={@pointed_at}/>
-    <aside class="locks panel">
+    <aside class="locks panel" aria-label="Parts">
       <hgroup>
         <h2>"Parts"</h2><p>"Lock one you like, and every offspring gets it unchanged."</p>
       </hgroup>
       <PartList genes={session.offer?.genome} pointed_at={edit @pointed_at}/>
     </aside>
+    <aside class="lineage" aria-label="Lineage">
+      <Parents/>
+      <DriftChoice/>
+      if session.offer is some(offer) { <NearestInCast offer={offer}/> }
+    </aside>
+    <Progress/>
   </div>
+}
+
+view Progress() {
+  live count = session.favorites.size
+  live latest = session.favorites[max(@count - keepers_in_strip, 0)..].reversed()
+
+  <section class="progress" aria-label="Your latest keepers">
+    <div class="panel">
+      <p id="tally" role="status"><b>{@count}</b>" of {session.goal} kept"</p>
+      if @count < session.goal {
+        <progress value={@count} max={session.goal} aria-labelledby="tally"></progress>
+      } else {
+        <button class="primary small" on.click={navigation.go_to(:sheet)}>"See your sheet"</button>
+      }
+    </div>
+    if @count == 0 {
+      <p class="muted">
+        "Go with your gut. Shapes that you keep gather here, and breed the next ones."
+      </p>
+    } else {
+      <div class="strip">
+        for keeper in @latest { <KeeperTile keeper={keeper}/> }
+      </div>
+    }
+  </section>
 }

@@ -17,4 +17,4 @@ li small, li button { color: var(--faded-ink); }
 li button:hover { background: #0001; }
 h3 { font-size: 1.2rem; overflow-wrap: anywhere; }
 
-.pictures { grid-column: 1 / -1; display: grid; grid-template: 11rem / 1fr 1fr; gap: 0.5rem; }
+.pictures { grid-column: 1 / -1; display: grid; grid-template: 11rem / 1fr 1fr; gap: 0.5rem; margin-bottom: 0.75rem; }
