@@ -21,7 +21,7 @@ pub fn play(tab: BrowserTab, verdicts: Str) -> ignorable List<Text> {
 
 // What the rules alone make of those verdicts, with no page.
 pub fn model_after(verdicts: Str) -> Studio {
-  var model = Studio(Plan { seed: "ember moth", cast: Cast.sample() })
+  var model = Studio(Plan { seed: "amber fox", cast: Cast.sample() })
   for letter in verdicts.bytes {
     model.judge(if letter == 'k' { :keep } else { :discard })
   }

@@ -6,7 +6,7 @@ import ./rules/genome { Gene, Part }
 import ./rules/search { Outcome, Plan }
 import ./rules/studio { Snapshot, Studio, Verdict }
 
-const first_seed = "ember moth"
+const first_seed = "amber fox"
 pub const goal = 50
 
 const unsaved = Snapshot {

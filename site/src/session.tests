@@ -48,7 +48,7 @@ test "a seed gives the same creatures in another browser, whatever came before" 
   before = play(desk, "kdkk")
   desk.click(css("[data-lock=body]"))
   for tab in [desk, laptop] {
-    tab.click("Seed: ember moth")
+    tab.click("Seed: amber fox")
     tab.type("Seed", " bog witch ")
     tab.click("Start over")
     expect tab.is_visible("Seed: bog witch")
@@ -61,15 +61,15 @@ test "a seed gives the same creatures in another browser, whatever came before" 
 test "starting over warns first, needs a seed, and can be canceled or undone" {
   tab = open_tab("/")
   play(tab, "kk")
-  tab.click("Seed: ember moth")
+  tab.click("Seed: amber fox")
   expect tab.is_visible("Starting over clears your 2 keepers. The cast stays.")
   tab.type("Seed", "  ")
   expect tab.is_disabled("Start over")
   tab.click("Cancel")
-  tab.click("Seed: ember moth")
+  tab.click("Seed: amber fox")
   tab.click("Random")
   tab.click("Start over")
-  expect not tab.is_visible("Seed: ember moth")
+  expect not tab.is_visible("Seed: amber fox")
   tab.click("Undo")
   expect offered(tab) == offer_after("kk").name
 }

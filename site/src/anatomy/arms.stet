@@ -30,8 +30,8 @@ pub fn grow_forelimbs(edit figure: Figure, socket: Joint, gene: Gene) {
   length = between(gene.length, 42, 68)
   girth = between(gene.girth, 8, 15)
   size = between(gene.flair, 0.8, 1.3)
-  for raise in [0.0, 42.0] {
-    heading = between(gene.bend, -85, -60) + raise
+  for raise in [0.0, 34.0] {
+    heading = between(gene.bend, -100, -78) + raise
     elbow = rod(edit figure, socket, heading, length, girth * 1.2, girth * 0.55)
     wrist = rod(edit figure, elbow, heading + 55, length * 0.85, girth * 0.7, girth * 0.45)
     match form {

@@ -73,7 +73,7 @@ fn grow_foot(edit figure: Figure, ankle: Joint, form: LegForm, radius: F64) {
       heel = reach(edit figure, top, -radius, drop, radius * 0.6, 2)
       toe = reach(edit figure, top, radius + 7, drop, radius * 0.6, 2)
       rod(edit figure, heel, 0, 2 * radius + 7, 2, 2)
-      figure.web(top, heel, toe)
+      figure.web([top, heel, toe])
     }
     :talons | :haunches => {
       thorn(edit figure, ankle, 25, 32, radius, turn: -58)

@@ -3,13 +3,13 @@ import ../shape/figure { Figure, Joint }
 import ../shape/strokes { Curve, bristle, curve, tip }
 
 pub table NeckForm | label: Str | span: F64 | heading: F64 | turn: F64 | curl: F64 | radius: F64 {
-  stout            | "Stout"    | 42        | 25           | -15       | 0         | 26
+  stout            | "Stout"    | 58        | 32           | -15       | 0         | 26
   proud            | "Proud"    | 78        | 50           | 30        | -50       | 22
   swan             | "Swan"     | 130       | 15           | 190       | -220      | 17
   tall             | "Tall"     | 135       | 45           | 45        | -30       | 19
-  slung            | "Slung"    | 80        | -20          | 45        | 0         | 21
-  maned            | "Maned"    | 72        | 60           | -35       | 0         | 25
-  ruff             | "Ruff"     | 55        | 20           | 25        | 0         | 24
+  slung            | "Slung"    | 92        | -20          | 45        | 0         | 21
+  maned            | "Maned"    | 82        | 60           | -35       | 0         | 25
+  ruff             | "Ruff"     | 70        | 28           | 25        | 0         | 24
 }
 
 // Returns the joint that the head grows from.

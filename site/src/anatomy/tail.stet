@@ -5,7 +5,7 @@ import ../shape/strokes {
 }
 
 pub table TailForm | label: Str | span: F64 | turn: F64 | curl: F64 | tip_radius: F64 {
-  stub             | "Stub"     | 65        | -50       | 0         | 0
+  stub             | "Stub"     | 85        | -50       | 0         | 0
   whip             | "Whip"     | 220       | 60        | -190      | 0
   club             | "Club"     | 145       | 25        | -70       | 5
   stinger          | "Stinger"  | 215       | -150      | -25       | 6

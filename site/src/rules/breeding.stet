@@ -1,7 +1,7 @@
 // How one child comes from the line's keepers.
 import json { Json }
 import random { Rng }
-import ../anatomy/anatomy { figure_of }
+import ../anatomy/anatomy { figure_of, form_name }
 import ../anatomy/posture { settled }
 import ../shape/field { Field }
 import ./family { Creature, Family }
@@ -42,13 +42,14 @@ pub fn breed(edit rng: Rng, family: Family, locks: Locks, drift: Drift, unrest: 
   var genes = Genome.random(edit rng)
   for part in Part.all {
     parent = rng.choice(parents) else break
-    if rng.below(100) < drift.mutation + unrest { continue }
     inherited = family.keepers[parent].creature.genome.gene(part)
+    crowding = drift.mutation * repeats_of(family, part, inherited) / 2
+    if rng.below(100) < drift.mutation + crowding + unrest { continue }
     genes.set(part, nudged(edit rng, inherited, drift.nudge))
   }
 
   child = settled(genes, locks)
-  Creature { name: creature_name(edit rng), genome: child, stamp: stamp_of(child), parents }
+  Creature { name: creature_name(child), genome: child, stamp: stamp_of(child), parents }
 }
 
 fn choose_parents(edit rng: Rng, family: Family) -> List<Int> {
@@ -58,6 +59,14 @@ fn choose_parents(edit rng: Rng, family: Family) -> List<Int> {
   recent = line[line.size - 1 - rng.below(min(line.size, recent_keepers))]
   mate = line[rng.below(line.size)]
   if mate == recent { [recent] } else { [recent, mate] }
+}
+
+// How often the latest keepers repeat a part's form. One that's taking over the sheet is likelier
+// to be replaced, since the artist can always lock it if she wants more.
+fn repeats_of(family: Family, part: Part, gene: Gene) -> Int {
+  latest = family.keepers[max(family.keepers.size - recent_keepers, 0)..]
+  form = form_name(part, gene)
+  max(latest.count(keeper => form_name(part, keeper.creature.genome.gene(part)) == form) - 1, 0)
 }
 
 fn nudged(edit rng: Rng, gene: Gene, most: Int) -> Gene {

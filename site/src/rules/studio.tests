@@ -1,3 +1,4 @@
+import ../anatomy/anatomy { form_name }
 import ./family { Creature }
 
 fn fresh(seed: Str) -> Studio { Studio(Plan { seed, cast: Cast.sample() }) }
@@ -85,5 +86,15 @@ test "fifty keepers in a row are all unlike each other" {
   kept = play(edit session, "k".repeat(50))
   for i, later in kept {
     expect kept[..i].all(earlier => likeness(earlier.stamp, later.stamp) < 65)
+  }
+}
+
+test "no one form takes over a sheet of fifty" {
+  set_time_limit(120s)
+  var session = fresh("amber fox")
+  kept = play(edit session, "k".repeat(50))
+  for part in Part.all {
+    forms = kept.map(creature => form_name(part, creature.genome.gene(part)))
+    expect forms.all(form => forms.count(other => other == form) < 25)
   }
 }

@@ -1,6 +1,6 @@
 // A field is a silhouette sampled on a grid. Creatures and the artist's own pictures both become
 // fields, so they're compared and traced by the same code.
-import ./figure { Bone, Bounds, Figure, Point }
+import ./figure { Bone, Bounds, Figure, Point, thinnest }
 
 // Each depth is positive in the ink and negative outside it, and is zero on the edge.
 pub data Field { width: Size, height: Size, depths: List<F64> }
@@ -32,9 +32,14 @@ pub fn Field.of_figure(figure: Figure, step: Int) -> Field {
   }
 
   for web in figure.webs {
-    [a, b, c] = figure.corners_of(web)
-    area = Bounds.around(a, 0).joined(Bounds.around(b, 0)).joined(Bounds.around(c, 0))
-    field.paint(frame, step, area, point => depth_in_triangle(a, b, c, point))
+    corners = figure.corners_of(web)
+    var area = Bounds.around(corners[0], 0)
+    for corner in corners { area = area.joined(Bounds.around(corner, 0)) }
+    field.paint(frame, step, area, point => if encloses(corners, point) {
+      F64(thinnest)
+    } else {
+      far_outside
+    })
   }
 
   field
@@ -69,15 +74,17 @@ fn depth_in_bone(bone: Bone, point: Point) -> F64 {
   F64(bone.start_radius) + swell * along - length(x - run * along, y - rise * along)
 }
 
-fn depth_in_triangle(a: Point, b: Point, c: Point, point: Point) -> F64 {
-  winding = a.turn_between(b, c)
-  if winding == 0 { return far_outside }
-  if winding < 0 { return depth_in_triangle(a, c, b, point) }
-  min(depth_past(a, b, point), min(depth_past(b, c, point), depth_past(c, a, point)))
-}
+// A point is inside if an odd number of edges pass to its right.
+fn encloses(corners: [Point], point: Point) -> Bool {
+  var is_inside = false
+  for i, from in corners {
+    to = corners[(i + 1) % corners.size]
+    if (from.y > point.y) == (to.y > point.y) { continue }
+    crossing = from.x + (to.x - from.x) * (point.y - from.y) / (to.y - from.y)
+    if crossing > point.x { is_inside = not is_inside }
+  }
 
-fn depth_past(from: Point, to: Point, point: Point) -> F64 {
-  F64(from.turn_between(to, point)) / length(F64(to.x - from.x), F64(to.y - from.y))
+  is_inside
 }
 
 fn length(x: F64, y: F64) -> F64 { (x * x + y * y).sqrt() }

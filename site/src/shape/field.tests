@@ -22,7 +22,7 @@ test "a web fills its triangle, whichever way round its corners go" {
   var sketch = Figure()
   right = reach(edit sketch, hip, 100, 0, 0, 0)
   top = reach(edit sketch, hip, 0, 100, 0, 0)
-  if each(true, false) { sketch.web(hip, right, top) } else { sketch.web(hip, top, right) }
+  if each(true, false) { sketch.web([hip, right, top]) } else { sketch.web([hip, top, right]) }
   field = Field.of_figure(sketch, 10)
   expect field.is_ink(45, 60) and not field.is_ink(60, 45)
 }

@@ -22,8 +22,8 @@ pub data Bone {
   end_radius: Radius,
 }
 
-// A triangle of skin between the ends of three bones, which are given by their positions.
-pub data Web { part: Part, corners: [Int; 3] }
+// A patch of skin whose corners are the ends of bones, which are given by their positions.
+pub data Web { part: Part, corners: List<Int> }
 
 // The end of a bone. What grows from it belongs to `part`.
 pub data Joint { bone: Int, part: Part }
@@ -88,24 +88,33 @@ pub fn Figure.grow(
   Joint { bone: @bones.size - 1, part: from.part }
 }
 
-fn Figure.has(self, joint: Joint) -> Bool { 0 <= joint.bone < @bones.size }
+// Bones should run all round a web, since they give it its edge.
+pub fn Figure.web(edit self, joints: [Joint]) {
+  var corners = List<Int>()
+  for joint in joints {
+    if not (0 <= joint.bone < @bones.size) { panic("the joint is from another figure") }
+    corners.push(joint.bone)
+  }
 
-pub fn Figure.web(edit self, first: Joint, second: Joint, third: Joint) {
-  require @has(first) and @has(second) and @has(third)
-
-  @webs.push(Web { part: first.part, corners: [first.bone, second.bone, third.bone] })
+  @webs.push(Web { part: joints[0].part, corners })
 }
 
-pub fn Figure.corners_of(self, web: Web) -> [Point; 3] {
-  [@bones[web.corners[0]].end, @bones[web.corners[1]].end, @bones[web.corners[2]].end]
+pub fn Figure.corners_of(self, web: Web) -> List<Point> {
+  web.corners.map(corner => @bones[corner].end)
 }
 
 // The same place, as the start of another part.
 pub fn Joint.socket_for(self, part: Part) -> Joint { Joint { bone: @bone, part } }
 
-// This is positive if going from here to `first` and on to `second` turns clockwise on the screen.
-pub fn Point.turn_between(self, first: Point, second: Point) -> Int {
-  (first.x - @x) * (second.y - @y) - (first.y - @y) * (second.x - @x)
+// This is negative if the corners go counterclockwise on the screen.
+pub fn area_within(corners: [Point]) -> Int {
+  var doubled = 0
+  for i, corner in corners {
+    next = corners[(i + 1) % corners.size]
+    doubled += corner.x * next.y - corner.y * next.x
+  }
+
+  doubled / 2
 }
 
 pub fn Bone.bounds(self) -> Bounds {

@@ -2,7 +2,7 @@
 // fill as one.
 import math { pi }
 import ../rules/genome { Part }
-import ./figure { Bone, Bounds, Figure, Point }
+import ./figure { Bone, Bounds, Figure, Point, area_within }
 
 pub fn path_of(figure: Figure, parts: [Part] = Part.all) -> Text {
   var path = ""
@@ -11,7 +11,7 @@ pub fn path_of(figure: Figure, parts: [Part] = Part.all) -> Text {
   }
 
   for web in figure.webs {
-    if parts.has(web.part) { path.add(triangle_path(figure.corners_of(web))) }
+    if parts.has(web.part) { path.add(web_path(figure.corners_of(web))) }
   }
 
   path
@@ -25,9 +25,8 @@ pub fn view_box(bounds: Bounds) -> Text {
   "{bounds.left} {bounds.top} {bounds.width()} {bounds.height()}"
 }
 
-fn triangle_path(corners: [Point; 3]) -> Text {
-  [a, b, c] = corners
-  if a.turn_between(b, c) > 0 { polygon_path([a, b, c]) } else { polygon_path([a, c, b]) }
+fn web_path(corners: [Point]) -> Text {
+  if area_within(corners) > 0 { polygon_path(corners) } else { polygon_path(corners.reversed()) }
 }
 
 // Two round caps, joined by the lines that touch both.

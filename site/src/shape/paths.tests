@@ -9,7 +9,8 @@ test "an even bone is two half circles and their sides" {
   expect path_of(sketch, parts: [:horns]) == ""
 }
 
-test "a triangle is wound clockwise" {
+test "a web is wound clockwise" {
   (a, b, c) = (Point { x: 0, y: 0 }, Point { x: 5, y: 0 }, Point { x: 0, y: 5 })
-  expect triangle_path(each([a, b, c], [a, c, b])) == "M0 0 5 0 0 5Z"
+  expect web_path([a, b, c]) == "M0 0 5 0 0 5Z"
+  expect web_path([a, c, b]) == "M5 0 0 5 0 0Z"
 }

@@ -13,11 +13,17 @@ pub data Curve {
   steps: Int = 8,
 }
 
+const sharpest_bend = 8.0
+
 fn ticks(units: F64) -> Int {
   (units * ticks_per_unit).round().to_int() else panic("a measure is always finite")
 }
 
-fn radius_of(units: F64) -> Radius { max(ticks(units), thinnest) }
+// A taper eases into the thinnest radius, so that its point isn't a stalk.
+fn radius_of(units: F64) -> Radius {
+  wanted = max(ticks(units), 0)
+  max(wanted, thinnest + wanted * 2 / 5)
+}
 
 // Grows one bone to a place that's `forward` and `up` from the joint.
 pub fn reach(
@@ -45,21 +51,35 @@ pub fn rod(
   reach(edit figure, from, length * angle.cos(), length * angle.sin(), start_radius, end_radius)
 }
 
-// Returns every joint along the curve, beginning with `from`.
+// Returns `from`, and then the joint at the end of each of the curve's steps.
 pub fn curve(edit figure: Figure, from: Joint, path: Curve) -> ignorable List<Joint> {
   var joints: List<Joint> = [from]
-  steps = F64(path.steps)
+  marks = spread(0, 1, path.steps + 1)
   for step in 0..path.steps {
-    middle = (F64(step) + 0.5) / steps
-    heading = path.heading + path.turn * middle + path.curl * middle * middle * middle
-    start_radius = smooth_sample(path.radii, F64(step) / steps)
-    end_radius = smooth_sample(path.radii, F64(step + 1) / steps)
-    joints.push(
-      rod(edit figure, tip(joints), heading, path.length / steps, start_radius, end_radius)
-    )
+    joints.push(follow(edit figure, tip(joints), path, marks[step], marks[step + 1]))
   }
 
   joints
+}
+
+// Grows one stretch of a curve, with enough bones that it doesn't look faceted.
+fn follow(edit figure: Figure, from: Joint, path: Curve, start: F64, end: F64) -> Joint {
+  bend = (path.heading_along(end) - path.heading_along(start)).abs()
+  bones = 1 + (bend / sharpest_bend).to_int_clamped(0, 3)
+  marks = spread(start, end, bones + 1)
+  var joint = from
+  for i in 0..bones {
+    (near, far) = (marks[i], marks[i + 1])
+    heading = path.heading_along((near + far) / 2)
+    (near_radius, far_radius) = (smooth_sample(path.radii, near), smooth_sample(path.radii, far))
+    joint = rod(edit figure, joint, heading, path.length * (far - near), near_radius, far_radius)
+  }
+
+  joint
+}
+
+fn Curve.heading_along(self, along: F64) -> F64 {
+  @heading + @turn * along + @curl * along * along * along
 }
 
 pub fn tip(joints: [Joint]) -> Joint { joints[joints.size - 1] }
@@ -100,17 +120,17 @@ pub fn membrane(edit figure: Figure, hub: Joint, rib_tips: [Joint], sag: F64 = 0
   for i in 1..rib_tips.size {
     first = figure.bones[rib_tips[i - 1].bone].end
     second = figure.bones[rib_tips[i].bone].end
-    var last = rib_tips[i - 1]
-    for along in spread(0.125, 0.875, 7) {
-      pull = (1 - 4 * sag * along * (1 - along)) / ticks_per_unit
-      forward = mix(F64(first.x - center.x), F64(second.x - center.x), along) * pull
-      up = mix(F64(center.y - first.y), F64(center.y - second.y), along) * pull
-      next = reach(edit figure, hub, forward, up, 0, 0)
-      figure.web(hub, last, next)
-      last = next
+    var hem: List<Joint> = [hub, rib_tips[i - 1]]
+    for along in spread(0.1, 1, 10) {
+      slack = 4 * sag * along * (1 - along)
+      x = mix(mix(F64(first.x), F64(second.x), along), F64(center.x), slack)
+      y = mix(mix(F64(first.y), F64(second.y), along), F64(center.y), slack)
+      last = figure.bones[tip(hem).bone].end
+      (forward, up) = ((x - F64(last.x)) / ticks_per_unit, (F64(last.y) - y) / ticks_per_unit)
+      hem.push(reach(edit figure, tip(hem), forward, up, 0, 0))
     }
 
-    figure.web(hub, last, rib_tips[i])
+    figure.web(hem)
   }
 }
 

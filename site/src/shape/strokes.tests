@@ -29,6 +29,6 @@ test "a membrane sags between its ribs" {
   var sketch = Figure()
   ribs = [thorn(edit sketch, hip, 0, 100, 2), thorn(edit sketch, hip, 90, 100, 2)]
   membrane(edit sketch, hip, ribs, sag: 0.2)
-  expect sketch.webs.size == 8
-  expect sketch.corners_of(sketch.webs[3])[2] == Point { x: 400, y: -400 }
+  expect sketch.webs.size == 1
+  expect sketch.corners_of(sketch.webs[0])[6] == Point { x: 400, y: -400 }
 }
