@@ -14,7 +14,7 @@
 h1, h2, h3 { margin: 0; font-family: var(--font-heading); }
 
 .app { display: grid; grid-template: auto minmax(0, 1fr) / minmax(0, 1fr); min-height: 100dvh; }
-.app > main { padding: 1.25rem; }
+.app > main { padding: 1.25rem; outline: none; scroll-margin-top: 10rem; }
 [role="tabpanel"] { margin: 0; padding: 0; }
 
 .masthead {
