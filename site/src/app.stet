@@ -5,6 +5,7 @@ import ./navigation
 import ./session
 import ./views/masthead { Masthead }
 import ./views/cast_screen { CastScreen }
+import ./views/family_tree { FamilyScreen }
 import ./views/keeper { KeeperDialog }
 import ./views/sheet { SheetScreen }
 import ./views/breed { BreedScreen }
@@ -22,6 +23,7 @@ view Page() {
         match navigation.screen {
           :breed => <BreedScreen/>
           :sheet => <SheetScreen/>
+          :family => <FamilyScreen/>
           :cast => <CastScreen/>
         }
       </tabs.Panel>

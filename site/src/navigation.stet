@@ -2,6 +2,7 @@
 pub table Screen | label: Str {
   breed          | "Breed"
   sheet          | "Sheet"
+  family         | "Family"
   cast           | "Cast"
 }
 

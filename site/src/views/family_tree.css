@@ -1,0 +1,13 @@
+.frame { height: max(calc(100dvh - 11.5rem), 20rem); border: 1px solid var(--border); border-radius: 1rem; overflow: hidden; }
+
+.descent { fill: none; stroke: #8a7c66; stroke-width: 2; }
+.descent.traced { stroke: var(--primary); stroke-width: 5; }
+
+.kin { fill: var(--ink); cursor: pointer; }
+.kin rect { fill: var(--paper); }
+.kin text { fill: var(--faded-ink); font-size: 13px; text-anchor: middle; }
+.kin.breeding rect { stroke: var(--primary); stroke-width: 5; }
+.kin.off-sheet rect { fill: #b9b09e; }
+
+.kin, .descent { transition: opacity 0.15s; }
+.tracing :is(.kin, .descent):not(.traced) { opacity: 0.25; }
