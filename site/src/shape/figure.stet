@@ -1,5 +1,6 @@
 // A figure is a tree of tapered bones, some of which have skin stretched between them. The only way
 // to add a bone is to grow it from the end of another, so nothing can come loose.
+import json { Json }
 import ../rules/genome { Part }
 
 // Points are whole numbers of ticks, so a part has exactly the same shape wherever it's attached.
@@ -7,6 +8,7 @@ import ../rules/genome { Part }
 pub const ticks_per_unit = 10.0
 
 pub data Point { x: Int, y: Int }
+pub Point is Json
 
 // Even the tip of a horn has some width, or it would break up when it's traced.
 pub const thinnest = 12
