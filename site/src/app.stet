@@ -1,4 +1,5 @@
 import widgets/tabs
+import widgets/toasts
 import widgets/tooltips
 import ./keyboard
 import ./navigation
@@ -31,6 +32,7 @@ view Page() {
     if navigation.inspected is some(id) and session.plan.family.keepers.get(id) is some(keeper) {
       <KeeperDialog keeper={keeper}/>
     }
+    <toasts.ToastList/>
     <tooltips.Tooltips/>
   </div>
 }

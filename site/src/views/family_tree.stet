@@ -4,6 +4,7 @@ import ../rules/family { Keeper }
 import ../rules/pedigree { Pedigree, bloodline, card_height, card_width }
 import ../session
 import ../shape/figure { Point }
+import ./download_menu { DownloadMenu }
 import ./silhouette { Silhouette }
 
 pub view FamilyScreen() {
@@ -15,6 +16,9 @@ pub view FamilyScreen() {
           "Those ringed in orange are breeding now. Point at one to trace its ancestors, or open it to pull the line back."
         </p>
       </hgroup>
+      if not session.plan.family.keepers.is_empty() {
+        <DownloadMenu subject={:tree} words="Save the tree"/>
+      }
     </header>
     if session.plan.family.keepers.is_empty() {
       <p class="empty">"Keep a creature, and the tree starts here."</p>

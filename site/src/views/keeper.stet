@@ -4,6 +4,7 @@ import widgets/dialog
 import ../navigation
 import ../rules/family { Keeper }
 import ../session
+import ./download_menu { DownloadMenu }
 import ./parts { PartList }
 import ./silhouette { Silhouette }
 
@@ -41,6 +42,7 @@ pub view KeeperDialog(keeper: Keeper) {
       >
         if @is_in_cast { "In the cast" } else { "Add to the cast" }
       </button>
+      <DownloadMenu subject={:creature(keeper)} words="Save"/>
     </div>
     <div class="panel">
       <p>"Lock any of its parts to pass it to the creatures that you breed next."</p>

@@ -1,5 +1,6 @@
 // The contact sheet of favorites.
 import ../session
+import ./download_menu { DownloadMenu }
 import ./tile { KeeperTile }
 
 pub view SheetScreen() {
@@ -13,6 +14,9 @@ pub view SheetScreen() {
           <p>"Open a creature to breed from it, borrow a part or save its outline."</p>
         }
       </hgroup>
+      if not session.favorites.is_empty() {
+        <DownloadMenu subject={:sheet} words="Save the sheet"/>
+      }
     </header>
     <div class="contact-sheet paper">
       for keeper in session.favorites { <KeeperTile keeper={keeper}/> }

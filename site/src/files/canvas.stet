@@ -1,0 +1,18 @@
+// The jobs on pictures that are left to the browser.
+import browser
+import markup
+
+pub fn png_of(svg: Html) -> List<u8> {
+  // An address may be made only for an SVG that's trusted. This one is the page's own markup, in
+  // which any outside text has been escaped.
+  address = URL.any_create_object_url(Blob([svg.text()], type: "image/svg+xml"))
+  image = Image()
+  image.src = address
+  await image.decode()
+  URL.revoke_object_url(address)
+  surface = OffscreenCanvas(image.natural_width, image.natural_height)
+  pen = surface.get_context("2d") else panic("a new canvas has a 2D context")
+  pen.draw_image(image, 0, 0)
+  png = await surface.convert_to_blob(type: "image/png")
+  (await png.array_buffer()).list()
+}
