@@ -1,6 +1,7 @@
 // The jobs on pictures that are left to the browser.
 import browser
 import markup
+import ../shape/picture { Picture }
 
 pub fn png_of(svg: Html) -> List<u8> {
   // An address may be made only for an SVG that's trusted. This one is the page's own markup, in
@@ -15,4 +16,14 @@ pub fn png_of(svg: Html) -> List<u8> {
   pen.draw_image(image, 0, 0)
   png = await surface.convert_to_blob(type: "image/png")
   (await png.array_buffer()).list()
+}
+
+// Decodes a picture, and scales it so that its longer side is `side` pixels.
+pub fn picture_of(bytes: [u8], side: Size) -> Picture {
+  bitmap = await window.create_image_bitmap(Blob([Uint8Array(bytes)]))
+  longer = max(bitmap.width, bitmap.height)
+  (width, height) = (max(bitmap.width * side / longer, 1), max(bitmap.height * side / longer, 1))
+  pen = OffscreenCanvas(width, height).get_context("2d") else panic("a new canvas has a 2D context")
+  pen.draw_image(bitmap, 0, 0, width, height)
+  Picture { width, height, bytes: pen.get_image_data(0, 0, width, height).data.list() }
 }

@@ -1,6 +1,7 @@
 // The shapes that the game already uses, and how far new ones have to stay from them.
 import json { Json }
 import ../anatomy/posture { settled }
+import ../shape/outline { Outline }
 import ./breeding { stamp_of }
 import ./genome { Gene, Genome }
 import ./likeness { Stamp, likeness }
@@ -10,7 +11,11 @@ pub const strictest_limit = 25
 pub const loosest_limit = 90
 pub type Limit = Int where strictest_limit <= it <= loosest_limit
 
-pub data Member { key id: Int, name: Text, stamp: Stamp, genome: Genome }
+// A member was either bred here, or traced from one of the artist's pictures.
+pub type Look = bred(Genome) | traced(Outline)
+pub Look is Json
+
+pub data Member { key id: Int, name: Text, stamp: Stamp, look: Look }
 pub Member is Json
 
 pub data Cast { members: List<Member> = [], limit: Limit = 45, next_id: Int = 0 }
@@ -26,7 +31,7 @@ pub fn Cast.sample() -> Cast {
     ("Mantis", [95, 20, 85, 75, 85, 80, 40, 5]),
   ] {
     genes = stock_genome(forms)
-    sample.add(name, stamp_of(genes), genes)
+    sample.add(name, stamp_of(genes), :bred(genes))
   }
 
   sample
@@ -38,8 +43,8 @@ fn stock_genome(forms: [Int; 8]) -> Genome {
   settled(stock, Map())
 }
 
-pub fn Cast.add(edit self, name: Str, stamp: Stamp, genome: Genome) {
-  @members.push(Member { id: @next_id, name, stamp, genome })
+pub fn Cast.add(edit self, name: Str, stamp: Stamp, look: Look) {
+  @members.push(Member { id: @next_id, name, stamp, look })
   @next_id += 1
 }
 

@@ -1,3 +1,5 @@
+import ./samples { stock_genes }
+
 // Stamps of 10 and of n full words have a likeness of n * 10 percent.
 fn stripes(count: Int) -> Stamp {
   var stamp = Stamp { words: [0; 128] }
@@ -7,7 +9,10 @@ fn stripes(count: Int) -> Stamp {
 
 fn cast_of(counts: [Int], limit: Limit) -> Cast {
   var troupe = Cast { limit }
-  for count in counts { troupe.add("{count}", stripes(count), stock_genome([0; 8])) }
+  for count in counts {
+    troupe.add("{count}", stripes(count), :bred(stock_genome([0; 8])))
+  }
+
   troupe
 }
 
@@ -28,8 +33,7 @@ test "the nearest member is the most alike, until it's removed" {
 }
 
 test "a member with new horns is still too like itself" {
-  member = Cast.sample().members[each(0..4)]
-  var disguised = copy member.genome
+  var disguised = stock_genes(each(0..4))
   disguised.set(:horns, Gene { form: 45 })
   expect not Cast.sample().allows(stamp_of(disguised))
 }

@@ -1,6 +1,12 @@
+import ./cast { Cast }
 import ./family { Creature, Family }
 import ./genome { Gene, Genome }
 import ./likeness { Stamp }
+
+pub fn stock_genes(index: Int) -> Genome {
+  :bred(genes) = Cast.sample().members[index].look else panic("the sample cast is bred")
+  genes
+}
 
 // Keeps a creature for each list of parents. They're named A, B, C and so on.
 pub fn family_of(parents_of_each: [List<Int>]) -> Family {

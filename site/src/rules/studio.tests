@@ -1,5 +1,6 @@
 import ../anatomy/anatomy { form_name }
 import ./family { Creature }
+import ./samples { stock_genes }
 
 fn fresh(seed: Str) -> Studio { Studio(Plan { seed, cast: Cast.sample() }) }
 
@@ -50,7 +51,7 @@ test "saving, tidying the sheet and trying a setting don't change what comes nex
 
 test "a saved offer that breaks a rule is replaced" {
   session = fresh("moth")
-  impostor = Creature { ..offer_of(session), genome: Cast.sample().members[0].genome }
+  impostor = Creature { ..offer_of(session), genome: stock_genes(0) }
   resumed = Studio.resume(session.plan, Outcome { offer: impostor, turned_away: 0 })
   expect offer_of(resumed) == offer_of(session)
 }

@@ -33,8 +33,7 @@ pub fn Field.of_figure(figure: Figure, step: Int) -> Field {
 
   for web in figure.webs {
     corners = figure.corners_of(web)
-    var area = Bounds.around(corners[0], 0)
-    for corner in corners { area = area.joined(Bounds.around(corner, 0)) }
+    area = Bounds.of_points(corners) else continue
     field.paint(frame, step, area, point => if encloses(corners, point) {
       F64(thinnest)
     } else {

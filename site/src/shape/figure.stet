@@ -140,6 +140,12 @@ pub fn Bounds.around(center: Point, reach: Int) -> Bounds {
   Bounds { left: center.x, top: center.y, right: center.x, bottom: center.y }.padded(reach)
 }
 
+pub fn Bounds.of_points(points: [Point]) -> Bounds? {
+  var bounds = Bounds.around(try points.first(), 0)
+  for point in points { bounds = bounds.joined(Bounds.around(point, 0)) }
+  bounds
+}
+
 pub fn Bounds.padded(self, margin: Int) -> Bounds {
   Bounds {
     left: @left - margin,

@@ -1,7 +1,7 @@
 // Traces the edge of a silhouette, so that it's one clean shape and not hundreds that overlap.
 import json { Json }
 import ./field { Field }
-import ./figure { Figure, Point, area_within, thinnest }
+import ./figure { Bounds, Figure, Point, area_within, thinnest }
 import ./paths { polygon_path }
 
 // Loops go clockwise around ink, and counterclockwise around holes.
@@ -40,6 +40,8 @@ pub fn Outline.of_field(field: Field, step: Int) -> Outline {
 
   Outline { width: field.width * step, height: field.height * step, loops }
 }
+
+pub fn Outline.bounds(self) -> Bounds? { Bounds.of_points(@loops.flat_map(points => points)) }
 
 pub fn Outline.path(self) -> Text { @loops.map(points => polygon_path(points)).join("") }
 

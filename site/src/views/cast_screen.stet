@@ -1,8 +1,12 @@
 // The game's existing cast, and the limit on how like them a new creature may be.
 import icons { Icon }
-import ../rules/cast { Cast, Limit, Member, loosest_limit, strictest_limit }
+import uploads
+import ../files/casting
+import ../rules/cast { Limit, Member, loosest_limit, strictest_limit }
 import ../rules/likeness { likeness }
 import ../session
+import ../shape/outline { Outline }
+import ../shape/paths { view_box }
 import ./overlay { Overlay }
 import ./silhouette { Silhouette }
 
@@ -16,11 +20,23 @@ pub view CastScreen() {
     </header>
     <LimitSlider/>
     if session.plan.cast.members.is_empty() {
-      <p class="empty">"The cast is empty, so no shape is ruled out."</p>
+      <p class="muted">"The cast is empty, so no shape is ruled out."</p>
     }
     <ul class="members" tabindex="-1">
       for member in session.plan.cast.members { <MemberCard member={member}/> }
     </ul>
+    <uploads.DropZone class="empty" on.files={for file in value { casting.add_picture(file) }}>
+      <p>
+        "Drop pictures of your own characters here, one to a picture, on a plain or transparent background. They stay on this device."
+      </p>
+      <uploads.FileButton
+        class="primary"
+        accept="image/png,image/jpeg,image/webp,image/gif"
+        on.files={for file in value { casting.add_picture(file) }}
+      >
+        <Icon name={icons.image_plus}/>"Add pictures"
+      </uploads.FileButton>
+    </uploads.DropZone>
   </div>
 }
 
@@ -61,7 +77,10 @@ view LimitSlider() {
 view MemberCard(member: Member) {
   <li class="paper">
     <div class="pictures">
-      <Silhouette genes={member.genome}/>
+      match member.look {
+        :bred(genes) => <Silhouette genes={genes}/>
+        :traced(edge) => <Tracing edge={edge}/>
+      }
       if session.offer is some(offer) { <Overlay offer={offer.stamp} member={member.stamp}/> }
     </div>
     <div class="caption">
@@ -78,4 +97,12 @@ view MemberCard(member: Member) {
       <Icon name={icons.trash_2}/>
     </button>
   </li>
+}
+
+view Tracing(edge: Outline) {
+  bounds = edge.bounds() else return
+
+  <svg class="silhouette" viewBox={view_box(bounds)} aria-hidden="true">
+    <path d={edge.path()}/>
+  </svg>
 }

@@ -1,5 +1,6 @@
 import test_tabs { BrowserTab, css, open_tab, role }
 import ../helpers { offer_after }
+import ../rules/cast { Cast }
 
 with test_tabs
 
