@@ -4,8 +4,8 @@ import ./family { Family }
 
 pub const card_width = 120
 pub const card_height = 124
-const column_pitch = 160
-const row_pitch = 150
+const column_pitch = 200
+const row_pitch = 160
 
 // `centers` has the middle of each keeper's card, by its id.
 pub data Pedigree { width: Int, height: Int, centers: List<Point> }
@@ -16,7 +16,7 @@ pub fn Pedigree.of(family: Family) -> Pedigree {
     List.filled_by(generations, i => family.keepers.filter(keeper => keeper.generation == i + 1))
 
   // A young family gets a wide margin, or its few cards would be enlarged to fill the screen.
-  width = max(generations, 8) * column_pitch
+  width = max(generations, 6) * column_pitch
   height = max(columns.map(column => column.size).max() else 0, 3) * row_pitch
   var centers = List.filled(family.keepers.size, Point { x: 0, y: 0 })
   for across, column in columns {
@@ -47,6 +47,11 @@ pub fn Pedigree.link_path(self, parent: Int, child: Int) -> Text {
   (start, end) = (from.x + card_width / 2, to.x - card_width / 2)
   middle = (start + end) / 2
   "M{start} {from.y}C{middle} {from.y} {middle} {to.y} {end} {to.y}"
+}
+
+// Such a link passes behind other cards, so it's drawn faintly, or it would seem to join them.
+pub fn Pedigree.skips_generations(self, parent: Int, child: Int) -> Bool {
+  @centers[child].x - @centers[parent].x > column_pitch
 }
 
 // A keeper, and all that it descends from.

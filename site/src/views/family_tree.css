@@ -1,6 +1,9 @@
 .frame { height: max(calc(100dvh - 11.5rem), 20rem); border: 1px solid var(--border); border-radius: 1rem; overflow: hidden; }
 
-.descent { fill: none; stroke: #8a7c66; stroke-width: 2; }
+.tree { width: 100%; margin: auto; }
+
+.descent { fill: none; stroke: #d6c7a8; stroke-width: 3; }
+.descent.distant { stroke: #5d5446; stroke-width: 2; stroke-dasharray: 6 8; }
 .descent.traced { stroke: var(--primary); stroke-width: 5; }
 
 .kin { fill: var(--ink); cursor: pointer; }

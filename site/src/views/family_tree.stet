@@ -45,6 +45,7 @@ view Tree() {
       for parent in keeper.creature.parents {
         <path
           class="descent"
+          class.distant={@chart.skips_generations(parent, keeper.id)}
           class.traced={@traced.has(keeper.id)}
           d={@chart.link_path(parent, keeper.id)}
         />

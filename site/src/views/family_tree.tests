@@ -21,7 +21,7 @@ test "the tree shows a branch that was bred by pulling back" {
   tab.click(role(:tab, "Family"))
   expect tab.texts(css(".kin text")) == [first, stranger, child]
   expect tab.texts(css(".breeding text")) == [first, child]
-  expect tab.attribute(css(".descent"), "d") == "M620 150C640 150 640 225 660 225"
+  expect tab.attribute(css(".descent"), "d") == "M560 160C600 160 600 240 640 240"
   expect tab.attribute(css("[aria-label='{first}'] path"), "d") == drawing_of(offer_after(""))
   tab.hover(role(:button, child))
   expect tab.texts(css(".traced text")) == [first, child]
