@@ -32,11 +32,16 @@ h1, h2, h3 { margin: 0; font-family: var(--font-heading); }
 .masthead .tools { display: flex; align-items: center; gap: 0.25rem; margin-inline-start: auto; }
 
 .paper { background: var(--paper); color: var(--ink); fill: var(--ink); }
-.silhouette { display: block; width: 100%; height: 100%; min-height: 0; }
+.silhouette { display: block; width: 100%; height: 100%; min-height: 0; overflow: visible; }
 
 @media (width < 62rem) {
   .app > main { padding: 0.75rem; }
-  .masthead { padding-inline: 0.75rem; column-gap: 0.5rem; }
+  .masthead { padding-inline: 0.75rem; column-gap: 1.25rem; }
+}
+
+@media (width < 44rem) {
+  .masthead nav { order: 1; flex-basis: 100%; }
+  .masthead [role="tab"] { flex: 1; justify-content: center; }
 }
 
 .panel { display: grid; gap: 0.6rem; align-content: start; }

@@ -3,6 +3,20 @@
 .limit input { width: 100%; }
 .ends { display: flex; justify-content: space-between; gap: 1rem; }
 
+.picture-drop {
+  display: flex;
+  flex-flow: row wrap;
+  align-items: center;
+  justify-content: space-between;
+  gap: 0.75rem;
+  padding: 0.9rem 1.25rem;
+  border: 1px dashed var(--input);
+  border-radius: 0.8rem;
+}
+
+.picture-drop.dropping { border-color: var(--primary); background: var(--accent); }
+.picture-drop p { margin: 0; }
+
 .members {
   display: grid;
   grid-template-columns: repeat(auto-fill, minmax(min(19rem, 100%), 1fr));

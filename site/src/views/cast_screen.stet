@@ -19,25 +19,29 @@ pub view CastScreen() {
       </hgroup>
     </header>
     <LimitSlider/>
+    <PictureDrop/>
     if session.plan.cast.members.is_empty() {
       <p class="muted">"The cast is empty, so no shape is ruled out."</p>
     }
     <ul class="members" tabindex="-1">
       for member in session.plan.cast.members { <MemberCard member={member}/> }
     </ul>
-    <uploads.DropZone class="empty" on.files={for file in value { casting.add_picture(file) }}>
-      <p>
-        "Drop pictures of your own characters here, one to a picture, on a plain or transparent background. They stay on this device."
-      </p>
-      <uploads.FileButton
-        class="primary"
-        accept="image/png,image/jpeg,image/webp,image/gif"
-        on.files={for file in value { casting.add_picture(file) }}
-      >
-        <Icon name={icons.image_plus}/>"Add pictures"
-      </uploads.FileButton>
-    </uploads.DropZone>
   </div>
+}
+
+view PictureDrop() {
+  <uploads.DropZone class="picture-drop" on.files={for file in value { casting.add_picture(file) }}>
+    <p>
+      "Drop pictures of your own characters here, one to a picture, on a plain or transparent background. They stay on this device."
+    </p>
+    <uploads.FileButton
+      class="primary"
+      accept="image/png,image/jpeg,image/webp,image/gif"
+      on.files={for file in value { casting.add_picture(file) }}
+    >
+      <Icon name={icons.image_plus}/>"Add pictures"
+    </uploads.FileButton>
+  </uploads.DropZone>
 }
 
 view LimitSlider() {

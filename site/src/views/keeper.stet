@@ -42,7 +42,7 @@ pub view KeeperDialog(keeper: Keeper) {
       <button disabled={@is_in_cast} on.click={add_to_cast()}>
         if @is_in_cast { "In the cast" } else { "Add to the cast" }
       </button>
-      <DownloadMenu subject={:creature(keeper)} words="Save"/>
+      <DownloadMenu subject={:creature(copy keeper)} words="Save"/>
     </div>
     <div class="panel">
       <p>"Lock any of its parts to pass it to the creatures that you breed next."</p>

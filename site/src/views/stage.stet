@@ -66,9 +66,11 @@ view Specimen(creature: Creature, pointed_at: Part?) {
       aria-label="The silhouette of {creature.name}"
     >
       <path class="halo" d={path_of(@figure, parts: session.plan.locks.keys())}/>
+      // Clicking a part is a shortcut for its button in the list, which the keyboard can reach.
       for part in Part.all {
         <path
           class="part"
+          role="presentation"
           class.pointed-at={pointed_at == part}
           on.click={session.toggle_lock(part, creature.genome.gene(part))}
           data-part={part.name}
