@@ -12,3 +12,42 @@ test "every screen fits a phone" {
     expect not tab.overflows_horizontally(css("html"))
   }
 }
+
+test "a keeper that another tab takes back closes, and its successor doesn't pop open" {
+  (first, second) = (open_tab("/"), open_tab("/"))
+  play(first, "k")
+  second.click(css(".strip .tile"))
+  expect second.count(css("dialog")) == 1
+  first.click("Undo")
+  play(first, "dk")
+  expect second.count(css("dialog")) == 0
+}
+
+test "with the cast in the way of the locks, nothing is offered, and the page says why" {
+  set_time_limit(120s)
+  tab = open_tab("/")
+  for digit in 1..=8 { tab.press("{digit}") }
+  play(tab, "k")
+  tab.click(css(".strip .tile"))
+  tab.click("Add to the cast")
+  tab.click("Close")
+  expect tab.has_text(css(".stuck"), "All 150 shapes that were tried came too close to your cast.")
+  expect tab.count(css("#offer")) == 0
+}
+
+test "the fiftieth keeper completes the sheet" {
+  set_time_limit(120s)
+  tab = open_tab("/")
+  for _ in 0..49 { tab.press("right") }
+  expect not tab.is_visible("See your sheet")
+  tab.press("right")
+  tab.click("See your sheet")
+  expect tab.count(css(".contact-sheet .tile")) == 50 and tab.count(css(".vacancy")) == 0
+}
+
+test "clicking around at random breaks nothing" {
+  set_time_limit(120s)
+  tab = open_tab("/")
+  play(tab, "kdkk")
+  tab.run_random_steps(150)
+}

@@ -1,4 +1,6 @@
 // Where the artist is looking. None of this is saved.
+import ./session
+
 pub table Screen | label: Str {
   breed          | "Breed"
   sheet          | "Sheet"
@@ -15,5 +17,12 @@ pub fn inspect(id: Int?) { @inspected = id }
 
 pub fn go_to(next: Screen) {
   @screen = next
+  @inspected = none
+}
+
+// Another tab can undo a keeper while it's open here, and the next one to be kept reuses its id.
+task close_if_gone {
+  run while (@inspected else -1) >= session.plan.family.keepers.size
+
   @inspected = none
 }
