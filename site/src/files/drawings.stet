@@ -53,9 +53,9 @@ pub fn tree_svg(keepers: [Traced], chart: Pedigree, finish: Finish, seed: Str) -
   var links = List<Html>(), cards = List<Html>()
   for traced in keepers {
     for parent in traced.keeper.creature.parents {
-      links.push(
-        "<path d='{chart.link_path(parent, traced.keeper.id)}' fill='none' stroke='#aaa'/>"
-      )
+      path = chart.link_path(parent, traced.keeper.id)
+      dash = if chart.skips_generations(parent, traced.keeper.id) { "1 5" } else { "none" }
+      links.push("<path d='{path}' fill='none' stroke='#888' stroke-dasharray='{dash}'/>")
     }
 
     center = chart.centers[traced.keeper.id]
