@@ -50,6 +50,7 @@ pub fn Studio.resume(take plan: Plan, take outcome: Outcome) -> Studio {
 
 pub fn Studio.judge(edit self, verdict: Verdict) {
   claim identical(@plan.locks, old @plan.locks) and identical(@plan.cast, old @plan.cast)
+  claim if verdict == :discard { identical(@plan.family, old @plan.family) }
 
   creature = @outcome.offer else return
   var plan = Plan { ..@plan, verdicts: @plan.verdicts + 1 }
@@ -70,6 +71,7 @@ pub fn Studio.judge(edit self, verdict: Verdict) {
 
 pub fn Studio.lock(edit self, part: Part, gene: Gene) {
   claim @plan.locks.get(part) == gene
+  claim every other, held in old @plan.locks { other == part or @plan.locks.get(other) == held }
 
   var plan = @plan
   plan.locks[part] = gene
@@ -77,6 +79,8 @@ pub fn Studio.lock(edit self, part: Part, gene: Gene) {
 }
 
 pub fn Studio.unlock(edit self, parts: [Part]) {
+  claim every other, held in old @plan.locks { parts.has(other) or @plan.locks.get(other) == held }
+
   var plan = @plan
   plan.locks.retain((part, _) => not parts.has(part))
   self = Studio.resume(plan, @outcome)
@@ -96,6 +100,8 @@ pub fn Studio.pull_back(edit self, id: Int) {
 }
 
 pub fn Studio.start_new_line(edit self) {
+  claim identical(@plan.locks, old @plan.locks)
+
   var plan = Plan { ..@plan, misses: 0 }
   plan.family.start_new_line()
   self = Studio(plan)
@@ -105,9 +111,18 @@ pub fn Studio.set_on_sheet(edit self, id: Int, is_on_sheet: Bool) {
   @plan.family.set_on_sheet(id, is_on_sheet)
 }
 
-// A setting runs the same search again, so changing it and changing it back leaves no trace.
-pub fn Studio.set_cast(edit self, cast: Cast) { self = Studio(Plan { ..@plan, cast }) }
-pub fn Studio.set_drift(edit self, drift: Drift) { self = Studio(Plan { ..@plan, drift }) }
+// A setting runs the search again from its start, so it doesn't matter which were tried on the way.
+pub fn Studio.set_cast(edit self, cast: Cast) {
+  claim identical(@plan, Plan { ..old @plan, cast })
+
+  self = Studio(Plan { ..@plan, cast })
+}
+
+pub fn Studio.set_drift(edit self, drift: Drift) {
+  claim identical(@plan, Plan { ..old @plan, drift })
+
+  self = Studio(Plan { ..@plan, drift })
+}
 
 // The cast belongs to the game and not to a session, so it stays, and so does the drift.
 pub fn Studio.restart(edit self, seed: Str) {

@@ -36,6 +36,14 @@ test "the same seed and verdicts give the same creatures, and others don't" {
   expect play(edit session, "kdkkdkdk").all(creature => not first_run.has(creature))
 }
 
+// If this fails, a change has given every seed that people have written down a new meaning.
+test "a seed gives the creatures that it always has" {
+  var session = fresh("amber fox")
+  play(edit session, "kdkkdkkdk")
+  names = session.plan.family.keepers.map(keeper => keeper.creature.name)
+  expect names == ["Braezzling", "Jaelka", "Koduk", "Lothuk", "Snugu", "Traezus"]
+}
+
 test "saving, tidying the sheet and trying a setting don't change what comes next" {
   var plain = fresh("moth")
   play(edit plain, "kkdk")
