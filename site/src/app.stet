@@ -4,12 +4,12 @@ import widgets/tooltips
 import ./keyboard
 import ./navigation
 import ./session
-import ./views/masthead { Masthead }
+import ./views/breed { BreedScreen }
 import ./views/cast_screen { CastScreen }
 import ./views/family_tree { FamilyScreen }
 import ./views/keeper { KeeperDialog }
+import ./views/masthead { Masthead }
 import ./views/sheet { SheetScreen }
-import ./views/breed { BreedScreen }
 
 view Page() {
   <div class="app dark" on.keydown={keyboard.press(event)}>

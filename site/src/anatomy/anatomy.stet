@@ -4,12 +4,12 @@ import ../rules/genome { Gene, Genome, Part }
 import ../shape/figure { Figure, hip }
 import ./arms { ArmForm, grow_forelimbs }
 import ./back { BackForm, grow_back }
-import ./tail { TailForm, grow_tail }
 import ./body { BodyForm, grow_body }
 import ./head { HeadForm, grow_head }
 import ./horns { HornForm, grow_horns }
-import ./neck { NeckForm, grow_neck }
 import ./legs { LegForm, grow_hind_legs }
+import ./neck { NeckForm, grow_neck }
+import ./tail { TailForm, grow_tail }
 
 pub fn figure_of(genome: Genome) -> Figure {
   var sketch = Figure()

@@ -1,11 +1,11 @@
 // The screen where the artist spends most of her time.
+import ../navigation
 import ../rules/genome { Part }
 import ../session
-import ../navigation
 import ./lineage { DriftChoice, NearestInCast, Parents }
-import ./tile { KeeperTile }
 import ./parts { PartList }
 import ./stage { Stage }
+import ./tile { KeeperTile }
 
 const keepers_in_strip = 12
 
@@ -44,7 +44,7 @@ view Progress() {
     </div>
     if @count == 0 {
       <p class="muted">
-        "Go with your gut. Shapes that you keep gather here, and breed the next ones."
+        "Press ← to discard or → to keep. Keepers gather here, and breed the next shapes."
       </p>
     } else {
       <div class="strip">

@@ -15,7 +15,9 @@ pub view CastScreen() {
     <header>
       <hgroup>
         <h2>"Your game's cast"</h2>
-        <p>"New creatures steer clear of these shapes, at any size and facing either way."</p>
+        <p>
+          "New creatures steer clear of these shapes, at any size and facing either way. " "The cast starts with stand-ins, to replace with your own."
+        </p>
       </hgroup>
     </header>
     <LimitSlider/>

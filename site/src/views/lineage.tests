@@ -1,6 +1,6 @@
 import test_tabs { css, open_tab }
-import ../rules/cast { Cast }
 import ../helpers { model_after, offer_after, offered, play }
+import ../rules/cast { Cast }
 
 with test_tabs
 

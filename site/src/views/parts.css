@@ -29,3 +29,7 @@ button[aria-pressed="true"] { border-color: var(--lock); background: #c8461e30; 
 .words { display: grid; flex: 1; text-align: start; line-height: 1.25; }
 .words small { color: inherit; }
 .words b { color: var(--foreground); font-weight: 550; }
+
+@media (height < 46rem) {
+  .swatch { width: 2.2rem; height: 2.2rem; }
+}

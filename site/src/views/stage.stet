@@ -31,7 +31,7 @@ view Stuck() {
     if session.turned_away > 0 {
       <p>
         "All {session.turned_away} shapes that were tried came too close to your cast. "
-        "Raise the limit in the Cast tab, or give the breeding more room."
+        "Raise the limit in the Cast tab, unlock a part or start a new line."
       </p>
     } else {
       <p>"With these parts locked, nothing is left to vary."</p>
