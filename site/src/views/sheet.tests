@@ -61,3 +61,10 @@ test "a keeper joins the cast just once" {
   tab.click(role(:tab, "Cast"))
   expect tab.texts(css(".members h3"))[4..] == kept
 }
+
+test "a keeper's details show that keeper" {
+  tab = open_tab("/")
+  play(tab, "kdk")
+  tab.click(css(".strip .tile:first-child"))
+  expect tab.attribute(css(".portrait path"), "d") == drawing_of(offer_after("kd"))
+}
