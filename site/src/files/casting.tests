@@ -1,8 +1,40 @@
 import codec
-import test_tabs { becomes_true, css, open_tab, role }
-import ../helpers { offered, play }
+import json
+import test_tabs { BrowserTab, becomes_true, css, open_tab, role }
+import ../helpers { offer_after, offered, play }
+import ../rules/cast { Cast, Limit }
+import ../rules/studio { Snapshot }
+import ./sketches { Paint, Sketch }
 
 with test_tabs
+
+fn open_empty_cast() -> BrowserTab {
+  tab = open_tab("/")
+  tab.click(role(:tab, "Cast"))
+  for member in Cast.sample().members { tab.click("Remove {member.name}") }
+  tab
+}
+
+fn drop_picture(tab: BrowserTab, name: Str, png: [u8]) {
+  tab.click(role(:tab, "Cast"))
+  tab.add_file("{name}.png", "image/png", png)
+  tab.drop_files(css(".drop-zone"), ["{name}.png"])
+}
+
+fn add_member(tab: BrowserTab, name: Str, png: [u8]) {
+  drop_picture(tab, name, png)
+  expect becomes_true(10s, () => tab.texts(css(".members h3")).has(name))
+}
+
+fn saved_session(tab: BrowserTab) -> Snapshot {
+  json.decode<Snapshot>(tab.stored(:unsent, "session") else panic("the session was saved"))
+}
+
+// The page shows a likeness only for the creature on offer, so this asks the cast that it saved.
+fn is_like_newest(tab: BrowserTab, shape: Stamp, at_least: Limit) -> Bool {
+  newest = saved_session(tab).plan.cast.members.last() else panic("the cast has a member")
+  not Cast { members: [newest], limit: at_least }.allows(shape)
+}
 
 test "a picture of a creature rules that creature out, even at the loosest limit" {
   tab = open_tab("/")
@@ -38,4 +70,50 @@ test "a file that isn't a picture, or has nothing in it, is refused with a reaso
   expect becomes_true(3s, () => tab.is_visible("notes.png isn't a PNG, JPEG, WebP or GIF picture."))
   expect tab.has_text(css(".toasts"), "blank.gif has no clear shape.")
   expect tab.count(css(".members li")) == 4
+}
+
+test "a line drawing or a pale painting of a creature rules that creature out" {
+  set_time_limit(120s)
+  (paint, is_mirrored) = each(
+    (Paint.line_on_white, false),
+    (Paint.line_on_clear, false),
+    (Paint.line_on_white, true),
+    (Paint.cream_inside, false),
+    (Paint.white_belly, false),
+  )
+  braezzling = offer_after("")
+  sketch = Sketch.of_creature(braezzling)
+  tab = open_empty_cast()
+  add_member(tab, "Hero", (if is_mirrored { sketch.mirrored() } else { sketch }).png(paint))
+  expect tab.count(css(".members li")) == 1
+  expect not tab.texts(css(".members small"))[0].starts_with("Braezzling")
+  expect is_like_newest(tab, braezzling.stamp, 60)
+  tab.click(role(:tab, "Breed"))
+  successor = offered(tab)
+  expect braezzling.name == "Braezzling" and successor != "Braezzling" and successor != ""
+  tab.reload()
+  expect offered(tab) == successor
+}
+
+test "a line drawing of a creature with no gaps is nearly its double" {
+  tab = open_tab("/")
+  play(tab, "kkkk")
+  expect offered(tab) == "Girnyx"
+  girnyx = offer_after("kkkk")
+  add_member(tab, "Hero", Sketch.of_creature(girnyx).png(:line_on_white))
+  expect is_like_newest(tab, girnyx.stamp, 85)
+  tab.click(role(:tab, "Breed"))
+  expect offered(tab) != "Girnyx" and offered(tab) != ""
+}
+
+test "a picture of a creature with real gaps is still nearly its double" {
+  tab = open_tab("/")
+  play(tab, "kk")
+  tab.click(css(".strip .tile", text: "02 Brezra"))
+  tab.click("Save")
+  tab.click("Picture to paint over (PNG)")
+  expect becomes_true(10s, () => tab.downloads().size == 1)
+  tab.click("Close")
+  add_member(tab, "Hero", tab.downloads()[0].body)
+  expect is_like_newest(tab, offer_after("k").stamp, 85)
 }

@@ -1,0 +1,158 @@
+// Draws the pictures that an artist might add to her cast.
+import crc
+import math { pi }
+import ../anatomy/anatomy { figure_of }
+import ../rules/family { Creature }
+import ../shape/figure { Bounds, Point }
+import ../shape/outline { Outline }
+
+// Colors are 0xRRGGBBAA.
+const clear: u32 = 0x00000000
+const black: u32 = 0x000000ff
+const white: u32 = 0xffffffff
+const cream: u32 = 0xebe1d2ff
+const green: u32 = 0x2e8b3cff
+
+// The belly is all that's more than `rim_width` pixels inside the edge.
+pub table Paint | paper: u32 | line: u32 | rim: u32 | belly: u32 {
+  line_on_white | white | black | white | white
+  line_on_clear | clear | black | clear | clear
+  line_on_black | black | white | black | black
+  cream_inside  | white | black | cream | cream
+  white_belly   | white | green | green | white
+}
+
+const rim_width = 10
+const margin = 20
+
+// Strokes that are two pixels wide, on a square page.
+pub data Sketch { side: Size, strokes: List<List<(F64, F64)>> }
+
+pub fn Sketch.of_creature(creature: Creature, side: Size = 700) -> Sketch {
+  loops = Outline.of_figure(figure_of(creature.genome)).loops
+  Sketch.fitted(loops.map(points => points + [points[0]]), side)
+}
+
+pub fn Sketch.of_arc(degrees: Int, side: Size = 700) -> Sketch {
+  points = List.filled_by(degrees + 1, degree => {
+    angle = F64(degree) * pi / 180
+    Point { x: whole(10_000 * angle.cos()), y: whole(10_000 * angle.sin()) }
+  })
+
+  Sketch.fitted([points], side)
+}
+
+fn Sketch.fitted(strokes: [List<Point>], side: Size) -> Sketch {
+  bounds = Bounds.of_points(strokes.flat_map(points => points)) else panic("there's a stroke")
+  scale = F64(side - 2 * margin) / F64(max(bounds.width(), bounds.height()))
+  placed = strokes.map(points => points.map(point => {
+    (F64(margin) + F64(point.x - bounds.left) * scale, F64(margin) + F64(point.y - bounds.top) * scale)
+  }))
+
+  Sketch { side, strokes: placed }
+}
+
+pub fn Sketch.mirrored(self) -> Sketch {
+  Sketch { ..self, strokes: @strokes.map(points => points.map(((x, y)) => (F64(@side - 1) - x, y))) }
+}
+
+// A pixel is the line's strength there, plus one of these for what lies under the line.
+const strengths = 64
+const on_paper = 0
+const on_rim = 64
+const on_belly = 128
+
+pub fn Sketch.png(self, paint: Paint) -> List<u8> {
+  var palette = List<u8>(), alphas = List<u8>()
+  for under in [paint.paper, paint.rim, paint.belly] {
+    for strength in 0..strengths {
+      color = [24, 16, 8, 0].map(shift => {
+        (from, to) = (Int(u8.wrap(under >> shift)), Int(u8.wrap(paint.line >> shift)))
+        u8(from + (to - from) * strength / (strengths - 1))
+      })
+
+      palette.extend(color[..3])
+      alphas.push(color[3])
+    }
+  }
+
+  var header = List<u8>()
+  header.put_be32(u32(@side))
+  header.put_be32(u32(@side))
+  header.extend([8, 3, 0, 0, 0])
+  var file: List<u8> = [0x89, 'P', 'N', 'G', 13, 10, 26, 10]
+  add_chunk(edit file, "IHDR", header)
+  add_chunk(edit file, "PLTE", palette)
+  add_chunk(edit file, "tRNS", alphas)
+  add_chunk(edit file, "IDAT", stored_rows(@pixels(), @side))
+  add_chunk(edit file, "IEND", [])
+  file
+}
+
+fn Sketch.pixels(self) -> List<u8> {
+  segments = @strokes.flat_map(points => List.filled_by(points.size - 1, i => (points[i], points[i + 1])))
+  var pixels = List.filled(@side * @side, u8(on_paper))
+  for row in 0..@side {
+    crossings = segments
+      .filter(((from, to)) => (from.1 > F64(row)) != (to.1 > F64(row)))
+      .map(((from, to)) => whole(from.0 + (to.0 - from.0) * (F64(row) - from.1) / (to.1 - from.1)))
+      .sorted()
+    for i in 1..crossings.size by 2 {
+      pixels[row * @side + crossings[i - 1]..row * @side + crossings[i]].fill(u8(on_belly))
+    }
+  }
+
+  for (from, to) in segments {
+    for row in whole(min(from.1, to.1)) - rim_width..=whole(max(from.1, to.1)) + rim_width {
+      for column in whole(min(from.0, to.0)) - rim_width..=whole(max(from.0, to.0)) + rim_width {
+        distance = distance_to_segment(F64(column), F64(row), from, to)
+        if distance > F64(rim_width) { continue }
+        pixel = Int(pixels[row * @side + column])
+        strength = whole((1.5 - distance).clamp(0, 1) * F64(strengths - 1))
+        under = if pixel < on_rim { on_paper } else { on_rim }
+        pixels[row * @side + column] = u8(under + max(strength, pixel % strengths))
+      }
+    }
+  }
+
+  pixels
+}
+
+fn distance_to_segment(x: F64, y: F64, from: (F64, F64), to: (F64, F64)) -> F64 {
+  (run, rise) = (to.0 - from.0, to.1 - from.1)
+  along = (((x - from.0) * run + (y - from.1) * rise) / max(run * run + rise * rise, 0.01)).clamp(0, 1)
+  (across, down) = (x - from.0 - run * along, y - from.1 - rise * along)
+  (across * across + down * down).sqrt()
+}
+
+fn whole(number: F64) -> Int { number.round().to_int() else panic("it's finite") }
+
+fn add_chunk(edit file: List<u8>, kind: Str, body: [u8]) {
+  file.put_be32(u32(body.size))
+  file.extend(kind)
+  file.extend(body)
+  file.put_be32(crc.crc32(crc.crc32(0, kind), body))
+}
+
+// A zlib stream with no compression, and a block for each row.
+fn stored_rows(pixels: [u8], side: Size) -> List<u8> {
+  var stream: List<u8> = [0x78, 0x01], low = 1, high = 0
+  for row in 0..side {
+    var bytes: List<u8> = [0]
+    bytes.extend(pixels[row * side..(row + 1) * side])
+    stream.push(if row == side - 1 { 1 } else { 0 })
+    stream.put_le16(u16(bytes.size))
+    stream.put_le16(~u16(bytes.size))
+    stream.extend(bytes)
+    for byte in bytes {
+      low += byte
+      high += low
+    }
+
+    (low, high) = (low % 65521, high % 65521)
+  }
+
+  stream.put_be16(u16(high))
+  stream.put_be16(u16(low))
+  stream
+}
