@@ -117,3 +117,13 @@ test "a picture of a creature with real gaps is still nearly its double" {
   add_member(tab, "Hero", tab.downloads()[0].body)
   expect is_like_newest(tab, offer_after("k").stamp, 85)
 }
+
+// The sizes fall on both sides of `working_side`, since scaling a picture can break a thin line.
+test "any closed drawing rules out its solid shape, whatever its paint and size" {
+  set_time_limit(300s)
+  (paint, side) = (Paint.all[each(0..Paint.all.size)], each(300, 900, 2400))
+  sketch = Sketch.of_creature(offer_after("k".repeat(Int(paint) + side / 300)), side: side)
+  tab = open_tab("/")
+  add_member(tab, "Hero", sketch.png(paint))
+  expect is_like_newest(tab, sketch.solid(), 90)
+}

@@ -3,6 +3,8 @@ import crc
 import math { pi }
 import ../anatomy/anatomy { figure_of }
 import ../rules/family { Creature }
+import ../rules/likeness { Stamp }
+import ../shape/field { Field }
 import ../shape/figure { Bounds, Point }
 import ../shape/outline { Outline }
 
@@ -61,6 +63,13 @@ const strengths = 64
 const on_paper = 0
 const on_rim = 64
 const on_belly = 128
+
+// The solid shape within the first stroke, which is a creature's outer edge.
+pub fn Sketch.solid(self) -> Stamp {
+  pixels = Sketch { ..self, strokes: [@strokes[0]] }.pixels()
+  depths = pixels.map(pixel => F64(Int(pixel) - strengths / 2))
+  Stamp.of_field(Field { width: @side, height: @side, depths }) else panic("a stroke has ink")
+}
 
 pub fn Sketch.png(self, paint: Paint) -> List<u8> {
   var palette = List<u8>(), alphas = List<u8>()

@@ -15,7 +15,10 @@ pub type Limit = Int where strictest_limit <= it <= loosest_limit
 pub type Look = bred(Genome) | traced(Outline)
 pub Look is Json
 
-pub data Member { key id: Int, name: Text, stamp: Stamp, look: Look }
+// A picture can't say whether an area that its ink encloses is a white belly or a real gap, so it
+// has two readings: `stamp` is its ink alone, and `filled` has every such area filled in. A bred
+// member has only the first, and so may a picture in an older save.
+pub data Member { key id: Int, name: Text, stamp: Stamp, look: Look, filled: Stamp? = none }
 pub Member is Json
 
 pub data Cast { members: List<Member> = [], limit: Limit = 45, next_id: Int = 0 }
@@ -54,11 +57,18 @@ pub fn Cast.has(self, stamp: Stamp) -> Bool { @members.any(member => member.stam
 
 // A shape that's exactly at the limit counts as within it.
 pub fn Cast.allows(self, stamp: Stamp) -> Bool {
-  claim result == (every member in @members { likeness(stamp, member.stamp) < @limit })
+  claim result == (every member in @members {
+    likeness(stamp, member.stamp) < @limit
+      and (if member.filled is some(filled) { likeness(stamp, filled) < @limit })
+  })
 
   // However loose the limit is, a member's double is refused, whichever way it faces.
   claim every member in @members {
     if stamp == member.stamp or stamp == member.stamp.mirrored() { not result }
+  }
+
+  claim every member in @members {
+    if member.filled is some(filled) and (stamp == filled or stamp == filled.mirrored()) { not result }
   }
 
   @members.all(member => likeness(stamp, member.stamp) < @limit)
