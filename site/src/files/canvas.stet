@@ -18,10 +18,11 @@ pub fn png_of(svg: Html) -> List<u8> {
   (await png.array_buffer()).list()
 }
 
-// Decodes a picture, and scales it so that its longer side is `side` pixels.
-pub fn picture_of(bytes: [u8], side: Size) -> Picture {
+// Decodes a picture, and scales it so that its longer side is from `least` to `most` pixels.
+pub fn picture_of(bytes: [u8], least: Size, most: Size) -> Picture {
   bitmap = await window.create_image_bitmap(Blob([Uint8Array(bytes)]))
   longer = max(bitmap.width, bitmap.height)
+  side = Int(longer).clamp(least, most)
   (width, height) = (max(bitmap.width * side / longer, 1), max(bitmap.height * side / longer, 1))
   pen = OffscreenCanvas(width, height).get_context("2d") else panic("a new canvas has a 2D context")
   pen.draw_image(bitmap, 0, 0, width, height)

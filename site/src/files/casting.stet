@@ -2,11 +2,16 @@
 import widgets/toasts
 import ../rules/likeness { Stamp }
 import ../session
+import ../shape/field { Field }
 import ../shape/outline { Outline }
 import ./canvas { picture_of }
 
 const working_side = 512
 const ticks_per_pixel = 10
+
+// Scaling can break a thin line, so a picture is filled in at its own size. Some browsers have no
+// canvas that's larger than this.
+const largest_side = 4096
 
 // An outline with more corners than this is of a busy scene, and not of one character.
 const most_corners = 5000
@@ -21,20 +26,32 @@ pub action add_picture(file: File) {
   queue if running
 
   file_name = Files.name(file)
-  (stamp, edge) = await read_shape(file) catch refusal {
+  (stamp, filled, edge) = await read_shape(file) catch refusal {
     return toasts.show("{file_name} {refusal.words}", kind: :error)
   }
 
-  session.change_cast(it => it.add(file_name.cut_last('.').0, stamp, :traced(edge)))
+  session.change_cast(it => it.add(file_name.cut_last('.').0, stamp, :traced(edge), filled: filled))
 }
 
-fn read_shape(file: File) -> (Stamp, Outline) {
+fn read_shape(file: File) -> (Stamp, Stamp, Outline) {
   bytes = await Files.read_bytes(file) else fail Refusal.unreadable
-  picture = await picture_of(bytes, working_side) catch _ { fail Refusal.unreadable }
-  field = picture.silhouette()
+  field = await silhouette_of(bytes, working_side, working_side)
   stamp = Stamp.of_field(field) else fail Refusal.no_shape
   edge = Outline.of_field(field, ticks_per_pixel)
   if not (0 < edge.loops.sum(points => points.size) <= most_corners) { fail Refusal.no_shape }
+
+  var full_size = await silhouette_of(bytes, 1, largest_side)
+  filled = if full_size.fill_enclosed() {
+    Stamp.of_field(full_size) else panic("it has ink")
+  } else {
+    stamp
+  }
+
   if session.plan.cast.has(stamp) { fail Refusal.duplicate }
-  (stamp, edge)
+  (stamp, filled, edge)
+}
+
+fn silhouette_of(bytes: [u8], least: Size, most: Size) -> Field {
+  picture = await picture_of(bytes, least, most) catch _ { fail Refusal.unreadable }
+  picture.silhouette()
 }

@@ -125,5 +125,5 @@ test "any closed drawing rules out its solid shape, whatever its paint and size"
   sketch = Sketch.of_creature(offer_after("k".repeat(Int(paint) + side / 300)), side: side)
   tab = open_tab("/")
   add_member(tab, "Hero", sketch.png(paint))
-  expect is_like_newest(tab, sketch.solid(), 90)
+  expect is_like_newest(tab, sketch.solid(paint), 90)
 }

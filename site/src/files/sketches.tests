@@ -64,10 +64,12 @@ const on_paper = 0
 const on_rim = 64
 const on_belly = 128
 
-// The solid shape within the first stroke, which is a creature's outer edge.
-pub fn Sketch.solid(self) -> Stamp {
+// The solid shape within the first stroke, which is a creature's outer edge. A line's soft
+// fringe is ink from half of its strength on clear paper, and from a fifth on any other.
+pub fn Sketch.solid(self, paint: Paint) -> Stamp {
+  faint = if paint.paper == clear { strengths / 2 } else { strengths / 5 }
   pixels = Sketch { ..self, strokes: [@strokes[0]] }.pixels()
-  depths = pixels.map(pixel => F64(Int(pixel) - strengths / 2))
+  depths = pixels.map(pixel => F64(Int(pixel) - faint))
   Stamp.of_field(Field { width: @side, height: @side, depths }) else panic("a stroke has ink")
 }
 

@@ -4,7 +4,7 @@ import ../anatomy/posture { settled }
 import ../shape/outline { Outline }
 import ./breeding { stamp_of }
 import ./genome { Gene, Genome }
-import ./likeness { Stamp, likeness }
+import ./likeness { Percent, Stamp, likeness }
 
 // Two creatures that are picked at random are about 30% alike.
 pub const strictest_limit = 25
@@ -20,6 +20,18 @@ pub Look is Json
 // member has only the first, and so may a picture in an older save.
 pub data Member { key id: Int, name: Text, stamp: Stamp, look: Look, filled: Stamp? = none }
 pub Member is Json
+
+// The reading that's more like this shape. On a tie, that's the ink alone.
+pub fn Member.closest_reading(self, shape: Stamp) -> Stamp {
+  if @filled is some(filled) and likeness(shape, filled) > likeness(shape, @stamp) { return filled }
+  @stamp
+}
+
+pub fn Member.likeness_to(self, shape: Stamp) -> Percent {
+  claim result == max(likeness(shape, @stamp), likeness(shape, @filled else @stamp))
+
+  likeness(shape, @closest_reading(shape))
+}
 
 pub data Cast { members: List<Member> = [], limit: Limit = 45, next_id: Int = 0 }
 pub Cast is Json
@@ -46,8 +58,8 @@ fn stock_genome(forms: [Int; 8]) -> Genome {
   settled(stock, Map())
 }
 
-pub fn Cast.add(edit self, name: Str, stamp: Stamp, look: Look) {
-  @members.push(Member { id: @next_id, name, stamp, look })
+pub fn Cast.add(edit self, name: Str, stamp: Stamp, look: Look, filled: Stamp? = none) {
+  @members.push(Member { id: @next_id, name, stamp, look, filled })
   @next_id += 1
 }
 
@@ -68,12 +80,20 @@ pub fn Cast.allows(self, stamp: Stamp) -> Bool {
   }
 
   claim every member in @members {
-    if member.filled is some(filled) and (stamp == filled or stamp == filled.mirrored()) { not result }
+    if member.filled is some(filled) and (stamp == filled or stamp == filled.mirrored()) {
+      not result
+    }
   }
 
-  @members.all(member => likeness(stamp, member.stamp) < @limit)
+  @members.all(member => member.likeness_to(stamp) < @limit)
 }
 
 pub fn Cast.nearest(self, stamp: Stamp) -> Member? {
-  @members.max_by(member => likeness(stamp, member.stamp))
+  claim (result is none) == @members.is_empty()
+  claim if result is some(nearest) {
+    @members.has(nearest)
+      and (every member in @members { member.likeness_to(stamp) <= nearest.likeness_to(stamp) })
+  }
+
+  @members.max_by(member => member.likeness_to(stamp))
 }

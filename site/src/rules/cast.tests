@@ -37,3 +37,24 @@ test "a member with new horns is still too like itself" {
   disguised.set(:horns, Gene { form: 45 })
   expect not Cast.sample().allows(stamp_of(disguised))
 }
+
+fn picture_with(ink: Int, filled: Int) -> Member {
+  look = Look.traced(Outline { width: 0, height: 0, loops: [] })
+  Member { id: 99, name: "picture", stamp: stripes(ink), look, filled: stripes(filled) }
+}
+
+test "a picture counts by its closer reading, and by its ink alone on a tie" {
+  (shape, reading, percent) = each((5, 4, 80), (12, 16, 75), (8, 4, 50))
+  member = picture_with(4, 16)
+  expect member.closest_reading(stripes(shape)) == stripes(reading)
+  expect member.likeness_to(stripes(shape)) == percent
+  expect not Cast { members: [member], limit: percent }.allows(stripes(shape))
+  expect Cast { members: [member], limit: percent + 1 }.allows(stripes(shape))
+}
+
+test "either reading can make a picture the nearest member" {
+  var troupe = cast_of([3, 10], 90)
+  troupe.members.push(picture_with(4, 16))
+  expect [3, 4, 12, 13].filter_map(count => troupe.nearest(stripes(count))?.name)
+    == ["3", "picture", "10", "picture"]
+}

@@ -6,6 +6,7 @@ import ./figure { Bone, Bounds, Figure, Point, thinnest }
 pub data Field { width: Size, height: Size, depths: List<F64> }
 
 const far_outside = -1000.0
+const far_inside = 1000.0
 
 pub fn Field.blank(width: Size, height: Size) -> Field {
   Field { width, height, depths: List.filled(width * height, far_outside) }
@@ -20,6 +21,45 @@ pub fn Field.depth(self, column: Int, row: Int) -> F64 {
 }
 
 pub fn Field.is_ink(self, column: Int, row: Int) -> Bool { @depth(column, row) > 0 }
+
+// Inks every area that the ink wholly encloses, and returns whether there was one.
+pub fn Field.fill_enclosed(edit self) -> Bool {
+  var has_filled = false
+  for sample, is_open in @open_samples() {
+    if is_open or @depths[sample] > 0 { continue }
+    @depths[sample] = far_inside
+    has_filled = true
+  }
+
+  has_filled
+}
+
+// Whether each sample can be reached from the border without crossing ink. No step is diagonal,
+// or it would slip through a thin, slanting line.
+fn Field.open_samples(self) -> List<Bool> {
+  var is_open = List.filled(@depths.size, false), starts = List<Int>()
+  for column in 0..@width { starts.extend([column, (@height - 1) * @width + column]) }
+  for row in 0..@height { starts.extend([row * @width, (row + 1) * @width - 1]) }
+
+  // A picture has millions of samples, so each turn opens a whole run of them along a row.
+  while starts.pop() is some(start) {
+    if is_open[start] or @depths[start] > 0 { continue }
+    row_start = start - start % @width
+    var first = start, end = start + 1
+    while first > row_start and @depths[first - 1] <= 0 { first -= 1 }
+    while end < row_start + @width and @depths[end] <= 0 { end += 1 }
+    is_open[first..end].fill(true)
+    for step in [-@width, @width] {
+      if not (0 <= start + step < @depths.size) { continue }
+      for next in first + step..end + step {
+        if @depths[next] > 0 { continue }
+        if next == first + step or @depths[next - 1] > 0 { starts.push(next) }
+      }
+    }
+  }
+
+  is_open
+}
 
 // Samples a figure every `step` ticks.
 pub fn Field.of_figure(figure: Figure, step: Int) -> Field {

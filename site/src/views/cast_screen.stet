@@ -3,7 +3,6 @@ import icons { Icon }
 import uploads
 import ../files/casting
 import ../rules/cast { Limit, Member, loosest_limit, strictest_limit }
-import ../rules/likeness { likeness }
 import ../session
 import ../shape/outline { Outline }
 import ../shape/paths { view_box }
@@ -87,12 +86,14 @@ view MemberCard(member: Member) {
         :bred(genes) => <Silhouette genes={genes}/>
         :traced(edge) => <Tracing edge={edge}/>
       }
-      if session.offer is some(offer) { <Overlay offer={offer.stamp} member={member.stamp}/> }
+      if session.offer is some(offer) {
+        <Overlay offer={offer.stamp} member={member.closest_reading(offer.stamp)}/>
+      }
     </div>
     <div class="caption">
       <h3>{member.name}</h3>
       if session.offer is some(offer) {
-        <small>"{offer.name} is {likeness(offer.stamp, member.stamp)}% alike"</small>
+        <small>"{offer.name} is {member.likeness_to(offer.stamp)}% alike"</small>
       }
     </div>
     <button

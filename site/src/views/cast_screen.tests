@@ -1,6 +1,7 @@
 import test_tabs { BrowserTab, css, open_tab, role }
 import ../helpers { offer_after }
 import ../rules/cast { Cast }
+import ../rules/likeness { likeness }
 
 with test_tabs
 

@@ -1,7 +1,6 @@
 // Where the creature on offer came from, and what it was steered away from.
 import ../rules/breeding { Drift }
 import ../rules/family { Creature }
-import ../rules/likeness { likeness }
 import ../session
 import ./overlay { Overlay }
 import ./tile { KeeperTile }
@@ -59,9 +58,11 @@ pub view NearestInCast(offer: Creature) {
   <section class="panel">
     <h2>"Nearest in your cast"</h2>
     <div class="nearest">
-      <div class="paper"><Overlay offer={offer.stamp} member={member.stamp}/></div>
+      <div class="paper">
+        <Overlay offer={offer.stamp} member={member.closest_reading(offer.stamp)}/>
+      </div>
       <div>
-        <b>"{likeness(offer.stamp, member.stamp)}%"</b>
+        <b>"{member.likeness_to(offer.stamp)}%"</b>
         <p>"like {member.name}, under your limit of {session.plan.cast.limit}%"</p>
       </div>
     </div>

@@ -1,6 +1,7 @@
 import test_tabs { css, open_tab }
 import ../helpers { model_after, offer_after, offered, play }
 import ../rules/cast { Cast }
+import ../rules/likeness { likeness }
 
 with test_tabs
 
