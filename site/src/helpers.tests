@@ -1,4 +1,4 @@
-import test_tabs { BrowserTab, css }
+import test_tabs { BrowserTab, becomes_true, css, open_tab, role }
 import ./anatomy/anatomy { figure_of }
 import ./rules/cast { Cast }
 import ./rules/family { Creature }
@@ -34,3 +34,21 @@ pub fn offer_after(verdicts: Str) -> Creature {
 }
 
 pub fn drawing_of(creature: Creature) -> Text { path_of(figure_of(creature.genome)) }
+
+pub fn open_empty_cast() -> BrowserTab {
+  tab = open_tab("/")
+  tab.click(role(:tab, "Cast"))
+  for member in Cast.sample().members { tab.click("Remove {member.name}") }
+  tab
+}
+
+pub fn drop_picture(tab: BrowserTab, name: Str, png: [u8]) {
+  tab.click(role(:tab, "Cast"))
+  tab.add_file("{name}.png", "image/png", png)
+  tab.drop_files(css(".drop-zone"), ["{name}.png"])
+}
+
+pub fn add_member(tab: BrowserTab, name: Str, png: [u8]) {
+  drop_picture(tab, name, png)
+  expect becomes_true(10s, () => tab.texts(css(".members h3")).has(name))
+}

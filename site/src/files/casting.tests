@@ -1,30 +1,12 @@
 import codec
 import json
 import test_tabs { BrowserTab, becomes_true, css, open_tab, role }
-import ../helpers { offer_after, offered, play }
+import ../helpers { add_member, drop_picture, offer_after, offered, open_empty_cast, play }
 import ../rules/cast { Cast, Limit }
 import ../rules/studio { Snapshot }
 import ./sketches { Paint, Sketch }
 
 with test_tabs
-
-fn open_empty_cast() -> BrowserTab {
-  tab = open_tab("/")
-  tab.click(role(:tab, "Cast"))
-  for member in Cast.sample().members { tab.click("Remove {member.name}") }
-  tab
-}
-
-fn drop_picture(tab: BrowserTab, name: Str, png: [u8]) {
-  tab.click(role(:tab, "Cast"))
-  tab.add_file("{name}.png", "image/png", png)
-  tab.drop_files(css(".drop-zone"), ["{name}.png"])
-}
-
-fn add_member(tab: BrowserTab, name: Str, png: [u8]) {
-  drop_picture(tab, name, png)
-  expect becomes_true(10s, () => tab.texts(css(".members h3")).has(name))
-}
 
 fn saved_session(tab: BrowserTab) -> Snapshot {
   json.decode<Snapshot>(tab.stored(:unsent, "session") else panic("the session was saved"))
@@ -126,4 +108,38 @@ test "any closed drawing rules out its solid shape, whatever its paint and size"
   tab = open_tab("/")
   add_member(tab, "Hero", sketch.png(paint))
   expect is_like_newest(tab, sketch.solid(paint), 90)
+}
+
+// A thin circle's ink falls off the grid, so only filling tells these two apart.
+test "an outline that's been closed is a new picture, and neither can be added twice" {
+  set_time_limit(120s)
+  tab = open_empty_cast()
+  for degrees in [270, 360] {
+    png = Sketch.of_arc(degrees).png(:line_on_white)
+    add_member(tab, "Arc {degrees}", png)
+    drop_picture(tab, "Copy {degrees}", png)
+    expect becomes_true(3s, () => tab.is_visible("Copy {degrees}.png is in the cast already."))
+  }
+
+  expect tab.texts(css(".members h3")) == ["Arc 270", "Arc 360"]
+}
+
+test "a picture in an older save keeps its one reading until it's removed and added again" {
+  set_time_limit(120s)
+  png = Sketch.of_creature(offer_after("")).png(:line_on_white)
+  tab = open_empty_cast()
+  add_member(tab, "Hero", png)
+  var older = saved_session(tab)
+  older.plan.cast.members[0].filled = none
+  older.outcome.offer = offer_after("")
+  expect not json.encode(older).contains("filled")
+  tab.store(:unsent, "session", json.encode(older))
+  tab.reload()
+
+  drop_picture(tab, "Hero", png)
+  expect becomes_true(3s, () => tab.is_visible("Hero.png is in the cast already."))
+  expect tab.texts(css(".members small")) == ["Braezzling is 3% alike"]
+  tab.click("Remove Hero")
+  add_member(tab, "Hero", png)
+  expect is_like_newest(tab, offer_after("").stamp, 60)
 }

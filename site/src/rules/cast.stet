@@ -67,6 +67,15 @@ pub fn Cast.remove(edit self, id: Int) { @members.retain(member => member.id != 
 
 pub fn Cast.has(self, stamp: Stamp) -> Bool { @members.any(member => member.stamp == stamp) }
 
+// Thin outlines can sample alike and enclose different shapes, so both readings have to match. A
+// picture that was saved with only one is known by its tracing.
+pub fn Cast.has_picture(self, stamp: Stamp, filled: Stamp, edge: Outline) -> Bool {
+  @members.any(member => member.stamp == stamp and match member.filled {
+    some(known) => known == filled
+    none => filled == stamp or member.look == :traced(edge)
+  })
+}
+
 // A shape that's exactly at the limit counts as within it.
 pub fn Cast.allows(self, stamp: Stamp) -> Bool {
   claim result == (every member in @members {
