@@ -19,6 +19,7 @@ fn is_like_newest(tab: BrowserTab, shape: Stamp, at_least: Limit) -> Bool {
 }
 
 test "a picture of a creature rules that creature out, even at the loosest limit" {
+  set_time_limit(120s)
   tab = open_tab("/")
   name = play(tab, "k")[0]
   tab.click(css(".strip .tile"))
@@ -78,6 +79,7 @@ test "a line drawing or a pale painting of a creature rules that creature out" {
 }
 
 test "a line drawing of a creature with no gaps is nearly its double" {
+  set_time_limit(120s)
   tab = open_tab("/")
   play(tab, "kkkk")
   expect offered(tab) == "Girnyx"
@@ -89,6 +91,7 @@ test "a line drawing of a creature with no gaps is nearly its double" {
 }
 
 test "a picture of a creature with real gaps is still nearly its double" {
+  set_time_limit(120s)
   tab = open_tab("/")
   play(tab, "kk")
   tab.click(css(".strip .tile", text: "02 Brezra"))

@@ -33,7 +33,8 @@ pub view CastScreen() {
 view PictureDrop() {
   <uploads.DropZone class="picture-drop" on.files={for file in value { casting.add_picture(file) }}>
     <p>
-      "Drop pictures of your own characters here, one to a picture, on a plain or transparent background. They stay on this device."
+      "Drop pictures of your own characters here, one to a picture, on a plain or transparent background. "
+      "Give each a closed outline and no shadow. They stay on this device."
     </p>
     <uploads.FileButton
       class="primary"

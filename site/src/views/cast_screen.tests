@@ -40,3 +40,8 @@ test "members can be removed until there are none" {
   for name in ["Dire wolf", "Mammoth", "Mantis"] { tab.click("Remove {name}") }
   expect tab.is_visible("The cast is empty, so no shape is ruled out.")
 }
+
+test "the screen asks for pictures that can be filled in" {
+  expect open_cast()
+    .has_text(css(".picture-drop"), "background. Give each a closed outline and no shadow.")
+}
