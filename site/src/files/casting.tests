@@ -146,3 +146,13 @@ test "a picture in an older save keeps its one reading until it's removed and ad
   add_member(tab, "Hero", png)
   expect is_like_newest(tab, offer_after("").stamp, 60)
 }
+
+test "broken outlines that all fall off the grid aren't copies of each other" {
+  set_time_limit(120s)
+  tab = open_empty_cast()
+  for degrees in [270, 315, 359] {
+    add_member(tab, "Arc {degrees}", Sketch.of_arc(degrees).png(:line_on_white))
+  }
+
+  expect tab.texts(css(".members small")) == ["Braezzling is 0% alike"; 3]
+}
