@@ -47,7 +47,7 @@ fn read_shape(file: File) -> (Stamp, Stamp, Outline) {
     stamp
   }
 
-  if session.plan.cast.has_picture(stamp, filled, edge) { fail Refusal.duplicate }
+  if session.plan.cast.has_picture(stamp, filled, :traced(edge)) { fail Refusal.duplicate }
   (stamp, filled, edge)
 }
 

@@ -17,11 +17,11 @@ const green: u32 = 0x2e8b3cff
 
 // The belly is all that's more than `rim_width` pixels inside the edge.
 pub table Paint | paper: u32 | line: u32 | rim: u32 | belly: u32 {
-  line_on_white | white | black | white | white
-  line_on_clear | clear | black | clear | clear
-  line_on_black | black | white | black | black
-  cream_inside  | white | black | cream | cream
-  white_belly   | white | green | green | white
+  line_on_white | white      | black     | white    | white
+  line_on_clear | clear      | black     | clear    | clear
+  line_on_black | black      | white     | black    | black
+  cream_inside  | white      | black     | cream    | cream
+  white_belly   | white      | green     | green    | white
 }
 
 const rim_width = 10
@@ -48,14 +48,20 @@ fn Sketch.fitted(strokes: [List<Point>], side: Size) -> Sketch {
   bounds = Bounds.of_points(strokes.flat_map(points => points)) else panic("there's a stroke")
   scale = F64(side - 2 * margin) / F64(max(bounds.width(), bounds.height()))
   placed = strokes.map(points => points.map(point => {
-    (F64(margin) + F64(point.x - bounds.left) * scale, F64(margin) + F64(point.y - bounds.top) * scale)
+    (
+      F64(margin) + F64(point.x - bounds.left) * scale,
+      F64(margin) + F64(point.y - bounds.top) * scale,
+    )
   }))
 
   Sketch { side, strokes: placed }
 }
 
 pub fn Sketch.mirrored(self) -> Sketch {
-  Sketch { ..self, strokes: @strokes.map(points => points.map(((x, y)) => (F64(@side - 1) - x, y))) }
+  Sketch {
+    ..self,
+    strokes: @strokes.map(points => points.map(((x, y)) => (F64(@side - 1) - x, y))),
+  }
 }
 
 // A pixel is the line's strength there, plus one of these for what lies under the line.
@@ -101,7 +107,8 @@ pub fn Sketch.png(self, paint: Paint) -> List<u8> {
 }
 
 fn Sketch.pixels(self) -> List<u8> {
-  segments = @strokes.flat_map(points => List.filled_by(points.size - 1, i => (points[i], points[i + 1])))
+  segments =
+    @strokes.flat_map(points => List.filled_by(points.size - 1, i => (points[i], points[i + 1])))
   var pixels = List.filled(@side * @side, u8(on_paper))
   for row in 0..@side {
     crossings = segments
@@ -131,7 +138,8 @@ fn Sketch.pixels(self) -> List<u8> {
 
 fn distance_to_segment(x: F64, y: F64, from: (F64, F64), to: (F64, F64)) -> F64 {
   (run, rise) = (to.0 - from.0, to.1 - from.1)
-  along = (((x - from.0) * run + (y - from.1) * rise) / max(run * run + rise * rise, 0.01)).clamp(0, 1)
+  along =
+    (((x - from.0) * run + (y - from.1) * rise) / max(run * run + rise * rise, 0.01)).clamp(0, 1)
   (across, down) = (x - from.0 - run * along, y - from.1 - rise * along)
   (across * across + down * down).sqrt()
 }

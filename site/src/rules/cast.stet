@@ -69,11 +69,18 @@ pub fn Cast.has(self, stamp: Stamp) -> Bool { @members.any(member => member.stam
 
 // Thin outlines can sample alike and enclose different shapes, so both readings have to match. A
 // picture that was saved with only one is known by its tracing.
-pub fn Cast.has_picture(self, stamp: Stamp, filled: Stamp, edge: Outline) -> Bool {
-  @members.any(member => member.stamp == stamp and match member.filled {
-    some(known) => known == filled
-    none => filled == stamp or member.look == :traced(edge)
-  })
+pub fn Cast.has_picture(self, stamp: Stamp, filled: Stamp, look: Look) -> Bool {
+  // A blank reading says nothing about a picture, so it can't make that a copy of another.
+  claim if result and filled.is_blank() {
+    any member in @members { member.look == look }
+  }
+
+  @members.any(
+    member => member.stamp == stamp and match member.filled {
+      some(known) => known == filled
+      none => filled == stamp or member.look == look
+    }
+  )
 }
 
 // A shape that's exactly at the limit counts as within it.

@@ -56,6 +56,9 @@ pub fn Stamp.is_ink(self, column: Int, row: Int) -> Bool {
   (@words[2 * row + column / cells_per_word] >> (column % cells_per_word)) & 1 == 1
 }
 
+// All of a thin outline can fall off the grid.
+pub fn Stamp.is_blank(self) -> Bool { @words.all(word => word == 0) }
+
 pub fn Stamp.mirrored(self) -> Stamp {
   var mirror = Stamp { words: [0; 128] }
   for i in 0..@words.size { mirror.words[i] = @words[i ^ 1].reverse_bits() }
