@@ -75,12 +75,14 @@ pub fn Cast.has_picture(self, stamp: Stamp, filled: Stamp, look: Look) -> Bool {
     any member in @members { member.look == look }
   }
 
-  @members.any(
-    member => member.stamp == stamp and match member.filled {
-      some(known) => known == filled
-      none => filled == stamp or member.look == look
+  @members.any(member => {
+    reads_alike = member.stamp == stamp and (member.filled else member.stamp) == filled
+    if member.look == look {
+      reads_alike or member.filled is none
+    } else {
+      reads_alike and not filled.is_blank()
     }
-  )
+  })
 }
 
 // A shape that's exactly at the limit counts as within it.
