@@ -1,9 +1,10 @@
+import json
 import test_tabs { BrowserTab, becomes_true, css, open_tab, role }
 import ./anatomy/anatomy { figure_of }
 import ./rules/cast { Cast }
 import ./rules/family { Creature }
 import ./rules/search { Plan }
-import ./rules/studio { Studio }
+import ./rules/studio { Snapshot, Studio }
 import ./shape/paths { path_of }
 
 pub fn offered(tab: BrowserTab) -> Text { tab.texts(css("#offer-name")).join("") }
@@ -31,6 +32,10 @@ pub fn model_after(verdicts: Str) -> Studio {
 
 pub fn offer_after(verdicts: Str) -> Creature {
   model_after(verdicts).outcome.offer else panic("there's an offer")
+}
+
+pub fn saved_session(tab: BrowserTab) -> Snapshot {
+  json.decode<Snapshot>(tab.stored(:unsent, "session") else panic("the session was saved"))
 }
 
 pub fn drawing_of(creature: Creature) -> Text { path_of(figure_of(creature.genome)) }

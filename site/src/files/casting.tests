@@ -1,16 +1,13 @@
 import codec
 import json
 import test_tabs { BrowserTab, becomes_true, css, open_tab, role }
-import ../helpers { add_member, drop_picture, offer_after, offered, open_empty_cast, play }
+import ../helpers {
+  add_member, drop_picture, offer_after, offered, open_empty_cast, play, saved_session,
+}
 import ../rules/cast { Cast, Limit }
-import ../rules/studio { Snapshot }
 import ./sketches { Paint, Sketch }
 
 with test_tabs
-
-fn saved_session(tab: BrowserTab) -> Snapshot {
-  json.decode<Snapshot>(tab.stored(:unsent, "session") else panic("the session was saved"))
-}
 
 // The page shows a likeness only for the creature on offer, so this asks the cast that it saved.
 fn is_like_newest(tab: BrowserTab, shape: Stamp, at_least: Limit) -> Bool {
