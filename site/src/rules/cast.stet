@@ -4,7 +4,7 @@ import ../anatomy/posture { settled }
 import ../shape/outline { Outline }
 import ./breeding { stamp_of }
 import ./genome { Gene, Genome }
-import ./likeness { Percent, Stamp, likeness }
+import ./likeness { Percent, Stamp, is_near_copy, likeness }
 
 // Two creatures that are picked at random are about 30% alike.
 pub const strictest_limit = 25
@@ -100,6 +100,13 @@ pub fn Cast.allows(self, stamp: Stamp) -> Bool {
   claim every member in @members {
     if member.filled is some(filled) and (stamp == filled or stamp == filled.mirrored()) {
       not result
+    }
+  }
+
+  // Nor can a small change, such as a new pair of horns, get a member past it.
+  claim every member in @members {
+    every reading in [member.stamp, member.filled else member.stamp] {
+      if is_near_copy(stamp, reading) or is_near_copy(stamp, reading.mirrored()) { not result }
     }
   }
 

@@ -3,7 +3,7 @@ import json { Json }
 import ./breeding { Drift, stamp_of }
 import ./cast { Cast }
 import ./genome { Gene, Part }
-import ./likeness { likeness, overlap }
+import ./likeness { likeness, percent_shared }
 import ./search { Outcome, Plan, find_offer }
 
 pub type Verdict = keep | discard
@@ -33,8 +33,8 @@ pub proof fn offers_keep_the_rules(studio: Studio) {
   claim if studio.outcome.offer is some(offer) {
     every member in studio.plan.cast.members {
       if member.filled is some(filled) {
-        overlap(stamp_of(offer.genome), filled) < studio.plan.cast.limit
-          and overlap(stamp_of(offer.genome), filled.mirrored()) < studio.plan.cast.limit
+        percent_shared(stamp_of(offer.genome), filled) < studio.plan.cast.limit
+          and percent_shared(stamp_of(offer.genome), filled.mirrored()) < studio.plan.cast.limit
       }
     }
   }
