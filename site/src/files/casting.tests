@@ -4,15 +4,17 @@ import test_tabs { BrowserTab, becomes_true, css, open_tab, role }
 import ../helpers {
   add_member, drop_picture, offer_after, offered, open_empty_cast, play, saved_session,
 }
-import ../rules/cast { Cast, Limit }
+import ../rules/cast { Limit }
 import ./sketches { Paint, Sketch }
 
 with test_tabs
 
 // The page shows a likeness only for the creature on offer, so this asks the cast that it saved.
 fn is_like_newest(tab: BrowserTab, shape: Stamp, at_least: Limit) -> Bool {
-  newest = saved_session(tab).plan.cast.members.last() else panic("the cast has a member")
-  not Cast { members: [newest], limit: at_least }.allows(shape)
+  saved = saved_session(tab).plan.cast
+  var newest_alone = saved.with_limit(at_least)
+  for member in saved.members[..saved.members.size - 1] { newest_alone.remove(member.id) }
+  not newest_alone.allows(shape)
 }
 
 test "a picture of a creature rules that creature out, even at the loosest limit" {
@@ -130,7 +132,9 @@ test "a picture in an older save keeps its one reading until it's removed and ad
   tab = open_empty_cast()
   add_member(tab, "Hero", png)
   var older = saved_session(tab)
-  older.plan.cast.members[0].filled = none
+  hero = copy older.plan.cast.members[0]
+  older.plan.cast.remove(hero.id)
+  older.plan.cast.add(hero.name, hero.stamp, hero.look)
   older.outcome.offer = offer_after("")
   expect not json.encode(older).contains("filled")
   tab.store(:unsent, "session", json.encode(older))

@@ -33,12 +33,23 @@ pub fn Member.likeness_to(self, shape: Stamp) -> Percent {
   likeness(shape, @closest_reading(shape))
 }
 
-pub data Cast { members: List<Member> = [], limit: Limit = 45, next_id: Int = 0 }
+pub type Cast { pub readonly members: List<Member> = [], pub limit: Limit = 45, next_id: Int = 0 }
+  // No two members share an id, so removing one never takes another with it.
+  // allow(slow-guard): A browser has room to save only a few thousand members.
+  claim every later in 0..@members.size {
+    every earlier in 0..later { @members[earlier].id != @members[later].id }
+  }
+  claim every member in @members { member.id < @next_id }
+
 pub Cast is Json
+
+pub fn Cast.new() -> Cast { Cast {} }
+
+pub fn Cast.with_limit(self, limit: Limit) -> Cast { Cast { ..self, limit } }
 
 // A few stock monsters, to stand in until the artist adds her own.
 pub fn Cast.sample() -> Cast {
-  var sample = Cast {}
+  var sample = Cast()
   for (name, forms) in [
     ("Dire wolf", [20, 5, 15, 65, 5, 5, 5, 45]),
     ("Dragon", [5, 35, 25, 25, 40, 5, 22, 65]),
@@ -59,11 +70,27 @@ fn stock_genome(forms: [Int; 8]) -> Genome {
 }
 
 pub fn Cast.add(edit self, name: Str, stamp: Stamp, look: Look, filled: Stamp? = none) {
+  claim @members.size == old @members.size + 1 and @members[..old @members.size] == old @members
+  claim @members.last() is some(added)
+    and added == Member { id: added.id, name, stamp, look, filled }
+  claim @limit == old @limit
+
+  // It rules out its own double, and lets in nothing that was ruled out before.
+  claim not @allows(stamp) and not @allows(filled else stamp)
+  claim every shape: Stamp {
+    if @allows(shape) { (old self).allows(shape) }
+  }
+
   @members.push(Member { id: @next_id, name, stamp, look, filled })
   @next_id += 1
 }
 
-pub fn Cast.remove(edit self, id: Int) { @members.retain(member => member.id != id) }
+pub fn Cast.remove(edit self, id: Int) {
+  claim @members == (old @members).filter(member => member.id != id) and @limit == old @limit
+  claim @members.size >= old @members.size - 1
+
+  @members.retain(member => member.id != id)
+}
 
 pub fn Cast.has(self, stamp: Stamp) -> Bool { @members.any(member => member.stamp == stamp) }
 

@@ -48,13 +48,31 @@ test "a picture counts by its closer reading, and by its ink alone on a tie" {
   member = picture_with(4, 16)
   expect member.closest_reading(stripes(shape)) == stripes(reading)
   expect member.likeness_to(stripes(shape)) == percent
-  expect not Cast { members: [member], limit: percent }.allows(stripes(shape))
-  expect Cast { members: [member], limit: percent + 1 }.allows(stripes(shape))
+  troupe = Cast { members: [member], next_id: member.id + 1 }
+  expect not troupe.with_limit(percent).allows(stripes(shape))
+  expect troupe.with_limit(percent + 1).allows(stripes(shape))
 }
 
 test "either reading can make a picture the nearest member" {
   var troupe = cast_of([3, 10], 90)
-  troupe.members.push(picture_with(4, 16))
+  picture = picture_with(4, 16)
+  troupe.add(picture.name, picture.stamp, picture.look, filled: picture.filled)
   expect [3, 4, 12, 13].filter_map(count => troupe.nearest(stripes(count))?.name)
     == ["3", "picture", "10", "picture"]
+}
+
+test "a removed member's id isn't used again" {
+  var troupe = cast_of([1, 2, 3], 45)
+  troupe.remove(0)
+  troupe.add("4", stripes(4), :bred(stock_genes(0)))
+  troupe.remove(2)
+  troupe.remove(0)
+  expect troupe.members.map(member => member.name) == ["2", "4"]
+}
+
+test "a saved cast can't be read if its ids clash, or soon would" {
+  saved = json.encode(cast_of([1, 2], 45))
+  expect json.try_decode<Cast>(saved) == cast_of([1, 2], 45)
+  expect json.try_decode<Cast>(saved.replace(`"id":1`, `"id":0`)) is none
+  expect json.try_decode<Cast>(saved.replace(`"next_id":2`, `"next_id":1`)) is none
 }

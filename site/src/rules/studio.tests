@@ -50,7 +50,7 @@ test "saving, tidying the sheet and trying a setting don't change what comes nex
   saved = json.decode<Snapshot>(json.encode(Snapshot { plan: plain.plan, outcome: plain.outcome }))
   var fiddled = Studio.resume(saved.plan, saved.outcome)
   fiddled.set_on_sheet(0, false)
-  fiddled.set_cast(Cast { ..Cast.sample(), limit: 30 })
+  fiddled.set_cast(Cast.sample().with_limit(30))
   fiddled.set_drift(:wild)
   fiddled.set_cast(Cast.sample())
   fiddled.set_drift(:roaming)
