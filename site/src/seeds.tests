@@ -84,13 +84,8 @@ fn take_step(edit studio: Studio, step: Step) {
     :pull_back(id) => studio.pull_back(id)
     :new_line => studio.start_new_line()
     :drift(drift) => studio.set_drift(drift)
-    :limit(limit) => studio.set_cast(plan.cast.with_limit(limit))
-    :recruit(id) => {
-      recruit = plan.family.keepers[id].creature
-      var larger = plan.cast
-      larger.add(recruit.name, recruit.stamp, :bred(recruit.genome))
-      studio.set_cast(larger)
-    }
+    :limit(limit) => studio.set_limit(limit)
+    :recruit(id) => studio.recruit(id)
   }
 }
 

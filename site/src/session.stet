@@ -46,7 +46,7 @@ fn save() {
 
 // The history has to go, or Undo would erase what the other tab did.
 fn follow_other_tab() {
-  @current = Studio.resume(@saved.value.plan, @saved.value.outcome)
+  @current = Studio.resume(@saved.value.plan, @saved.value.outcome, checked: @current.plan.family)
   @history.clear()
 }
 
@@ -56,12 +56,6 @@ pub fn toggle_lock(part: Part, gene: Gene) {
   } else {
     it.lock(part, gene)
   })
-}
-
-pub fn change_cast(make_change: fn(edit Cast)) {
-  var changed = copy @plan.cast
-  make_change(edit changed)
-  change(it => it.set_cast(changed))
 }
 
 pub fn judge(verdict: Verdict) { change(it => it.judge(verdict)) }

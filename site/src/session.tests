@@ -1,5 +1,7 @@
-import test_tabs { css, open_tab }
-import ./helpers { offer_after, offered, play }
+import json
+import test_tabs { BrowserTab, css, open_tab }
+import ./helpers { model_after, offer_after, offered, play, saved_session }
+import ./rules/likeness { Stamp }
 
 with test_tabs
 
@@ -72,4 +74,35 @@ test "starting over warns first, needs a seed, and can be canceled or undone" {
   expect not tab.is_visible("Seed: amber fox")
   tab.click("Undo")
   expect offered(tab) == offer_after("kk").name
+}
+
+// Stands in for a save that was edited, or made by a build or a browser that sampled differently.
+fn reload_with_blanked(tab: BrowserTab, stamps: [Stamp]) {
+  var text = json.encode(saved_session(tab))
+  for stamp in stamps {
+    expect text.contains(json.encode(stamp))
+    text = text.replace(json.encode(stamp), json.encode(Stamp { words: [0; 128] }))
+  }
+
+  tab.store(:unsent, "session", text)
+  tab.reload()
+}
+
+test "a member whose saved stamp is wrong still rules out its double" {
+  tab = open_tab("/")
+  kept = play(tab, "k")
+  tab.click(css(".strip .tile"))
+  tab.click("Add to the cast")
+  reload_with_blanked(tab, [offer_after("").stamp])
+  tab.click("Seed: amber fox")
+  tab.click("Start over")
+  expect offered(tab) != kept[0] and offered(tab) != ""
+}
+
+test "wrong stamps on saved keepers and discards don't change what comes next" {
+  tab = open_tab("/")
+  play(tab, "kdkk")
+  reload_with_blanked(tab, ["", "k", "kd", "kdk"].map(verdicts => offer_after(verdicts).stamp))
+  play(tab, "kkk")
+  expect saved_session(tab).plan == model_after("kdkkkkk").plan
 }

@@ -5,6 +5,8 @@ import ../helpers {
   add_member, drop_picture, offer_after, offered, open_empty_cast, play, saved_session,
 }
 import ../rules/cast { Limit }
+import ../rules/likeness { overlap }
+import ../shape/figure { Point, area_within }
 import ./sketches { Paint, Sketch }
 
 with test_tabs
@@ -156,4 +158,52 @@ test "broken outlines that all fall off the grid aren't copies of each other" {
   }
 
   expect tab.texts(css(".members small")) == ["Braezzling is 0% alike"; 3]
+}
+
+// Inks each row between alternate crossings of the loops, as the member's card does.
+fn stamp_within(loops: [List<Point>]) -> Stamp {
+  var field = Field.blank(working_side, working_side)
+  for row in 0..working_side {
+    y = row * ticks_per_pixel + ticks_per_pixel / 2
+    var crossings = List<Int>()
+    for points in loops {
+      for i, from in points {
+        to = points[(i + 1) % points.size]
+        if (from.y > y) == (to.y > y) { continue }
+        x = from.x + (to.x - from.x) * (y - from.y) / (to.y - from.y)
+        crossings.push((x + ticks_per_pixel / 2) / ticks_per_pixel)
+      }
+    }
+
+    for ends in crossings.sorted().chunks(2) {
+      field.depths[row * working_side + ends[0]..row * working_side + ends[1]].fill(1)
+    }
+  }
+
+  Stamp.of_field(field) else panic("the loops enclose some ink")
+}
+
+test "after a reload, each picture's readings are those of the tracing on its card" {
+  set_time_limit(120s)
+  tab = open_empty_cast()
+  add_member(tab, "Hero", Sketch.of_creature(offer_after("")).png(:white_belly))
+  add_member(tab, "Rival", Sketch.of_creature(offer_after("k")).png(:white_belly))
+  before = saved_session(tab).plan.cast.members
+  tab.reload()
+  play(tab, "k")
+  members = saved_session(tab).plan.cast.members
+  expect members == before
+  tab.click(role(:tab, "Cast"))
+  for i, member in members {
+    (:traced(edge), some(filled)) = (member.look, member.filled) else panic("it's a new picture")
+    expect tab.attribute(
+      css(".members li:nth-child({i + 1}) svg:not(.overlay).silhouette path"),
+      "d",
+    ) == edge.path()
+
+    // A tracing can be an eighth of a pixel out, which costs so thin a rim up to ten points.
+    expect overlap(stamp_within(edge.loops), member.stamp) >= 90
+    expect overlap(stamp_within(edge.loops.filter(points => area_within(points) > 0)), filled) >= 95
+    expect overlap(member.stamp, filled) < 25
+  }
 }

@@ -21,6 +21,11 @@ pub Look is Json
 pub data Member { key id: Int, name: Text, stamp: Stamp, look: Look, filled: Stamp? = none }
 pub Member is Json
 
+// A picture itself isn't saved, so there's nothing to hold its readings to.
+spec fn matches_its_look(member: Member) -> Bool {
+  if member.look is :bred(genes) { member.stamp == stamp_of(genes) and member.filled is none }
+}
+
 // The reading that's more like this shape. On a tie, that's the ink alone.
 pub fn Member.closest_reading(self, shape: Stamp) -> Stamp {
   if @filled is some(filled) and likeness(shape, filled) > likeness(shape, @stamp) { return filled }
@@ -70,10 +75,7 @@ fn stock_genome(forms: [Int; 8]) -> Genome {
 }
 
 pub fn Cast.add(edit self, name: Str, stamp: Stamp, look: Look, filled: Stamp? = none) {
-  claim @members.size == old @members.size + 1 and @members[..old @members.size] == old @members
-  claim @members.last() is some(added)
-    and added == Member { id: added.id, name, stamp, look, filled }
-  claim @limit == old @limit
+  claim has_joined(self, old self, name, stamp, look, filled)
 
   // It rules out its own double, and lets in nothing that was ruled out before.
   claim not @allows(stamp) and not @allows(filled else stamp)
@@ -85,11 +87,52 @@ pub fn Cast.add(edit self, name: Str, stamp: Stamp, look: Look, filled: Stamp? =
   @next_id += 1
 }
 
+// There's one more member, at the end, and all else is as it was.
+pub spec fn has_joined(
+  now: Cast,
+  was: Cast,
+  name: Str,
+  stamp: Stamp,
+  look: Look,
+  filled: Stamp?,
+) -> Bool {
+  added = now.members.last() else return false
+  now.members == was.members + [added]
+    and now.limit == was.limit
+    and added.name == name
+    and (added.stamp, added.look, added.filled) == (stamp, look, filled)
+}
+
 pub fn Cast.remove(edit self, id: Int) {
   claim @members == (old @members).filter(member => member.id != id) and @limit == old @limit
   claim @members.size >= old @members.size - 1
 
   @members.retain(member => member.id != id)
+}
+
+pub spec fn Cast.has_true_stamps(self) -> Bool {
+  every member in @members { matches_its_look(member) }
+}
+
+// Samples each bred member again from its genes. A picture keeps its readings.
+pub fn Cast.restamp(edit self) {
+  claim @has_true_stamps() and @limit == old @limit and @members.size == old @members.size
+  claim every i, was in old @members { is_same_member(@members[i], was) }
+  claim if (old self).has_true_stamps() { self == old self }
+
+  for i in 0..@members.size {
+    :bred(genes) = copy @members[i].look else continue
+    @members[i].stamp = stamp_of(genes)
+    @members[i].filled = none
+  }
+}
+
+pub spec fn is_same_member(now: Member, was: Member) -> Bool {
+  if was.look is :bred(_) {
+    now == Member { ..was, stamp: now.stamp, filled: now.filled }
+  } else {
+    now == was
+  }
 }
 
 pub fn Cast.has(self, stamp: Stamp) -> Bool { @members.any(member => member.stamp == stamp) }

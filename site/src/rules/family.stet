@@ -1,11 +1,15 @@
 // The creatures that were kept, who their parents are, and which of them are breeding now.
 import json { Json }
+import ./breeding { stamp_of }
 import ./genome { Genome }
 import ./likeness { Stamp }
 
 // `parents` are keepers' ids. A founder has none.
 pub data Creature { name: Text, genome: Genome, stamp: Stamp, parents: List<Int> }
 pub Creature is Json
+
+// The page draws the genes and compares the stamp, so they have to agree.
+pub spec fn Creature.has_true_stamp(self) -> Bool { @stamp == stamp_of(@genome) }
 
 // A keeper that's taken off the sheet stays in the family, since others may descend from it.
 pub data Keeper { key id: Int, creature: Creature, generation: Int, is_on_sheet: Bool }
@@ -62,6 +66,37 @@ pub fn Family.start_new_line(edit self) {
 
 pub fn Family.set_on_sheet(edit self, id: Int, is_on_sheet: Bool) {
   @keepers[id].is_on_sheet = is_on_sheet
+}
+
+pub spec fn Family.has_true_stamps(self) -> Bool {
+  every keeper in @keepers { keeper.creature.has_true_stamp() }
+}
+
+// Sampling takes a few milliseconds, so a keeper that's in `checked` takes its stamp from there.
+pub fn Family.restamp(edit self, checked: Family) {
+  proved require checked.has_true_stamps()
+  claim @line == old @line and @ancestor == old @ancestor and @keepers.size == old @keepers.size
+  claim every i, was in old @keepers { is_same_keeper(@keepers[i], was) }
+  claim @has_true_stamps() and (if (old self).has_true_stamps() { self == old self })
+
+  for edit keeper in @keepers {
+    keeper.creature.stamp = checked.stamp_for(keeper.id, keeper.creature.genome)
+  }
+}
+
+fn Family.stamp_for(self, id: Int, genome: Genome) -> Stamp {
+  proved require @has_true_stamps()
+  claim result == stamp_of(genome)
+
+  if @keepers.get(id) is some(keeper) and keeper.creature.genome == genome {
+    return keeper.creature.stamp
+  }
+
+  stamp_of(genome)
+}
+
+pub spec fn is_same_keeper(now: Keeper, was: Keeper) -> Bool {
+  now == Keeper { ..was, creature: Creature { ..was.creature, stamp: now.creature.stamp } }
 }
 
 pub fn Family.favorites(self) -> List<Keeper> { @keepers.filter(keeper => keeper.is_on_sheet) }

@@ -4,8 +4,8 @@ import random
 import ../anatomy/anatomy { figure_of }
 import ../anatomy/posture { clears_the_ground }
 import ./breeding { Drift, breed, stamp_of }
-import ./cast { Cast }
-import ./family { Creature, Family }
+import ./cast { Cast, is_same_member }
+import ./family { Creature, Family, is_same_keeper }
 import ./genome { Locks }
 import ./likeness { overlap }
 
@@ -22,6 +22,38 @@ pub data Plan {
 }
 
 pub Plan is Json
+
+// Every creature that an offer is compared with is sampled from the genes that it's drawn from.
+pub spec fn Plan.has_true_stamps(self) -> Bool {
+  @cast.has_true_stamps()
+    and @family.has_true_stamps()
+    and (every discard in @recent_discards { discard.has_true_stamp() })
+}
+
+// A save may have been edited, or made by a build or a browser that sampled differently.
+pub fn Plan.restamped(self, checked: Family) -> Plan {
+  proved require checked.has_true_stamps()
+  claim result.has_true_stamps()
+  claim identical(result, Plan {
+    ..self,
+    cast: result.cast,
+    family: result.family,
+    recent_discards: result.recent_discards,
+  })
+
+  claim result.cast.limit == @cast.limit and result.cast.members.size == @cast.members.size
+  claim every i, member in @cast.members { is_same_member(result.cast.members[i], member) }
+  claim result.family.line == @family.line and result.family.ancestor == @family.ancestor
+  claim result.family.keepers.size == @family.keepers.size
+  claim every i, keeper in @family.keepers { is_same_keeper(result.family.keepers[i], keeper) }
+  claim if @has_true_stamps() { identical(result, self) }
+
+  var mended = self
+  mended.cast.restamp()
+  mended.family.restamp(checked)
+  for edit discard in mended.recent_discards { discard.stamp = stamp_of(discard.genome) }
+  mended
+}
 
 // `turned_away` counts the shapes that were bred on the way, and were too like the cast.
 pub data Outcome { offer: Creature?, turned_away: Int }

@@ -1,9 +1,11 @@
 // A whole session: the artist's choices so far, and the creature that awaits her verdict.
 import json { Json }
+import ../shape/outline { Outline }
 import ./breeding { Drift, stamp_of }
-import ./cast { Cast }
+import ./cast { Cast, Limit, has_joined }
+import ./family { Family }
 import ./genome { Gene, Part }
-import ./likeness { likeness, percent_shared }
+import ./likeness { Stamp, likeness, percent_shared }
 import ./search { Outcome, Plan, find_offer }
 
 pub type Verdict = keep | discard
@@ -12,6 +14,7 @@ const discards_remembered = 12
 
 pub type Studio { pub readonly plan: Plan, pub readonly outcome: Outcome }
   claim if @outcome.offer is some(creature) { @plan.permits(creature) }
+  claim @plan.has_true_stamps()
 
 // A session as it's saved, which nothing vouches for until it's resumed.
 pub data Snapshot { plan: Plan, outcome: Outcome }
@@ -26,6 +29,15 @@ pub proof fn offers_keep_the_rules(studio: Studio) {
   claim if studio.outcome.offer is some(offer) {
     every member in studio.plan.cast.members {
       likeness(stamp_of(offer.genome), member.stamp) < studio.plan.cast.limit
+    }
+  }
+
+  // That's the likeness to a bred member as it's drawn, whatever a save said of it.
+  claim if studio.outcome.offer is some(offer) {
+    every member in studio.plan.cast.members {
+      if member.look is :bred(genes) {
+        likeness(stamp_of(offer.genome), stamp_of(genes)) < studio.plan.cast.limit
+      }
     }
   }
 
@@ -45,13 +57,31 @@ pub proof fn offers_keep_the_rules(studio: Studio) {
 }
 
 pub fn Studio.new(take plan: Plan) -> Studio {
+  proved require plan.has_true_stamps()
   claim identical(result.plan, plan)
 
   Studio { plan, outcome: find_offer(plan) }
 }
 
+// `checked` has keepers that needn't be sampled again, such as those that this tab already has.
+pub fn Studio.resume(saved: Plan, take outcome: Outcome, checked: Family = Family()) -> Studio {
+  proved require checked.has_true_stamps()
+  claim identical(result.plan, saved.restamped(checked))
+
+  // A sound save comes back just as it was.
+  claim if saved.has_true_stamps() {
+    identical(result.plan, saved)
+      and (if outcome.offer is some(creature) and saved.permits(creature) {
+        result.outcome == outcome
+      })
+  }
+
+  carry_on(saved.restamped(checked), outcome)
+}
+
 // Carries on with the same offer if the plan permits it, and otherwise finds another.
-pub fn Studio.resume(take plan: Plan, take outcome: Outcome) -> Studio {
+fn carry_on(take plan: Plan, take outcome: Outcome) -> Studio {
+  proved require plan.has_true_stamps()
   claim identical(result.plan, plan)
 
   if outcome.offer is some(creature) and plan.permits(creature) { return Studio { plan, outcome } }
@@ -85,7 +115,7 @@ pub fn Studio.lock(edit self, part: Part, gene: Gene) {
 
   var plan = @plan
   plan.locks[part] = gene
-  self = Studio.resume(plan, @outcome)
+  self = carry_on(plan, @outcome)
 }
 
 pub fn Studio.unlock(edit self, parts: [Part]) {
@@ -93,7 +123,7 @@ pub fn Studio.unlock(edit self, parts: [Part]) {
 
   var plan = @plan
   plan.locks.retain((part, _) => not parts.has(part))
-  self = Studio.resume(plan, @outcome)
+  self = carry_on(plan, @outcome)
 }
 
 pub fn Studio.pull_back(edit self, id: Int) {
@@ -122,10 +152,56 @@ pub fn Studio.set_on_sheet(edit self, id: Int, is_on_sheet: Bool) {
 }
 
 // A setting runs the search again from its start, so it doesn't matter which were tried on the way.
-pub fn Studio.set_cast(edit self, cast: Cast) {
+fn Studio.set_cast(edit self, cast: Cast) {
+  proved require cast.has_true_stamps()
   claim identical(@plan, Plan { ..old @plan, cast })
 
   self = Studio(Plan { ..@plan, cast })
+}
+
+pub fn Studio.recruit(edit self, keeper: Int) {
+  require 0 <= keeper < @plan.family.keepers.size
+  spec kept = (old @plan.family.keepers)[keeper].creature
+  claim identical(@plan, Plan { ..old @plan, cast: @plan.cast })
+  claim has_joined(
+    @plan.cast,
+    old @plan.cast,
+    kept.name,
+    stamp_of(kept.genome),
+    :bred(kept.genome),
+    none,
+  )
+
+  recruit = @plan.family.keepers[keeper].creature
+  var larger = copy @plan.cast
+  larger.add(recruit.name, recruit.stamp, :bred(recruit.genome))
+  @set_cast(larger)
+}
+
+pub fn Studio.add_picture(edit self, name: Str, ink: Stamp, filled: Stamp, edge: Outline) {
+  claim identical(@plan, Plan { ..old @plan, cast: @plan.cast })
+  claim has_joined(@plan.cast, old @plan.cast, name, ink, :traced(edge), filled)
+
+  var larger = copy @plan.cast
+  larger.add(name, ink, :traced(edge), filled: filled)
+  @set_cast(larger)
+}
+
+pub fn Studio.remove_member(edit self, id: Int) {
+  claim identical(@plan, Plan { ..old @plan, cast: @plan.cast })
+  claim @plan.cast.members == (old @plan.cast.members).filter(member => member.id != id)
+  claim @plan.cast.limit == old @plan.cast.limit
+
+  var smaller = copy @plan.cast
+  smaller.remove(id)
+  @set_cast(smaller)
+}
+
+pub fn Studio.set_limit(edit self, limit: Limit) {
+  claim identical(@plan, Plan { ..old @plan, cast: @plan.cast })
+  claim @plan.cast.limit == limit and @plan.cast.members == old @plan.cast.members
+
+  @set_cast(@plan.cast.with_limit(limit))
 }
 
 pub fn Studio.set_drift(edit self, drift: Drift) {

@@ -107,3 +107,10 @@ test "no one form takes over a sheet of fifty" {
     expect forms.all(form => forms.count(other => other == form) < 25)
   }
 }
+
+test "another tab's keeper doesn't get the stamp of a different one that had its number here" {
+  var here = fresh("moth"), there = fresh("moth")
+  play(edit here, "kk")
+  play(edit there, "kdkk")
+  expect Studio.resume(there.plan, there.outcome, checked: here.plan.family) == there
+}

@@ -14,11 +14,6 @@ pub view KeeperDialog(keeper: Keeper) {
   live descent = if @parents.is_empty() { "a founder" } else { "child of {@parents.join(" and ")}" }
   live is_in_cast = session.plan.cast.has(@creature.stamp)
 
-  fn add_to_cast() {
-    recruit = keeper.creature
-    session.change_cast(it => it.add(recruit.name, recruit.stamp, :bred(recruit.genome)))
-  }
-
   fn pull_back() {
     session.change(it => it.pull_back(keeper.id))
     navigation.go_to(:breed)
@@ -39,7 +34,7 @@ pub view KeeperDialog(keeper: Keeper) {
       <button on.click={session.change(it => it.set_on_sheet(keeper.id, not keeper.is_on_sheet))}>
         if keeper.is_on_sheet { "Take off the sheet" } else { "Put back on the sheet" }
       </button>
-      <button disabled={@is_in_cast} on.click={add_to_cast()}>
+      <button disabled={@is_in_cast} on.click={session.change(it => it.recruit(keeper.id))}>
         if @is_in_cast { "In the cast" } else { "Add to the cast" }
       </button>
       <DownloadMenu subject={:creature(copy keeper)} words="Save"/>
