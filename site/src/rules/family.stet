@@ -37,14 +37,25 @@ pub fn Family.new() -> Family { Family { keepers: [], line: [], ancestor: none }
 
 pub fn Family.keep(edit self, creature: Creature) {
   proved require every parent in creature.parents { @line.has(parent) }
-  claim @keepers.size == old @keepers.size + 1 and @keepers[old @keepers.size].creature == creature
-  claim @keepers[..old @keepers.size] == old @keepers
-  claim @line == old @line + [old @keepers.size]
+  claim has_kept(self, old self, creature)
 
   id = @keepers.size
   generation = @generation_of(creature)
   @keepers.push(Keeper { id, creature, generation, is_on_sheet: true })
   @line.push(id)
+}
+
+// The creature is the newest keeper, on the sheet and in the line, and the rest are as they were.
+pub spec fn has_kept(now: Family, was: Family, creature: Creature) -> Bool {
+  added = now.keepers.last() else return false
+  now.keepers == was.keepers + [added]
+    and added.creature == creature
+    and added.is_on_sheet
+    and (every parent in creature.parents {
+      now.keepers.get(parent) is some(elder) and elder.generation < added.generation
+    })
+    and now.line == was.line + [was.keepers.size]
+    and now.ancestor == was.ancestor
 }
 
 // From now on, only this keeper and its new descendants breed. Nobody is forgotten.
@@ -65,7 +76,18 @@ pub fn Family.start_new_line(edit self) {
 }
 
 pub fn Family.set_on_sheet(edit self, id: Int, is_on_sheet: Bool) {
+  require 0 <= id < @keepers.size
+  claim has_set_on_sheet(self, old self, id, is_on_sheet)
+
   @keepers[id].is_on_sheet = is_on_sheet
+}
+
+// That one mark is all that changes, so the keeper still breeds if it did before.
+pub spec fn has_set_on_sheet(now: Family, was: Family, id: Int, is_on_sheet: Bool) -> Bool {
+  keeper = was.keepers.get(id) else return false
+  now.keepers == was.keepers.with_item_at(id, Keeper { ..keeper, is_on_sheet })
+    and now.line == was.line
+    and now.ancestor == was.ancestor
 }
 
 pub spec fn Family.has_true_stamps(self) -> Bool {

@@ -77,10 +77,24 @@ pub fn Plan.permits(self, creature: Creature) -> Bool {
 pub fn find_offer(plan: Plan) -> Outcome {
   claim if result.offer is some(creature) { plan.permits(creature) }
 
+  // It gives up only after every attempt, and only if each was too like the cast or already judged.
+  claim if result.offer is none { breed.calls.size == most_attempts }
+  claim if result.offer is none {
+    every breed returned child { not plan.cast.allows(child.stamp) or plan.has_judged(child) }
+  }
+
   var rng = random.stream(number_of(plan.seed), plan.verdicts)
   var outcome = Outcome { offer: none, turned_away: 0 }
   var least_staleness = Int.max_value(), allowed = 0
   for attempt in 0..most_attempts {
+    invariant breed.calls.size == attempt
+    invariant if outcome.offer is none {
+      least_staleness == Int.max_value()
+        and (every breed returned child {
+          not plan.cast.allows(child.stamp) or plan.has_judged(child)
+        })
+    }
+
     // A run of discards, or a search that's going badly, calls for bolder changes.
     unrest = min(3 * plan.misses, 30) + attempt / 2
     child = breed(edit rng, plan.family, plan.locks, plan.drift, unrest)
@@ -111,6 +125,8 @@ fn Plan.has_judged(self, child: Creature) -> Bool {
 // How like a child is to anything that's been kept or lately discarded. One that drags on the
 // ground is a last resort.
 fn Plan.staleness_of(self, child: Creature) -> Int {
+  claim 0 <= result <= 200
+
   var closest = 0
   for keeper in @family.keepers {
     closest = max(closest, overlap(child.stamp, keeper.creature.stamp))

@@ -3,7 +3,7 @@ import json { Json }
 import ../shape/outline { Outline }
 import ./breeding { Drift, stamp_of }
 import ./cast { Cast, Limit, has_joined }
-import ./family { Family }
+import ./family { Family, has_kept, has_set_on_sheet }
 import ./genome { Gene, Part }
 import ./likeness { Stamp, likeness, percent_shared }
 import ./search { Outcome, Plan, find_offer }
@@ -91,6 +91,21 @@ fn carry_on(take plan: Plan, take outcome: Outcome) -> Studio {
 pub fn Studio.judge(edit self, verdict: Verdict) {
   claim identical(@plan.locks, old @plan.locks) and identical(@plan.cast, old @plan.cast)
   claim if verdict == :discard { identical(@plan.family, old @plan.family) }
+  claim @plan.seed == old @plan.seed and @plan.drift == old @plan.drift
+  claim if old @outcome.offer is none {
+    identical(self, old self)
+  } else {
+    @plan.verdicts == old @plan.verdicts + 1
+  }
+
+  // Keep adds the creature that she was looking at.
+  claim if verdict == :keep and old @outcome.offer is some(offer) {
+    has_kept(@plan.family, old @plan.family, offer)
+  }
+
+  claim if verdict == :discard and old @outcome.offer is some(offer) {
+    @plan.recent_discards.first() == offer
+  }
 
   creature = @outcome.offer else return
   var plan = Plan { ..@plan, verdicts: @plan.verdicts + 1 }
@@ -112,6 +127,13 @@ pub fn Studio.judge(edit self, verdict: Verdict) {
 pub fn Studio.lock(edit self, part: Part, gene: Gene) {
   claim @plan.locks.get(part) == gene
   claim every other, held in old @plan.locks { other == part or @plan.locks.get(other) == held }
+  claim every other, _ in @plan.locks { other == part or (old @plan.locks).has(other) }
+  claim identical(@plan, Plan { ..old @plan, locks: @plan.locks })
+
+  // Locking a part of the creature on offer doesn't take that creature away.
+  claim if old @outcome.offer is some(offer) and offer.genome.gene(part) == gene {
+    @outcome == old @outcome
+  }
 
   var plan = @plan
   plan.locks[part] = gene
@@ -120,6 +142,12 @@ pub fn Studio.lock(edit self, part: Part, gene: Gene) {
 
 pub fn Studio.unlock(edit self, parts: [Part]) {
   claim every other, held in old @plan.locks { parts.has(other) or @plan.locks.get(other) == held }
+  claim every part: Part {
+    @plan.locks.has(part) == ((old @plan.locks).has(part) and not parts.has(part))
+  }
+
+  claim identical(@plan, Plan { ..old @plan, locks: @plan.locks })
+  claim if old @outcome.offer is not none { @outcome == old @outcome }
 
   var plan = @plan
   plan.locks.retain((part, _) => not parts.has(part))
@@ -132,7 +160,9 @@ pub fn Studio.pull_back(edit self, id: Int) {
     offer.parents.has(id) and offer.parents.all(parent => parent == id)
   }
 
-  claim identical(@plan.locks, old @plan.locks)
+  claim @plan.family.line == [id] and @plan.family.ancestor == id
+  claim @plan.family.keepers == old @plan.family.keepers
+  claim identical(@plan, Plan { ..old @plan, family: @plan.family, misses: 0 })
 
   var plan = Plan { ..@plan, misses: 0 }
   plan.family.pull_back(id)
@@ -140,7 +170,9 @@ pub fn Studio.pull_back(edit self, id: Int) {
 }
 
 pub fn Studio.start_new_line(edit self) {
-  claim identical(@plan.locks, old @plan.locks)
+  claim if @outcome.offer is some(offer) { offer.parents.is_empty() }
+  claim @plan.family.line.is_empty() and @plan.family.keepers == old @plan.family.keepers
+  claim identical(@plan, Plan { ..old @plan, family: @plan.family, misses: 0 })
 
   var plan = Plan { ..@plan, misses: 0 }
   plan.family.start_new_line()
@@ -148,6 +180,10 @@ pub fn Studio.start_new_line(edit self) {
 }
 
 pub fn Studio.set_on_sheet(edit self, id: Int, is_on_sheet: Bool) {
+  require 0 <= id < @plan.family.keepers.size
+  claim has_set_on_sheet(@plan.family, old @plan.family, id, is_on_sheet)
+  claim identical(@plan, Plan { ..old @plan, family: @plan.family }) and @outcome == old @outcome
+
   @plan.family.set_on_sheet(id, is_on_sheet)
 }
 
@@ -212,5 +248,11 @@ pub fn Studio.set_drift(edit self, drift: Drift) {
 
 // The cast belongs to the game and not to a session, so it stays, and so does the drift.
 pub fn Studio.restart(edit self, seed: Str) {
+  claim @plan.seed == seed
+
+  // Nothing else of the old session can affect the new one.
+  claim identical(@plan, Plan { seed: @plan.seed, cast: old @plan.cast, drift: old @plan.drift })
+  claim @outcome == find_offer(@plan)
+
   self = Studio(Plan { seed, cast: @plan.cast, drift: @plan.drift })
 }
