@@ -34,10 +34,12 @@ pub fn press(event: KeyEvent) {
 
     // A key that's held down would judge creatures that nobody has seen.
     _ if event.repeat => {}
-    :judge(verdict) => session.judge(verdict)
-    :toggle_lock(part) => {
-      gene = session.offer?.genome.gene(part) else session.plan.locks.get(part) else return
-      session.toggle_lock(part, gene)
-    }
+    :judge(verdict) => session.change(:judge(verdict))
+    :toggle_lock(part) => toggle_lock(part)
   }
+}
+
+fn toggle_lock(part: Part) {
+  gene = session.offer?.genome.gene(part) else session.plan.locks.get(part) else return
+  session.toggle_lock(part, gene)
 }

@@ -1,10 +1,11 @@
-// The session that the page is showing. Every change to it goes through `change`.
+// The session that the page is showing. Each of the artist's choices goes through `carry_out`.
 import storage
 import extra/undo as steps
 import ./rules/cast { Cast }
+import ./rules/choices { Choice, apply, is_about_locks }
 import ./rules/genome { Gene, Part }
 import ./rules/search { Outcome, Plan }
-import ./rules/studio { Snapshot, Studio, Verdict }
+import ./rules/studio { Snapshot, Studio }
 
 const first_seed = "amber fox"
 pub const goal = 50
@@ -27,8 +28,22 @@ pub live offer = @current.outcome.offer
 pub live turned_away = @current.outcome.turned_away
 pub live favorites = @plan.family.favorites()
 
-pub fn change(make_change: fn(edit Studio)) {
-  @history.change(edit @current, make_change)
+pub fn change(choice: Choice) {
+  proved require not is_about_locks(choice)
+
+  carry_out(choice)
+}
+
+// These are the only ways to disturb a lock, and app.stet says which controls may use them.
+pub fn toggle_lock(part: Part, gene: Gene) { carry_out(:toggle_lock(part, gene)) }
+pub fn unlock_all() { carry_out(:unlock_all) }
+pub fn restart(seed: Str) { carry_out(:restart(seed)) }
+
+fn carry_out(choice: Choice) {
+  claim apply.calls.size == 1
+  claim before apply(_, applied) { applied == choice }
+
+  @history.change(edit @current, (edit studio) => apply(edit studio, choice))
   save()
 }
 
@@ -49,13 +64,3 @@ fn follow_other_tab() {
   @current = Studio.resume(@saved.value.plan, @saved.value.outcome, checked: @current.plan.family)
   @history.clear()
 }
-
-pub fn toggle_lock(part: Part, gene: Gene) {
-  change(it => if it.plan.locks.get(part) == gene {
-    it.unlock([part])
-  } else {
-    it.lock(part, gene)
-  })
-}
-
-pub fn judge(verdict: Verdict) { change(it => it.judge(verdict)) }

@@ -30,7 +30,7 @@ pub action add_picture(file: File) {
     return toasts.show("{file_name} {refusal.words}", kind: :error)
   }
 
-  session.change(it => it.add_picture(file_name.cut_last('.').0, stamp, filled, edge))
+  session.change(:add_picture(file_name.cut_last('.').0, stamp, filled, edge))
 }
 
 fn read_shape(file: File) -> (Stamp, Stamp, Outline) {

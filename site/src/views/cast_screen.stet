@@ -53,7 +53,7 @@ view LimitSlider() {
 
   fn commit(limit: Limit) {
     @dragged_to = none
-    session.change(it => it.set_limit(limit))
+    session.change(:set_limit(limit))
   }
 
   <div class="limit card">
@@ -100,7 +100,7 @@ view MemberCard(member: Member) {
     <button
       class="ghost icon"
       aria-label="Remove {member.name}"
-      on.click={session.change(it => it.remove_member(member.id))}
+      on.click={session.change(:remove_member(member.id))}
     >
       <Icon name={icons.trash_2}/>
     </button>

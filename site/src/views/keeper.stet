@@ -15,7 +15,7 @@ pub view KeeperDialog(keeper: Keeper) {
   live is_in_cast = session.plan.cast.has(@creature.stamp)
 
   fn pull_back() {
-    session.change(it => it.pull_back(keeper.id))
+    session.change(:pull_back(keeper.id))
     navigation.go_to(:breed)
   }
 
@@ -31,10 +31,10 @@ pub view KeeperDialog(keeper: Keeper) {
       <button class="primary" on.click={pull_back()}>
         <Icon name={icons.git_branch}/>"Pull the line back here"
       </button>
-      <button on.click={session.change(it => it.set_on_sheet(keeper.id, not keeper.is_on_sheet))}>
+      <button on.click={session.change(:set_on_sheet(keeper.id, not keeper.is_on_sheet))}>
         if keeper.is_on_sheet { "Take off the sheet" } else { "Put back on the sheet" }
       </button>
-      <button disabled={@is_in_cast} on.click={session.change(it => it.recruit(keeper.id))}>
+      <button disabled={@is_in_cast} on.click={session.change(:recruit(keeper.id))}>
         if @is_in_cast { "In the cast" } else { "Add to the cast" }
       </button>
       <DownloadMenu subject={:creature(copy keeper)} words="Save"/>

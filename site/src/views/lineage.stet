@@ -28,7 +28,7 @@ pub view Parents() {
       class="small"
       disabled={@family.line.is_empty()}
       data-tip="Go back to founders. Your keepers stay on the sheet."
-      on.click={session.change(it => it.start_new_line())}
+      on.click={session.change(:start_new_line)}
     >
       "Start a new line"
     </button>
@@ -43,7 +43,7 @@ pub view DriftChoice() {
         is_chosen = session.plan.drift == drift
         <button
           aria-pressed={is_chosen}
-          on.click={if not is_chosen { session.change(it => it.set_drift(drift)) }}
+          on.click={if not is_chosen { session.change(:set_drift(drift)) }}
         >
           {drift.label}
         </button>

@@ -32,7 +32,7 @@ view SeedDialog(on.close) {
   fn start_over() {
     seed: Text = @draft.trim()
     if seed.is_empty() { return }
-    session.change(it => it.restart(seed))
+    session.restart(seed)
     on.close()
   }
 

@@ -15,10 +15,14 @@ pub view Stage(pointed_at: Part?) {
       <Stuck/>
     }
     <div class="verdicts">
-      <button disabled={session.offer is none} on.click={session.judge(:discard)}>
+      <button disabled={session.offer is none} on.click={session.change(:judge(:discard))}>
         <Icon name={icons.arrow_left}/>"Discard"
       </button>
-      <button class="primary" disabled={session.offer is none} on.click={session.judge(:keep)}>
+      <button
+        class="primary"
+        disabled={session.offer is none}
+        on.click={session.change(:judge(:keep))}
+      >
         "Keep"<Icon name={icons.arrow_right}/>
       </button>
     </div>
@@ -38,9 +42,7 @@ view Stuck() {
     }
     <div class="row">
       if session.plan.locks.size > 0 {
-        <button class="primary" on.click={session.change(it => it.unlock(Part.all))}>
-          "Unlock every part"
-        </button>
+        <button class="primary" on.click={session.unlock_all()}>"Unlock every part"</button>
       }
     </div>
   </div>

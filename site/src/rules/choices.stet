@@ -1,0 +1,72 @@
+// All that the artist can do to a session. The page changes one only by passing a Choice to
+// `apply`, so the claims there cover every control, and any choice that's added later.
+import ../shape/outline { Outline }
+import ./breeding { Drift }
+import ./cast { Limit }
+import ./genome { Gene, Part }
+import ./likeness { Stamp }
+import ./studio { Studio, Verdict }
+
+pub type Choice =
+  | judge(Verdict)
+  | toggle_lock(Part, Gene)
+  | unlock_all
+  | pull_back(keeper: Int)
+  | start_new_line
+  | set_on_sheet(keeper: Int, is_on_sheet: Bool)
+  | set_drift(Drift)
+  | set_limit(Limit)
+  | recruit(keeper: Int)
+  | add_picture(name: Text, ink: Stamp, filled: Stamp, edge: Outline)
+  | remove_member(id: Int)
+  | restart(seed: Text)
+
+pub spec fn is_about_locks(choice: Choice) -> Bool {
+  choice is :toggle_lock(_, _) | :unlock_all | :restart(_)
+}
+
+pub fn apply(edit studio: Studio, choice: Choice) {
+  // No lock is set, changed or freed unless she asks for that, and a toggle affects only its part.
+  claim is_about_locks(choice) or identical(studio.plan.locks, old studio.plan.locks)
+  claim if choice is :toggle_lock(toggled, gene) {
+    every part: Part {
+      held = (old studio.plan.locks).get(part)
+      studio.plan.locks.get(part)
+        == if part != toggled { held } else if held == gene { none } else { some(gene) }
+    }
+  }
+
+  // Nobody leaves the cast unless she removes them, and the limit is the one that she last set.
+  claim every member in old studio.plan.cast.members {
+    studio.plan.cast.members.has(member) == (choice != :remove_member(member.id))
+  }
+
+  claim studio.plan.cast.limit
+    == if choice is :set_limit(limit) { limit } else { old studio.plan.cast.limit }
+
+  // No keeper is lost or altered unless she starts over.
+  claim choice is :restart(_)
+    or (every i, keeper in old studio.plan.family.keepers {
+      studio.plan.family.keepers.get(i) is some(now) and now.creature == keeper.creature
+    })
+
+  // The same choices give the same session.
+  claim never uses Clock
+  claim never uses Random
+
+  match choice {
+    :judge(verdict) => studio.judge(verdict)
+    :toggle_lock(part, gene) if studio.plan.locks.get(part) == gene => studio.unlock([part])
+    :toggle_lock(part, gene) => studio.lock(part, gene)
+    :unlock_all => studio.unlock(Part.all)
+    :pull_back(keeper) => studio.pull_back(keeper)
+    :start_new_line => studio.start_new_line()
+    :set_on_sheet(keeper, is_on_sheet) => studio.set_on_sheet(keeper, is_on_sheet)
+    :set_drift(drift) => studio.set_drift(drift)
+    :set_limit(limit) => studio.set_limit(limit)
+    :recruit(keeper) => studio.recruit(keeper)
+    :add_picture(name, ink, filled, edge) => studio.add_picture(name, ink, filled, edge)
+    :remove_member(id) => studio.remove_member(id)
+    :restart(seed) => studio.restart(seed)
+  }
+}
