@@ -145,6 +145,17 @@ pub fn Cast.has_picture(self, stamp: Stamp, filled: Stamp, look: Look) -> Bool {
     any member in @members { member.look == look }
   }
 
+  // The same picture is always known, and one that's new in its tracing and in a reading never is.
+  claim every member in @members {
+    if member.look == look and member.stamp == stamp and member.filled == filled { result }
+  }
+
+  claim if result {
+    any member in @members {
+      member.look == look or (member.stamp == stamp and (member.filled else stamp) == filled)
+    }
+  }
+
   @members.any(member => {
     reads_alike = member.stamp == stamp and (member.filled else member.stamp) == filled
     if member.look == look {
