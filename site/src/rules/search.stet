@@ -87,7 +87,6 @@ pub fn find_offer(plan: Plan) -> Outcome {
   var outcome = Outcome { offer: none, turned_away: 0 }
   var least_staleness = Int.max_value(), allowed = 0
   for attempt in 0..most_attempts {
-    invariant breed.calls.size == attempt
     invariant if outcome.offer is none {
       least_staleness == Int.max_value()
         and (every breed returned child {

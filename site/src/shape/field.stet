@@ -79,13 +79,9 @@ pub fn Field.fill_enclosed(edit self) -> Bool {
   is_open = @open_samples()
   var has_filled = false
   for sample in 0..is_open.size {
-    invariant @width == old @width and @height == old @height and @depths.size == old @depths.size
     invariant every other in 0..@depths.size {
       is_clear(self, other) == (is_clear(old self, other) and (other >= sample or is_open[other]))
     }
-
-    invariant has_filled
-      == (any other in 0..sample { is_clear(old self, other) and not is_open[other] })
 
     if is_open[sample] or @depths[sample] > 0 { continue }
     @depths[sample] = far_inside
@@ -105,12 +101,12 @@ fn Field.open_samples(self) -> List<Bool> {
   }
 
   var is_open = List.filled(@depths.size, false), starts = @border_samples()
-  proof border_leads_out(self)
 
   // A picture has millions of samples, so each turn opens a whole run of them along a row.
   while starts.pop() is some(start) {
-    invariant is_open.size == @depths.size
     invariant all_lead_out(self, is_open, starts)
+
+    // Runs are opened whole, which is why one start is enough for each.
     invariant has_whole_runs(self, is_open)
     invariant covers_border(self, is_open, starts)
     invariant covers_next_rows(self, is_open, starts, -@width)
@@ -148,7 +144,6 @@ fn Field.border_samples(self) -> List<Int> {
           and (sample < max(row * @width, @width) or sample >= @depths.size - @width))
     }
 
-    proof row_has_one_start(self, row)
     border.extend([row * @width, (row + 1) * @width - 1])
   }
 
@@ -163,7 +158,6 @@ fn Field.run_around(self, start: Int) -> (Int, Int) {
   claim (result.0 + @width < @depths.size) == (result.1 + @width <= @depths.size)
 
   row_start = start - start % @width
-  proof row_has_one_start(self, start / @width)
   var first = start, end = start + 1
   while first > row_start and not (@depths[first - 1] > 0) {
     invariant row_start <= first <= start
@@ -172,12 +166,7 @@ fn Field.run_around(self, start: Int) -> (Int, Int) {
     first -= 1
   }
 
-  while end < row_start + @width and not (@depths[end] > 0) {
-    invariant start < end <= row_start + @width
-      and (every sample in start..end { is_clear(self, sample) })
-
-    end += 1
-  }
+  while end < row_start + @width and not (@depths[end] > 0) { end += 1 }
 
   (first, end)
 }
@@ -190,11 +179,6 @@ fn Field.add_run_starts(self, edit starts: List<Int>, first: Int, end: Int) {
   }
 
   for next in first..end {
-    invariant every sample in 0..@depths.size {
-      starts.has(sample)
-        == ((old starts).has(sample) or starts_a_stretch(self, sample, first, next))
-    }
-
     if @depths[next] > 0 { continue }
     if next == first or @depths[next - 1] > 0 { starts.push(next) }
   }

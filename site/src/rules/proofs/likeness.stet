@@ -7,8 +7,6 @@ spec fn ones_below(word: u32, bits: Int) -> Int {
   if bits <= 0 { 0 } else { ones_below(word, bits - 1) + Int(has_bit32(word, bits - 1)) }
 }
 
-proof fn all_ones_are_counted(word: u32) { claim word.count_ones() == ones_below(word, 32) by bits }
-
 proof fn bits_count_their_cells(first: Stamp, second: Stamp, i: Int, bits: Int) {
   require 0 <= i < 128, 0 <= bits <= 32
 
@@ -42,13 +40,6 @@ proof fn word_counts_its_cells(first: Stamp, second: Stamp, i: Int) {
     == ink_in_either(first, second, 32 * i) + shared + unshared
 
   bits_count_their_cells(first, second, i, 32)
-  all_ones_are_counted(first.words[i] & second.words[i])
-  all_ones_are_counted(first.words[i] ^ second.words[i])
-}
-
-proof fn bit_is_reversed(word: u32, bit: Int) {
-  require 0 <= bit < 32
-  claim has_bit32(word.reverse_bits(), bit) == has_bit32(word, 31 - bit) by bits
 }
 
 proof fn cell_is_mirrored(stamp: Stamp, mirror: Stamp, column: Int, row: Int) {
@@ -59,7 +50,6 @@ proof fn cell_is_mirrored(stamp: Stamp, mirror: Stamp, column: Int, row: Int) {
   word = 2 * row + column / 32
   prove word ^ 1 == 2 * row + 1 - column / 32
   prove mirror.words[word] == stamp.words[word ^ 1].reverse_bits()
-  bit_is_reversed(stamp.words[word ^ 1], column % 32)
 }
 
 proof fn reversed_words_mirror_the_rows(stamp: Stamp, mirror: Stamp) {

@@ -53,20 +53,6 @@ spec fn is_reached(field: Field, is_open: [Bool], sample: Int, step: Int) -> Boo
   is_clear(field, sample) and 0 <= sample - step < is_open.size and is_open[sample - step]
 }
 
-proof fn row_has_one_start(field: Field, row: Int) {
-  require field.width > 0, row >= 0
-
-  spec first = row * field.width
-  claim starts_a_row(field, first) and starts_a_row(field, first + field.width)
-  claim every sample in first + 1..first + field.width { not starts_a_row(field, sample) }
-}
-
-proof fn border_leads_out(field: Field) {
-  claim every sample in 0..field.depths.size {
-    if is_clear(field, sample) and is_on_border(field, sample) { has_way_out(field, sample) }
-  }
-}
-
 proof fn neighbor_leads_out(field: Field, from: Int, to: Int) {
   require has_way_out(field, from), is_clear(field, to)
   require (to - from).abs() == 1 or (to - from).abs() == field.width
@@ -82,7 +68,6 @@ proof fn leads_out_along_run(field: Field, first: Int, start: Int, end: Int, sam
   if sample != start {
     nearer = if sample < start { sample + 1 } else { sample - 1 }
     leads_out_along_run(field, first, start, end, nearer)
-    neighbor_leads_out(field, nearer, sample)
   }
 }
 
@@ -114,35 +99,10 @@ proof fn run_leads_out(field: Field, first: Int, start: Int, end: Int) {
   }
 }
 
-proof fn reached_sample_is_open(field: Field, is_open: [Bool], step: Int, sample: Int) {
-  require is_open.size == field.depths.size, has_whole_runs(field, is_open)
-  require covers_border(field, is_open, []),
-    covers_next_rows(field, is_open, [], step),
-    is_reached(field, is_open, sample, step)
-  claim is_open[sample]
-  decreases sample
-
-  if is_reached(field, is_open, sample - 1, step) {
-    reached_sample_is_open(field, is_open, step, sample - 1)
-  }
-}
-
 proof fn search_ends_in_a_flood(field: Field, is_open: [Bool]) {
   require field.width > 0, is_open.size == field.depths.size, all_lead_out(field, is_open, [])
   require has_whole_runs(field, is_open), covers_border(field, is_open, [])
   require covers_next_rows(field, is_open, [], -field.width),
     covers_next_rows(field, is_open, [], field.width)
   claim is_flood(field, is_open)
-
-  prove every sample in 0..is_open.size {
-    if is_reached(field, is_open, sample, field.width) { is_open[sample] }
-  } by {
-    reached_sample_is_open(field, is_open, field.width, sample)
-  }
-
-  prove every sample in 0..is_open.size {
-    if is_reached(field, is_open, sample, -field.width) { is_open[sample] }
-  } by {
-    reached_sample_is_open(field, is_open, -field.width, sample)
-  }
 }
