@@ -2,9 +2,11 @@
 // `apply`, so the claims there cover every control, and any choice that's added later.
 import ../shape/outline { Outline }
 import ./breeding { Drift }
-import ./cast { Limit }
+import ./cast { Limit, has_joined }
+import ./family { has_kept, has_set_on_sheet }
 import ./genome { Gene, Part }
 import ./likeness { Stamp }
+import ./search { Plan }
 import ./studio { Studio, Verdict }
 
 pub type Choice =
@@ -25,7 +27,35 @@ pub spec fn is_about_locks(choice: Choice) -> Bool {
   choice is :toggle_lock(_, _) | :unlock_all | :restart(_)
 }
 
+// What she asked for has happened.
+spec fn is_carried_out(choice: Choice, now: Plan, was: Studio) -> Bool {
+  match choice {
+    :judge(:keep) => if was.outcome.offer is some(offer) {
+      has_kept(now.family, was.plan.family, offer)
+    }
+    :judge(:discard) => now.family == was.plan.family
+    :toggle_lock(part, gene) => (now.locks.get(part) == gene) != (was.plan.locks.get(part) == gene)
+    :unlock_all => every part: Part { not now.locks.has(part) }
+    :pull_back(keeper) => now.family.line == [keeper] and now.family.ancestor == keeper
+    :start_new_line => now.family.line.is_empty()
+    :set_on_sheet(keeper, is_on_sheet) =>
+      has_set_on_sheet(now.family, was.plan.family, keeper, is_on_sheet)
+    :set_drift(drift) => now.drift == drift
+    :set_limit(limit) => now.cast.limit == limit
+    :recruit(keeper) => {
+      kept = was.plan.family.keepers.get(keeper)?.creature else return false
+      has_joined(now.cast, was.plan.cast, kept.name, kept.stamp, :bred(kept.genome), none)
+    }
+    :add_picture(name, ink, filled, edge) =>
+      has_joined(now.cast, was.plan.cast, name, ink, :traced(edge), filled)
+    :remove_member(id) => every member in now.cast.members { member.id != id }
+    :restart(seed) => identical(now, Plan { seed, cast: was.plan.cast, drift: was.plan.drift })
+  }
+}
+
 pub fn apply(edit studio: Studio, choice: Choice) {
+  claim is_carried_out(choice, studio.plan, old studio)
+
   // No lock is set, changed or freed unless she asks for that, and a toggle affects only its part.
   claim is_about_locks(choice) or identical(studio.plan.locks, old studio.plan.locks)
   claim if choice is :toggle_lock(toggled, gene) {

@@ -117,6 +117,10 @@ pub fn find_offer(plan: Plan) -> Outcome {
 }
 
 fn Plan.has_judged(self, child: Creature) -> Bool {
+  claim result
+    == ((any keeper in @family.keepers { keeper.creature.genome == child.genome })
+      or (any discard in @recent_discards { discard.genome == child.genome }))
+
   @family.keepers.any(keeper => keeper.creature.genome == child.genome)
     or @recent_discards.any(discard => discard.genome == child.genome)
 }
