@@ -20,6 +20,13 @@ pub fn play(tab: BrowserTab, verdicts: Str) -> ignorable List<Text> {
   kept
 }
 
+pub fn start_from(tab: BrowserTab, seed: Str) {
+  tab.click("Seed: amber fox")
+  tab.type("Seed", "")
+  tab.paste("Seed", seed)
+  tab.click("Start over")
+}
+
 // What the rules alone make of those verdicts, with no page.
 pub fn model_after(verdicts: Str) -> Studio {
   var model = Studio(Plan { seed: "amber fox", cast: Cast.sample() })

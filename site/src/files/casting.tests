@@ -2,7 +2,7 @@ import codec
 import json
 import test_tabs { BrowserTab, becomes_true, css, open_tab, role }
 import ../helpers {
-  add_member, drop_picture, offer_after, offered, open_empty_cast, play, saved_session,
+  add_member, drop_picture, offer_after, offered, open_empty_cast, play, saved_session, start_from,
 }
 import ../rules/cast { Limit }
 import ../rules/likeness { overlap }
@@ -206,4 +206,23 @@ test "after a reload, each picture's readings are those of the tracing on its ca
     expect overlap(stamp_within(edge.loops.filter(points => area_within(points) > 0)), filled) >= 95
     expect overlap(member.stamp, filled) < 25
   }
+}
+
+test "a spindly creature's own picture rules it out at the loosest limit" {
+  set_time_limit(120s)
+  tab = open_empty_cast()
+  tab.type("Similarity limit", "90")
+  tab.click(role(:tab, "Breed"))
+  start_from(tab, "moth 19")
+  expect play(tab, "k") == ["Janling"]
+  tab.click(css(".strip .tile"))
+  tab.click("Save")
+  tab.click("Picture to paint over (PNG)")
+  expect becomes_true(10s, () => tab.downloads().size == 1)
+  tab.click("Close")
+  tab.click("Undo")
+  add_member(tab, "Hero", tab.downloads()[0].body)
+  tab.click(role(:tab, "Breed"))
+  expect tab.has_text(css(".nearest"), "limit of 90%")
+  expect offered(tab) != "Janling" and offered(tab) != ""
 }
