@@ -1,5 +1,8 @@
-import ./genome { Part }
-import ./likeness { likeness }
+import ../anatomy/posture { settled }
+import ../shape/field { Field }
+import ../shape/outline { Outline }
+import ./genome { Gene, Genome, Part }
+import ./likeness { Stamp, likeness }
 import ./samples { stock_genes }
 
 fn offer_for(plan: Plan) -> Creature { find_offer(plan).offer else panic("there's an offer") }
@@ -32,4 +35,43 @@ test "the search steers away from what looks like a recent discard" {
   first = offer_for(plan)
   plan.recent_discards.push(Creature { ..first, genome: stock_genes(0) })
   expect overlap(offer_for(plan).stamp, first.stamp) < 56
+}
+
+fn founder(seed: Int) -> Creature {
+  var rng = random.new(seed)
+  genes = settled(Genome.random(edit rng), Map())
+  Creature { name: "", genome: genes, stamp: stamp_of(genes), parents: [] }
+}
+
+// Ways for a shape to be in the cast already. A twin's part is longer or shorter by 2% or so.
+type Double = picture(side: Int) | twin(Part)
+
+fn loosest_plan_with(double: Double, genes: Genome) -> Plan {
+  var troupe = Cast().with_limit(90)
+  match double {
+    :picture(side) => {
+      figure = figure_of(genes)
+      step = max(figure.bounds().width(), figure.bounds().height()).ceil_div(side)
+      ink = Stamp.of_field(Field.of_figure(figure, step)) else panic("a body has ink")
+      troupe.add("Hero", ink, :traced(Outline { width: 0, height: 0, loops: [] }))
+    }
+    :twin(part) => {
+      gene = genes.gene(part)
+      length = if gene.length > 50 { gene.length - 3 } else { gene.length + 3 }
+      var twin = genes
+      twin.set(part, Gene { ..gene, length })
+      troupe.add("Hero", stamp_of(twin), :bred(twin))
+    }
+  }
+
+  Plan { seed: "", cast: troupe }
+}
+
+test "the loosest limit rules out any creature that looks just like a member, and no stranger" {
+  set_time_limit(120s)
+  seed = each(0..60)
+  double = each(Double.picture(300), Double.picture(512), Double.twin(:horns), Double.twin(:tail))
+  plan = loosest_plan_with(double, founder(seed).genome)
+  expect not plan.permits(founder(seed))
+  expect plan.permits(founder(seed + 1))
 }
