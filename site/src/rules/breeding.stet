@@ -25,9 +25,12 @@ const recent_keepers = 6
 // While the line is smaller than this, it gets plenty of founders, so that it starts out varied.
 const founding_stock = 4
 
-const ticks_per_sample = 30
+pub fn stamp_of(genome: Genome) -> Stamp { sampled(genome, 30) }
 
-pub fn stamp_of(genome: Genome) -> Stamp {
+// This has about as much detail as a picture's ink, and takes several times as long.
+pub fn fine_stamp_of(genome: Genome) -> Stamp { sampled(genome, 10) }
+
+fn sampled(genome: Genome, ticks_per_sample: Int) -> Stamp {
   Stamp.of_field(Field.of_figure(figure_of(genome), ticks_per_sample)) else panic("a body has ink")
 }
 

@@ -2,7 +2,8 @@
 import json { Json }
 import ../anatomy/posture { settled }
 import ../shape/outline { Outline }
-import ./breeding { stamp_of }
+import ./breeding { fine_stamp_of, stamp_of }
+import ./family { Creature }
 import ./genome { Gene, Genome }
 import ./likeness { Percent, Stamp, is_near_copy, likeness }
 
@@ -10,6 +11,10 @@ import ./likeness { Percent, Stamp, is_near_copy, likeness }
 pub const strictest_limit = 25
 pub const loosest_limit = 90
 pub type Limit = Int where strictest_limit <= it <= loosest_limit
+
+// A creature's stamp is coarse, so a spindly one can score as little as 78% against its own double.
+// From this likeness up, it's worth sampling again.
+const suspicious_likeness = 70
 
 // A member was either bred here, or traced from one of the artist's pictures.
 pub type Look = bred(Genome) | traced(Outline)
@@ -36,6 +41,13 @@ pub fn Member.likeness_to(self, shape: Stamp) -> Percent {
   claim result == max(likeness(shape, @stamp), likeness(shape, @filled else @stamp))
 
   likeness(shape, @closest_reading(shape))
+}
+
+fn Member.fine_likeness_to(self, genome: Genome) -> Percent {
+  match @look {
+    :bred(genes) => likeness(fine_stamp_of(genome), fine_stamp_of(genes))
+    :traced(_) => @likeness_to(fine_stamp_of(genome))
+  }
 }
 
 pub type Cast { pub readonly members: List<Member> = [], pub limit: Limit = 45, next_id: Int = 0 }
@@ -184,7 +196,7 @@ pub fn Cast.allows(self, stamp: Stamp) -> Bool {
     }
   }
 
-  // Nor can a small change, such as a new pair of horns, get a member past it.
+  // Nor can a small change to its stamp get a member past it.
   claim every member in @members {
     every reading in [member.stamp, member.filled else member.stamp] {
       if is_near_copy(stamp, reading) or is_near_copy(stamp, reading.mirrored()) { not result }
@@ -192,6 +204,17 @@ pub fn Cast.allows(self, stamp: Stamp) -> Bool {
   }
 
   @members.all(member => member.likeness_to(stamp) < @limit)
+}
+
+// Finds the near copies that `allows` can miss at a loose limit.
+pub fn Cast.is_copied_by(self, creature: Creature) -> Bool {
+  // At a stricter limit, it refuses nothing more.
+  claim if @limit <= suspicious_likeness and @allows(creature.stamp) { not result }
+
+  @members.any(member => {
+    member.likeness_to(creature.stamp) >= suspicious_likeness
+      and member.fine_likeness_to(creature.genome) >= loosest_limit
+  })
 }
 
 pub fn Cast.nearest(self, stamp: Stamp) -> Member? {

@@ -70,8 +70,13 @@ pub fn Plan.permits(self, creature: Creature) -> Bool {
   creature.genome.carries(@locks)
     and creature.stamp == stamp_of(creature.genome)
     and @cast.allows(creature.stamp)
+    and not @cast.is_copied_by(creature)
     and creature.parents.all(parent => @family.line.has(parent))
     and (@family.ancestor is none or not creature.parents.is_empty())
+}
+
+spec fn Plan.is_too_close(self, child: Creature) -> Bool {
+  not @cast.allows(child.stamp) or @cast.is_copied_by(child)
 }
 
 pub fn find_offer(plan: Plan) -> Outcome {
@@ -80,7 +85,7 @@ pub fn find_offer(plan: Plan) -> Outcome {
   // It gives up only after every attempt, and only if each was too like the cast or already judged.
   claim if result.offer is none { breed.calls.size == most_attempts }
   claim if result.offer is none {
-    every breed returned child { not plan.cast.allows(child.stamp) or plan.has_judged(child) }
+    every breed returned child { plan.is_too_close(child) or plan.has_judged(child) }
   }
 
   var rng = random.stream(number_of(plan.seed), plan.verdicts)
@@ -89,9 +94,7 @@ pub fn find_offer(plan: Plan) -> Outcome {
   for attempt in 0..most_attempts {
     invariant if outcome.offer is none {
       least_staleness == Int.max_value()
-        and (every breed returned child {
-          not plan.cast.allows(child.stamp) or plan.has_judged(child)
-        })
+        and (every breed returned child { plan.is_too_close(child) or plan.has_judged(child) })
     }
 
     // A run of discards, or a search that's going badly, calls for bolder changes.
@@ -105,12 +108,18 @@ pub fn find_offer(plan: Plan) -> Outcome {
     if plan.has_judged(child) { continue }
     staleness = plan.staleness_of(child)
     if staleness < least_staleness {
-      least_staleness = staleness
-      outcome.offer = child
+      // This can be slow, so it's asked only of a child that would be offered.
+      if plan.cast.is_copied_by(child) {
+        outcome.turned_away += 1
+      } else {
+        least_staleness = staleness
+        outcome.offer = child
+      }
     }
 
     allowed += 1
-    if least_staleness < plan.drift.familiar or allowed == shortlist_size { break }
+    if outcome.offer is none { continue }
+    if least_staleness < plan.drift.familiar or allowed >= shortlist_size { break }
   }
 
   outcome

@@ -1,7 +1,7 @@
 // A whole session: the artist's choices so far, and the creature that awaits her verdict.
 import json { Json }
 import ../shape/outline { Outline }
-import ./breeding { Drift, stamp_of }
+import ./breeding { Drift, fine_stamp_of, stamp_of }
 import ./cast { Cast, Limit, has_joined }
 import ./family { Family, has_kept, has_set_on_sheet }
 import ./genome { Gene, Part }
@@ -47,6 +47,18 @@ pub proof fn offers_keep_the_rules(studio: Studio) {
       if member.filled is some(filled) {
         percent_shared(stamp_of(offer.genome), filled) < studio.plan.cast.limit
           and percent_shared(stamp_of(offer.genome), filled.mirrored()) < studio.plan.cast.limit
+      }
+    }
+  }
+
+  // One that's even 70% alike is no near copy of that member when it's sampled finely.
+  claim if studio.outcome.offer is some(offer) {
+    every member in studio.plan.cast.members {
+      if member.likeness_to(stamp_of(offer.genome)) >= 70 {
+        match member.look {
+          :bred(genes) => likeness(fine_stamp_of(offer.genome), fine_stamp_of(genes)) < 90
+          :traced(_) => member.likeness_to(fine_stamp_of(offer.genome)) < 90
+        }
       }
     }
   }
