@@ -45,3 +45,22 @@ test "the screen asks for pictures that can be filled in" {
   expect open_cast()
     .has_text(css(".picture-drop"), "background. Give each a closed outline and no shadow.")
 }
+
+// Presses the slider at the first of these places, drags it through the rest, and lets go.
+fn slide(tab: BrowserTab, places: [F64]) {
+  middle = tab.bounding_box("Similarity limit").height / 2
+  tab.point_at("Similarity limit", places[0], middle)
+  tab.pointer_down()
+  for place in places[1..] { tab.point_at("Similarity limit", place, middle) }
+  tab.pointer_up()
+}
+
+test "Undo moves the slider, even after it was dragged away and back" {
+  set_time_limit(120s)
+  tab = open_cast()
+  slide(tab, [40])
+  slide(tab, [40, 200, 40])
+  expect tab.texts(css(".limit b")) == ["29%"]
+  tab.press("ctrl+z")
+  expect tab.texts(css(".limit b")) == ["45%"]
+}
