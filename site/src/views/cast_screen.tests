@@ -1,5 +1,5 @@
-import test_tabs { BrowserTab, css, open_tab, role }
-import ../helpers { offer_after }
+import test_tabs { BrowserTab, becomes_true, css, open_tab, role }
+import ../helpers { offer_after, saved_session }
 import ../rules/cast { Cast }
 import ../rules/likeness { likeness }
 
@@ -63,4 +63,31 @@ test "Undo moves the slider, even after it was dragged away and back" {
   expect tab.texts(css(".limit b")) == ["29%"]
   tab.press("ctrl+z")
   expect tab.texts(css(".limit b")) == ["45%"]
+}
+
+type Touch = drag | drag_and_return | arrow | undo | redo | other_tab
+
+test "the slider shows the limit that's in force, after any two ways of moving it" {
+  set_time_limit(300s)
+  (other, tab) = (open_cast(), open_cast())
+  slide(tab, [300])
+  touches = Touch.all.flat_map(first => Touch.all.flat_map(second => [first, second]))
+  for i, touch in touches {
+    match touch {
+      :drag => slide(tab, [300, F64(200 + 4 * i)])
+      :drag_and_return => {
+        slide(tab, [F64(200 + 4 * i)])
+        slide(tab, [F64(200 + 4 * i), 100, F64(200 + 4 * i)])
+      }
+      :arrow => tab.press_in("Similarity limit", "right")
+      :undo => tab.press("ctrl+z")
+      :redo => tab.press("ctrl+shift+z")
+      :other_tab => other.press_in("Similarity limit", "right")
+    }
+
+    expect becomes_true(1s, () => {
+      limit = saved_session(tab).plan.cast.limit
+      tab.texts(css(".limit b")) == ["{limit}%"] and tab.value("Similarity limit") == "{limit}"
+    })
+  }
 }
