@@ -51,6 +51,13 @@ view LimitSlider() {
   var dragged_to: Limit? = none
   live shown: Limit = @dragged_to else session.plan.cast.limit
 
+  // A drag that ends where it began is never committed, and mustn't hide a later change.
+  task forget_drag {
+    restart on session.plan.cast.limit
+
+    @dragged_to = none
+  }
+
   fn commit(limit: Limit) {
     @dragged_to = none
     session.change(:set_limit(limit))
