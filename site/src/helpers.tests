@@ -41,6 +41,14 @@ pub fn offer_after(verdicts: Str) -> Creature {
   model_after(verdicts).outcome.offer else panic("there's an offer")
 }
 
+pub fn open_saved(session: Studio) -> BrowserTab {
+  tab = open_tab("/")
+  snapshot = Snapshot { plan: session.plan, outcome: session.outcome }
+  tab.store(:unsent, "session", json.encode(snapshot))
+  tab.reload()
+  tab
+}
+
 pub fn saved_session(tab: BrowserTab) -> Snapshot {
   json.decode<Snapshot>(tab.stored(:unsent, "session") else panic("the session was saved"))
 }

@@ -1,5 +1,5 @@
 import test_tabs { BrowserTab, TestFile, becomes_true, css, open_tab, role }
-import ../helpers { model_after, play }
+import ../helpers { model_after, open_saved, play }
 
 with test_tabs
 
@@ -56,4 +56,20 @@ test "the sheet's picture is a PNG of the sheet's size" {
   tab.click(role(:tab, "Sheet"))
   png = save(tab, "Save the sheet", :png).body
   expect png[1..].starts_with("PNG") and png.be32(16) == 2080 and png.be32(20) == 656
+}
+
+test "a broad, deep tree of fifty can be saved as a PNG" {
+  set_time_limit(300s)
+  var session = model_after("")
+  for id in 0..50 {
+    session.judge(:keep)
+    if id < 15 { session.start_new_line() } else { session.pull_back(id) }
+  }
+
+  tab = open_saved(session)
+  tab.click(role(:tab, "Family"))
+  png = save(tab, "Save the tree", :png).body
+
+  // Its SVG is 28,000 by 10,320.
+  expect png.be32(16) == 16_384 and png.be32(20) == 6038
 }
