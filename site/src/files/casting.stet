@@ -4,7 +4,7 @@ import ../rules/likeness { Stamp }
 import ../session
 import ../shape/field { Field }
 import ../shape/outline { Outline }
-import ./canvas { picture_of }
+import ./canvas { Side, picture_of }
 
 const working_side = 512
 const ticks_per_pixel = 10
@@ -51,7 +51,7 @@ fn read_shape(file: File) -> (Stamp, Stamp, Outline) {
   (stamp, filled, edge)
 }
 
-fn silhouette_of(bytes: [u8], least: Size, most: Size) -> Field {
+fn silhouette_of(bytes: [u8], least: Side, most: Side) -> Field {
   picture = await picture_of(bytes, least, most) catch _ { fail Refusal.unreadable }
   picture.silhouette()
 }
