@@ -226,3 +226,13 @@ test "a spindly creature's own picture rules it out at the loosest limit" {
   expect tab.has_text(css(".nearest"), "limit of 90%")
   expect offered(tab) != "Janling" and offered(tab) != ""
 }
+
+// Its lines fall between the pixels that are read when it's scaled down.
+test "a large, closed drawing in thin, straight lines joins the cast" {
+  set_time_limit(120s)
+  corners: List<(F64, F64)> = [(99.5, 99.5), (899.5, 99.5), (899.5, 1899.5), (99.5, 1899.5)]
+  sketch = Sketch { side: 2048, strokes: [corners + [corners[0]]] }
+  tab = open_empty_cast()
+  add_member(tab, "Monolith", sketch.png(:line_on_white))
+  expect is_like_newest(tab, sketch.solid(:line_on_white), 90)
+}
