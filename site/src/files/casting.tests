@@ -105,13 +105,16 @@ test "a picture of a creature with real gaps is still nearly its double" {
 }
 
 // The sizes fall on both sides of `working_side`, since scaling a picture can break a thin line.
-test "any closed drawing rules out its solid shape, whatever its paint and size" {
+test "any closed drawing is on its card and rules out its shape, whatever its paint and size" {
   set_time_limit(300s)
   (paint, side) = (Paint.all[each(0..Paint.all.size)], each(300, 900, 2400))
   sketch = Sketch.of_creature(offer_after("k".repeat(Int(paint) + side / 300)), side: side)
   tab = open_tab("/")
   add_member(tab, "Hero", sketch.png(paint))
   expect is_like_newest(tab, sketch.solid(paint), 90)
+  :traced(edge) = saved_session(tab).plan.cast.members[4].look else panic("it's a picture")
+  outer_edges = edge.loops.filter(points => area_within(points) > 0)
+  expect overlap(stamp_within(outer_edges), sketch.solid(paint)) >= 90
 }
 
 // A thin circle's ink falls off the grid, so only filling tells these two apart.
