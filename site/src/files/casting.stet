@@ -35,18 +35,19 @@ pub action add_picture(file: File) {
 
 fn read_shape(file: File) -> (Stamp, Stamp, Outline) {
   bytes = await Files.read_bytes(file) else fail Refusal.unreadable
-  field = await silhouette_of(bytes, working_side, working_side)
-  stamp = Stamp.of_field(field) else fail Refusal.no_shape
-  edge = Outline.of_field(field, ticks_per_pixel)
-  if not (0 < edge.loops.sum(points => points.size) <= most_corners) { fail Refusal.no_shape }
+  ink = await silhouette_of(bytes, working_side, working_side)
+  var solid = await silhouette_of(bytes, 1, largest_side)
+  encloses = solid.fill_enclosed()
+  filled = Stamp.of_field(if encloses { solid } else { ink }) else fail Refusal.no_shape
 
-  var full_size = await silhouette_of(bytes, 1, largest_side)
-  filled = if full_size.fill_enclosed() {
-    Stamp.of_field(full_size) else panic("it has ink")
-  } else {
-    stamp
+  // A thin line can break up at the working size, or vanish. The solid shape then stands in for it.
+  stamp = Stamp.of_field(ink) else filled
+  var edge = Outline.of_field(ink, ticks_per_pixel)
+  if encloses and edge.enclosed_share() < solid.inked_share() / 2 {
+    edge = Outline.of_field(solid.shrunk(working_side), ticks_per_pixel)
   }
 
+  if not (0 < edge.loops.sum(points => points.size) <= most_corners) { fail Refusal.no_shape }
   if session.plan.cast.has_picture(stamp, filled, :traced(edge)) { fail Refusal.duplicate }
   (stamp, filled, edge)
 }

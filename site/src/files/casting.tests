@@ -113,8 +113,8 @@ test "any closed drawing is on its card and rules out its shape, whatever its pa
   add_member(tab, "Hero", sketch.png(paint))
   expect is_like_newest(tab, sketch.solid(paint), 90)
   :traced(edge) = saved_session(tab).plan.cast.members[4].look else panic("it's a picture")
-  outer_edges = edge.loops.filter(points => area_within(points) > 0)
-  expect overlap(stamp_within(outer_edges), sketch.solid(paint)) >= 90
+  outer_edge = edge.loops.max_by(points => area_within(points)) else panic("it has a tracing")
+  expect overlap(stamp_within([outer_edge]), sketch.solid(paint)) >= 90
 }
 
 // A thin circle's ink falls off the grid, so only filling tells these two apart.

@@ -24,6 +24,22 @@ pub fn Field.depth(self, column: Int, row: Int) -> F64 {
 
 pub fn Field.is_ink(self, column: Int, row: Int) -> Bool { @depth(column, row) > 0 }
 
+pub fn Field.inked_share(self) -> F64 { F64(@depths.count(depth => depth > 0)) / F64(@depths.size) }
+
+// Merges squares of samples, so that neither side is over `most`. Each is ink if most of it was.
+pub fn Field.shrunk(self, most: Size) -> Field {
+  side = max(@width, @height).ceil_div(most)
+  (width, height) = (@width.ceil_div(side), @height.ceil_div(side))
+  var depths = List.filled(width * height, -F64(side * side) / 2)
+  for row in 0..@height {
+    for column in 0..@width {
+      if @is_ink(column, row) { depths[row / side * width + column / side] += 1 }
+    }
+  }
+
+  Field { width, height, depths }
+}
+
 // Samples are numbered row by row.
 spec fn is_clear(field: Field, sample: Int) -> Bool {
   0 <= sample < field.depths.size and not (field.depths[sample] > 0)

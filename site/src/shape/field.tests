@@ -66,3 +66,8 @@ test "a sample is filled just when it has no way out" (inks: [Bool; 42]) {
   expect field.fill_enclosed() == (expected[..] != inks[..])
   expect field.depths.map(depth => depth > 0) == expected
 }
+
+test "shrinking keeps the squares that are mostly ink, and counts what's past the edge as clear" {
+  field = field_of(5, "###.##...####.#".bytes.map(mark => mark == '#'))
+  expect field.shrunk(3) == Field { width: 3, height: 2, depths: [1, -1, 0, 0, -1, -1] }
+}
