@@ -239,3 +239,8 @@ test "a large, closed drawing in thin, straight lines joins the cast" {
   add_member(tab, "Monolith", sketch.png(:line_on_white))
   expect is_like_newest(tab, sketch.solid(:line_on_white), 90)
 }
+
+test "a closed drawing that's covered in scales joins the cast" {
+  set_time_limit(120s)
+  add_member(open_empty_cast(), "Pangolin", Sketch.of_arc(360).with_scales(18).png(:line_on_white))
+}

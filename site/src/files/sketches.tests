@@ -57,6 +57,18 @@ fn Sketch.fitted(strokes: [List<Point>], side: Size) -> Sketch {
   Sketch { side, strokes: placed }
 }
 
+// Adds a square of scales in the middle of the page, with this many to a side.
+pub fn Sketch.with_scales(self, count: Int) -> Sketch {
+  var strokes = @strokes
+  for place in 0..count * count {
+    x = F64(@side / 2 + (place % count - count / 2) * 20)
+    y = F64(@side / 2 + (place / count - count / 2) * 20)
+    strokes.push([(x, y), (x + 3, y + 8), (x + 7, y + 11), (x + 11, y + 8), (x + 14, y)])
+  }
+
+  Sketch { side: @side, strokes }
+}
+
 pub fn Sketch.mirrored(self) -> Sketch {
   Sketch {
     ..self,
