@@ -240,7 +240,11 @@ test "a large, closed drawing in thin, straight lines joins the cast" {
   expect is_like_newest(tab, sketch.solid(:line_on_white), 90)
 }
 
-test "a closed drawing that's covered in scales joins the cast" {
-  set_time_limit(120s)
-  add_member(open_empty_cast(), "Pangolin", Sketch.of_arc(360).with_scales(18).png(:line_on_white))
+test "a closed drawing rules out its shape, however much is drawn inside it" {
+  set_time_limit(300s)
+  (paint, scales) = (each(Paint.line_on_white, Paint.line_on_clear), each(4, 18, 22))
+  circle = Sketch.of_arc(360)
+  tab = open_tab("/")
+  add_member(tab, "Pangolin", circle.with_scales(scales).png(paint))
+  expect is_like_newest(tab, circle.solid(paint), 90)
 }
