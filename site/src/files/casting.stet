@@ -40,16 +40,22 @@ fn read_shape(file: File) -> (Stamp, Stamp, Outline) {
   encloses = solid.fill_enclosed()
   filled = Stamp.of_field(if encloses { solid } else { ink }) else fail Refusal.no_shape
 
-  // A thin line can break up at the working size, or vanish. The solid shape then stands in for it.
+  // A thin line can vanish at the working size.
   stamp = Stamp.of_field(ink) else filled
   var edge = Outline.of_field(ink, ticks_per_pixel)
-  if encloses and edge.enclosed_share() < solid.inked_share() / 2 {
+  if encloses and is_clearer_filled(edge, solid) {
     edge = Outline.of_field(solid.shrunk(working_side), ticks_per_pixel)
   }
 
-  if not (0 < edge.loops.sum(points => points.size) <= most_corners) { fail Refusal.no_shape }
+  if not (0 < edge.corner_count() <= most_corners) { fail Refusal.no_shape }
   if session.plan.cast.has_picture(stamp, filled, :traced(edge)) { fail Refusal.duplicate }
   (stamp, filled, edge)
+}
+
+// The lines may have broken up, or be too many to keep. A scene has many too, but has no margin.
+fn is_clearer_filled(lines: Outline, solid: Field) -> Bool {
+  lines.enclosed_share() < solid.inked_share() / 2
+    or (lines.corner_count() > most_corners and solid.has_margin())
 }
 
 fn silhouette_of(bytes: [u8], least: Side, most: Side) -> Field {

@@ -248,3 +248,17 @@ test "a closed drawing rules out its shape, however much is drawn inside it" {
   add_member(tab, "Pangolin", circle.with_scales(scales).png(paint))
   expect is_like_newest(tab, circle.solid(paint), 90)
 }
+
+test "a busy picture that reaches its border is still taken for a scene" {
+  margin = each(0, 1)
+  var mesh = Field.blank(400, 400)
+  for row in margin..400 - margin {
+    for column in margin..400 - margin {
+      if row % 8 < 4 or column % 8 < 4 { mesh.depths[row * 400 + column] = 1000 }
+    }
+  }
+
+  lines = Outline.of_field(mesh, ticks_per_pixel)
+  expect lines.corner_count() > most_corners and mesh.fill_enclosed()
+  expect is_clearer_filled(lines, mesh) == (margin > 0)
+}

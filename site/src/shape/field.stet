@@ -140,6 +140,14 @@ fn Field.open_samples(self) -> List<Bool> {
   is_open
 }
 
+// Whether most of the border is clear. A closely cropped character touches a little of it.
+pub fn Field.has_margin(self) -> Bool {
+  require @depths.size == @width * @height and @width > 0
+
+  border = @border_samples()
+  border.count(sample => @depths[sample] > 0) < border.size / 4
+}
+
 fn Field.border_samples(self) -> List<Int> {
   proved require @depths.size == @width * @height and @width > 0
   claim every sample in 0..@depths.size { result.has(sample) == is_on_border(self, sample) }

@@ -43,6 +43,8 @@ pub fn Outline.of_field(field: Field, step: Int) -> Outline {
 
 pub fn Outline.bounds(self) -> Bounds? { Bounds.of_points(@loops.flat_map(points => points)) }
 
+pub fn Outline.corner_count(self) -> Int { @loops.sum(points => points.size) }
+
 // How much of its page is within its outer edges, counting any holes.
 pub fn Outline.enclosed_share(self) -> F64 {
   F64(@loops.sum(points => max(area_within(points), 0))) / F64(@width * @height)
