@@ -1,5 +1,5 @@
 import test_tabs { BrowserTab, TestFile, becomes_true, css, open_tab, role }
-import ../helpers { model_after, open_saved, play }
+import ../helpers { model_after, open_saved, play, start_from }
 
 with test_tabs
 
@@ -72,4 +72,13 @@ test "a broad, deep tree of fifty can be saved as a PNG" {
 
   // Its SVG is 28,000 by 10,320.
   expect png.be32(16) == 16_384 and png.be32(20) == 6038
+}
+
+test "a seed that was pasted with a slide's line break in it doesn't spoil the sheet" {
+  set_time_limit(120s)
+  tab = open_tab("/")
+  start_from(tab, "bog\u{b}witch")
+  play(tab, "k")
+  tab.click(role(:tab, "Sheet"))
+  expect save(tab, "Save the sheet", :png).body[1..].starts_with("PNG")
 }
