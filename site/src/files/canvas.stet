@@ -27,7 +27,7 @@ fn fitted(width: Int, height: Int, least: Side, most: Side) -> (Int, Int) {
 pub fn png_of(svg: Html) -> List<u8> {
   // An address may be made only for an SVG that's trusted. This one is the page's own markup, in
   // which any outside text has been escaped.
-  address = URL.any_create_object_url(Blob([svg.text()], type: "image/svg+xml"))
+  address = URL.any_create_object_url(Blob([svg.xml()], type: "image/svg+xml"))
   image = Image()
   image.src = address
   await image.decode()

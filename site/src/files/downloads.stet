@@ -20,7 +20,7 @@ pub action download(plan: Plan, subject: Subject, kind: FileKind) {
   name = "inkbrood-{name_of(subject)}{kind.ending}"
   svg = await draw(plan, subject, kind.finish)
   if kind != :png {
-    return Files.download(Files.from_bytes(name, "image/svg+xml", svg.text()))
+    return Files.download(Files.from_bytes(name, "image/svg+xml", svg.xml()))
   }
 
   bytes = await png_of(svg) catch _ {

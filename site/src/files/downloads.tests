@@ -80,5 +80,7 @@ test "a seed that was pasted with a slide's line break in it doesn't spoil the s
   start_from(tab, "bog\u{b}witch")
   play(tab, "k")
   tab.click(role(:tab, "Sheet"))
-  expect save(tab, "Save the sheet", :png).body[1..].starts_with("PNG")
+  kind = FileKind.all[each(0..FileKind.all.size)]
+  body = save(tab, "Save the sheet", kind).body
+  expect body.contains(if kind == :png { "PNG" } else { "seed: bog\u{fffd}witch" })
 }
