@@ -26,3 +26,12 @@ test "the tree shows a branch that was bred by pulling back" {
   tab.hover(role(:button, child))
   expect tab.texts(css(".traced text")) == [first, child]
 }
+
+test "tabbing to a keeper traces its ancestors" {
+  tab = open_tab("/")
+  play(tab, "kkk")
+  tab.click(role(:tab, "Family"))
+  tab.press_in(role(:button, "01 Braezzling"), "tab")
+  expect tab.is_focused(role(:button, "02 Brezra"))
+  expect tab.texts(css(".traced text")) == ["01 Braezzling", "02 Brezra"]
+}
