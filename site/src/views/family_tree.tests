@@ -35,3 +35,24 @@ test "tabbing to a keeper traces its ancestors" {
   expect tab.is_focused(role(:button, "02 Brezra"))
   expect tab.texts(css(".traced text")) == ["01 Braezzling", "02 Brezra"]
 }
+
+test "the keyboard and the pointer trace each keeper alike, and only while they're on it" {
+  tab = open_tab("/")
+  play(tab, "kkkkkk")
+  tab.click(role(:tab, "Family"))
+  cards = tab.texts(css(".kin text")).map(title => role(:button, title))
+  for i in 1..cards.size {
+    tab.hover(cards[i])
+    pointed = tab.texts(css(".traced text"))
+    tab.hover("Undo")
+    tab.press_in(cards[i - 1], "tab")
+    expect tab.texts(css(".traced text")) == pointed and tab.count(css(".tracing")) == 1
+    tab.focus("Undo")
+    expect tab.count(css(".tracing")) == 0
+  }
+
+  // A keeper that's undone can't be left, so it mustn't keep the rest dimmed.
+  if each(true, false) { tab.hover(cards[5]) } else { tab.press_in(cards[4], "tab") }
+  tab.press("ctrl+z")
+  expect tab.count(css(".kin")) == 5 and tab.count(css(".tracing")) == 0
+}
