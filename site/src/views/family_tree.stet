@@ -36,7 +36,7 @@ view Tree() {
 
   <svg
     class="tree"
-    class.tracing={@pointed_at is not none}
+    class.tracing={@kin.keepers.any(keeper => @traced.has(keeper.id))}
     viewBox="0 0 {@chart.width} {@chart.height}"
     role="group"
     aria-label="Keepers, by generation"
@@ -51,6 +51,7 @@ view Tree() {
         />
       }
     }
+    // Tab traces a card. The focus alone doesn't, since it stays on one that was clicked.
     for keeper in @kin.keepers {
       <g
         class="kin"
@@ -65,6 +66,8 @@ view Tree() {
         on.keydown.space.prevent={navigation.inspect(keeper.id)}
         on.pointerenter={@pointed_at = keeper.id}
         on.pointerleave={@pointed_at = none}
+        on.keyup={if event.key == "Tab" { @pointed_at = keeper.id }}
+        on.blur={@pointed_at = none}
       >
         if @chart.centers.get(keeper.id) is some(center) { <Card keeper={keeper} center={center}/> }
       </g>

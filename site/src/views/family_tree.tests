@@ -44,10 +44,10 @@ test "the keyboard and the pointer trace each keeper alike, and only while they'
   for i in 1..cards.size {
     tab.hover(cards[i])
     pointed = tab.texts(css(".traced text"))
-    tab.hover("Undo")
+    tab.hover(role(:button, "Undo"))
     tab.press_in(cards[i - 1], "tab")
     expect tab.texts(css(".traced text")) == pointed and tab.count(css(".tracing")) == 1
-    tab.focus("Undo")
+    tab.focus(role(:button, "Undo"))
     expect tab.count(css(".tracing")) == 0
   }
 
