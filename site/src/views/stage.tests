@@ -1,5 +1,7 @@
 import test_tabs { css, open_tab }
-import ../helpers { offer_after, offered, play }
+import ../helpers { model_after, offer_after, offered, open_saved, play }
+import ../rules/cast { Limit }
+import ../rules/studio { Studio }
 
 with test_tabs
 
@@ -14,4 +16,24 @@ test "each verdict brings the creature that the rules give" {
     drawn = tab.attribute(css("#offer [data-part={part.name}]"), "d")
     expect drawn == path_of(figure_of(expected.genome), parts: [part])
   }
+}
+
+// Only the horns can differ from a member's, and each shape that's far enough off was discarded.
+fn stuck_at(limit: Limit) -> Studio {
+  var model = model_after("k")
+  model.recruit(0)
+  var plan = copy model.plan
+  plan.cast.limit = limit
+  genes = offer_after("").genome
+  plan.locks = Map.of(Part.all.filter(part => part != :horns), part => (part, genes.gene(part)))
+  loop {
+    stuck = Studio(plan)
+    plan.recent_discards.push(stuck.outcome.offer else return stuck)
+  }
+}
+
+test "the notice doesn't blame the cast for a shape that was already judged" {
+  set_time_limit(120s)
+  tab = open_saved(stuck_at(52))
+  expect tab.has_text(css(".stuck"), "150 shapes that were tried")
 }
