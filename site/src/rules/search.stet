@@ -88,6 +88,11 @@ pub fn find_offer(plan: Plan) -> Outcome {
     every breed returned child { plan.is_too_close(child) or plan.has_judged(child) }
   }
 
+  // The shapes that are said to have come too close are the ones that the cast refused.
+  claim result.turned_away
+    == Cast.allows.calls.count(call => call.result == false)
+      + Cast.is_copied_by.calls.count(call => call.result == true)
+
   var rng = random.stream(number_of(plan.seed), plan.verdicts)
   var outcome = Outcome { offer: none, turned_away: 0 }
   var least_staleness = Int.max_value(), allowed = 0

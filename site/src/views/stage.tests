@@ -32,8 +32,12 @@ fn stuck_at(limit: Limit) -> Studio {
   }
 }
 
-test "the notice doesn't blame the cast for a shape that was already judged" {
+test "the notice accounts for every shape that was tried" {
   set_time_limit(120s)
-  tab = open_saved(stuck_at(52))
-  expect tab.has_text(css(".stuck"), "150 shapes that were tried")
+  stuck = stuck_at(each(35, 45, 52))
+  judged = stuck.plan.recent_discards.size
+  count = if judged == 0 { "All" } else { "{150 - judged} of the" }
+  tab = open_saved(stuck)
+  expect tab.has_text(css(".stuck"), "{count} 150 shapes that were tried came too close")
+  expect tab.has_text(css(".stuck"), "You've already judged the rest.") == (judged > 0)
 }
