@@ -3,6 +3,7 @@ import icons { Icon }
 import ../anatomy/anatomy { figure_of }
 import ../rules/family { Creature }
 import ../rules/genome { Part }
+import ../rules/search { most_attempts }
 import ../session
 import ../shape/paths { path_of, view_box }
 import ./silhouette { Silhouette }
@@ -34,7 +35,9 @@ view Stuck() {
     <h2>"No new shape to offer"</h2>
     if session.turned_away > 0 {
       <p>
-        "All {session.turned_away} shapes that were tried came too close to your cast. "
+        if session.turned_away == most_attempts { "All " } else { "{session.turned_away} of the " }
+        "{most_attempts} shapes that were tried came too close to your cast. "
+        if session.turned_away < most_attempts { "You've already judged the rest. " }
         "Raise the limit in the Cast tab, unlock a part or start a new line."
       </p>
     } else {
