@@ -80,6 +80,21 @@ pub fn apply(edit studio: Studio, choice: Choice) {
       studio.plan.family.keepers.get(i) is some(now) and now.creature == keeper.creature
     })
 
+  // No favorite leaves the sheet, or comes back to it, unless she asks for that.
+  claim choice is :restart(_)
+    or (every i, keeper in old studio.plan.family.keepers {
+      studio.plan.family.keepers.get(i) is some(now)
+        and (now.is_on_sheet == keeper.is_on_sheet or choice == :set_on_sheet(i, now.is_on_sheet))
+    })
+
+  // A pull back lasts until she moves the line again.
+  claim choice is :pull_back(_) | :start_new_line | :restart(_)
+    or (studio.plan.family.ancestor == old studio.plan.family.ancestor
+      and (choice == :judge(:keep) or studio.plan.family.line == old studio.plan.family.line))
+
+  // The seed that's shown and saved with the sheet is the one that bred it.
+  claim choice is :restart(_) or studio.plan.seed == old studio.plan.seed
+
   // The same choices give the same session.
   claim never uses Clock
   claim never uses Random
