@@ -106,3 +106,12 @@ test "wrong stamps on saved keepers and discards don't change what comes next" {
   play(tab, "kkk")
   expect saved_session(tab).plan == model_after("kdkkkkk").plan
 }
+
+test "the page goes on saying that it can't save, for as long as it can't" {
+  tab = open_tab("/")
+  tab.set_storage_full(true)
+  play(tab, "k")
+  if tab.is_visible("Dismiss") { tab.click("Dismiss") }
+  play(tab, "kk")
+  expect tab.has_text(css("body"), "couldn't be saved")
+}
