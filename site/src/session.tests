@@ -1,4 +1,5 @@
 import json
+import random
 import test_tabs { BrowserTab, css, open_tab }
 import ./helpers { model_after, offer_after, offered, play, saved_session }
 import ./rules/likeness { Stamp }
@@ -114,4 +115,28 @@ test "the page goes on saying that it can't save, for as long as it can't" {
   if tab.is_visible("Dismiss") { tab.click("Dismiss") }
   play(tab, "kk")
   expect tab.has_text(css("body"), "couldn't be saved")
+}
+
+test "after any steps, what's shown is what's saved, or else the page says that it isn't" {
+  set_time_limit(120s)
+  var rng = random.new(each(0..4))
+  tab = open_tab("/")
+  play(tab, "k")
+  var is_full = false
+  for _ in 0..30 {
+    if rng.below(4) == 0 { is_full = not is_full }
+    tab.set_storage_full(is_full)
+    before = tab.screen()
+    tab.press(["right", "left", "3", "ctrl+z", "ctrl+shift+z"][rng.below(5)])
+    if tab.has_text(css("body"), "couldn't be saved") {
+      expect is_full or tab.screen() == before
+      if tab.is_visible("Dismiss") { tab.click("Dismiss") }
+      continue
+    }
+
+    stored = saved_session(tab)
+    expect stored.outcome.offer?.name == offered(tab)
+    expect tab.texts(css("#tally b")) == ["{stored.plan.family.keepers.size}"]
+    expect tab.count(css(".parts [aria-pressed=true]")) == stored.plan.locks.size
+  }
 }
