@@ -43,6 +43,11 @@ view Page() {
           "Your saved session couldn't be read, so this is a new one."
         </p>
       }
+      if session.has_save_failed {
+        <p class="alert warning" role="alert">
+          "Your latest changes couldn't be saved on this device, and will be lost if you close or reload the page."
+        </p>
+      }
       <tabs.Panel id="screens">
         match navigation.screen {
           :breed => <BreedScreen/>

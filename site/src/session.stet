@@ -15,13 +15,21 @@ const unsaved = Snapshot {
   outcome: Outcome { offer: none, turned_away: 0 },
 }
 
-live saved = storage.slot("session", unsaved, area: :unsent, on.outside_change: follow_other_tab())
+live saved = storage.slot(
+  "session",
+  unsaved,
+  area: :unsent,
+  shows_notice: false,
+  on.outside_change: follow_other_tab(),
+)
+
 var current = Studio.resume(@saved.value.plan, @saved.value.outcome)
 var history = steps.History<Studio>.new(max_steps: 100)
 
 pub live can_undo = @history.can_undo()
 pub live can_redo = @history.can_redo()
 pub live is_save_unreadable = @saved.is_unreadable
+pub live has_save_failed = @saved.has_failed
 
 pub live plan = @current.plan
 pub live offer = @current.outcome.offer
