@@ -51,6 +51,14 @@ test "a gene draws exactly the same part on any creature" (seed: u32, part: Part
   expect shape_of(first, part) == shape_of(second, part)
 }
 
+test "a sail whose hem falls between two ticks is the same on two bodies" {
+  var first = random_genome(0), second = random_genome(1)
+  sail = Gene { form: 46, length: 25, girth: 0, bend: 4, flair: 2 }
+  first.set(:back, sail)
+  second.set(:back, sail)
+  expect shape_of(first, :back) == shape_of(second, :back)
+}
+
 test "the ink of a random creature is one piece" {
   expect is_one_piece(Field.of_figure(figure_of(random_genome(each(0..100))), 12))
 }
