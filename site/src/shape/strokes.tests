@@ -32,3 +32,20 @@ test "a membrane sags between its ribs" {
   expect sketch.webs.size == 1
   expect sketch.corners_of(sketch.webs[0])[6] == Point { x: 400, y: -400 }
 }
+
+// Draws one of every stroke from a place, and returns the ends of their bones as measured from it.
+fn strokes_at(forward: F64, up: F64, length: F64) -> List<Point> {
+  var sketch = Figure()
+  hub = reach(edit sketch, hip, forward, up, 0, 0)
+  ribs = spread(0, 330, 12).map(heading => thorn(edit sketch, hub, heading, length, 2, turn: 20))
+  membrane(edit sketch, hub, ribs)
+  bristle(edit sketch, ribs, 70, length)
+  leaf(edit sketch, hub, 30, length, 9)
+  ball(edit sketch, hub, length)
+  origin = sketch.bones[hub.bone].end
+  sketch.bones[hub.bone..].map(bone => Point { x: bone.end.x - origin.x, y: bone.end.y - origin.y })
+}
+
+test "every stroke is the same wherever it starts" (forward: i16, up: i16, length: u8) {
+  expect strokes_at(F64(forward), F64(up), F64(length)) == strokes_at(0, 0, F64(length))
+}
