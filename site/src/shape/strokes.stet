@@ -116,22 +116,27 @@ pub fn leaf(
 
 // Stretches skin between neighboring ribs that fan out from `hub`. Its edge sags toward the hub.
 pub fn membrane(edit figure: Figure, hub: Joint, rib_tips: [Joint], sag: F64 = 0.25) {
-  center = figure.bones[hub.bone].end
   for i in 1..rib_tips.size {
-    first = figure.bones[rib_tips[i - 1].bone].end
-    second = figure.bones[rib_tips[i].bone].end
+    first = offset_of(figure, rib_tips[i - 1], hub)
+    second = offset_of(figure, rib_tips[i], hub)
     var hem: List<Joint> = [hub, rib_tips[i - 1]]
     for along in spread(0.1, 1, 10) {
       slack = 4 * sag * along * (1 - along)
-      x = mix(mix(F64(first.x), F64(second.x), along), F64(center.x), slack)
-      y = mix(mix(F64(first.y), F64(second.y), along), F64(center.y), slack)
-      last = figure.bones[tip(hem).bone].end
+      x = mix(mix(F64(first.x), F64(second.x), along), 0, slack)
+      y = mix(mix(F64(first.y), F64(second.y), along), 0, slack)
+      last = offset_of(figure, tip(hem), hub)
       (forward, up) = ((x - F64(last.x)) / ticks_per_unit, (F64(last.y) - y) / ticks_per_unit)
       hem.push(reach(edit figure, tip(hem), forward, up, 0, 0))
     }
 
     figure.web(hem)
   }
+}
+
+// A stroke has to measure from its own start, or it would round differently on another body.
+fn offset_of(figure: Figure, joint: Joint, origin: Joint) -> Point {
+  (place, start) = (figure.bones[joint.bone].end, figure.bones[origin.bone].end)
+  Point { x: place.x - start.x, y: place.y - start.y }
 }
 
 // Grows a thorn from each joint, `lean` degrees off its bone, which clears the skin by `length`.
