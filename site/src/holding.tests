@@ -1,0 +1,79 @@
+// A lock holds the creature on offer through a change of drift, limit or cast.
+import test_tabs { BrowserTab, css, open_tab, role }
+import ./helpers { offered, play }
+import ./rules/cast { Limit }
+
+with test_tabs
+
+fn after(verdicts: Str) -> BrowserTab {
+  tab = open_tab("/")
+  play(tab, verdicts)
+  tab
+}
+
+fn toggle_head(tab: BrowserTab) { tab.click(css("[data-lock=head]")) }
+
+fn set_limit(tab: BrowserTab, limit: Limit) {
+  tab.click(role(:tab, "Cast"))
+  tab.type("Similarity limit", "{limit}")
+  tab.press("enter")
+  tab.click(role(:tab, "Breed"))
+}
+
+test "a lock holds the offer through a change of drift, a reload and an unlock" {
+  tab = after("k")
+  toggle_head(tab)
+  tab.click("Subtle")
+  expect offered(tab) == "Brezra"
+  tab.reload()
+  toggle_head(tab)
+  tab.click("Wild")
+  expect offered(tab) == "Brezra"
+  tab.click("Keep")
+  tab.click(role(:tab, "Sheet"))
+  expect tab.texts(css(".contact-sheet .tile")) == ["01 Braezzling", "02 Brezra"]
+}
+
+test "a lock holds the offer through a change of limit or cast" {
+  tab = after("kd")
+  toggle_head(tab)
+  for limit in [60, 45] {
+    set_limit(tab, limit)
+    expect offered(tab) == "Jaelka"
+  }
+
+  tab.click(role(:tab, "Cast"))
+  tab.click("Remove Mammoth")
+  tab.click(role(:tab, "Breed"))
+  expect offered(tab) == "Jaelka"
+}
+
+test "a held offer that reaches the limit is replaced, by one that isn't held" {
+  tab = after("k")
+  toggle_head(tab)
+  expect tab.texts(css(".nearest b")) == ["42%"]
+  set_limit(tab, 42)
+  expect offered(tab) == "Doldus"
+  set_limit(tab, 45)
+  expect offered(tab) == "Brezra"
+}
+
+test "an offer isn't held without a lock, or once the lock is undone" {
+  tab = after("k")
+  if each(false, true) {
+    toggle_head(tab)
+    tab.click("Undo")
+  }
+
+  tab.click("Subtle")
+  expect offered(tab) == "Pelet"
+}
+
+test "a lock that was set before a creature came on offer doesn't hold it" {
+  tab = after("")
+  toggle_head(tab)
+  tab.click("Keep")
+  expect offered(tab) == "Rilka"
+  tab.click("Subtle")
+  expect offered(tab) == "Kaezuk"
+}
