@@ -2,11 +2,11 @@
 // `apply`, so the claims there cover every control, and any choice that's added later.
 import ../shape/outline { Outline }
 import ./breeding { Drift }
-import ./cast { Limit, has_joined }
+import ./cast { Cast, Limit, has_joined }
 import ./family { has_kept, has_set_on_sheet }
 import ./genome { Gene, Part }
 import ./likeness { Stamp }
-import ./search { Plan }
+import ./search { Outcome, Plan, find_offer }
 import ./studio { Studio, Verdict }
 
 pub type Choice =
@@ -53,8 +53,39 @@ spec fn is_carried_out(choice: Choice, now: Plan, was: Studio) -> Bool {
   }
 }
 
+spec fn is_setting(choice: Choice) -> Bool {
+  choice is :set_drift(_)
+    | :set_limit(_)
+    | :recruit(_)
+    | :add_picture(_, _, _, _)
+    | :remove_member(_)
+}
+
+// Whether the creature that was on offer is to stay there, given the cast that the choice leaves.
+spec fn leaves_the_offer(choice: Choice, was: Outcome, now: Cast) -> Bool {
+  offer = was.offer else return false
+  match choice {
+    :toggle_lock(part, gene) => offer.genome.gene(part) == gene
+    :unlock_all | :set_on_sheet(_, _) => true
+    else =>
+      is_setting(choice) and was.is_held and now.allows(offer.stamp) and not now.is_copied_by(offer)
+  }
+}
+
 pub fn apply(edit studio: Studio, choice: Choice) {
   claim is_carried_out(choice, studio.plan, old studio)
+
+  // Locking one of its parts holds the creature on offer, for as long as it stays. Any other offer
+  // is the one that the plan alone gives, and isn't held.
+  spec is_locking = choice is :toggle_lock(part, gene) and (old studio.plan.locks).get(part) != gene
+  claim if leaves_the_offer(choice, old studio.outcome, studio.plan.cast) {
+    studio.outcome
+      == Outcome { ..old studio.outcome, is_held: old studio.outcome.is_held or is_locking }
+  } else if old studio.outcome.offer is none and choice is :judge(_) | :set_on_sheet(_, _) {
+    studio.outcome == old studio.outcome
+  } else {
+    studio.outcome == find_offer(studio.plan) and not studio.outcome.is_held
+  }
 
   // No lock is set, changed or freed unless she asks for that, and a toggle affects only its part.
   claim is_about_locks(choice) or identical(studio.plan.locks, old studio.plan.locks)

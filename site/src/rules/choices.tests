@@ -1,6 +1,8 @@
 import json
-import ./cast { Cast }
-import ./search { Plan }
+import ./breeding { stamp_of }
+import ./family { Creature }
+import ./likeness { likeness }
+import ./samples { stock_genes }
 import ./studio { Snapshot }
 
 type Choices = List<Choice> where it.size <= 8
@@ -37,5 +39,54 @@ test "any choices give the same session, with or without reloads" (seed: Text, c
     apply(edit interrupted, choice)
     interrupted = reloaded(interrupted)
     expect interrupted == steady
+  }
+}
+
+// Every kind of choice, with settings that do and don't rule out the creature on offer.
+fn choices_about(offer: Creature, plan: Plan) -> List<Choice> {
+  (edge, stranger) = (Outline { width: 0, height: 0, loops: [] }, stamp_of(stock_genes(3)))
+  [
+    :toggle_lock(:head, offer.genome.gene(:head)),
+    :toggle_lock(:tail, stock_genes(0).gene(:tail)),
+    :unlock_all,
+    :judge(:keep),
+    :judge(:discard),
+    :pull_back(0),
+    :start_new_line,
+    :restart(plan.seed),
+    :set_on_sheet(0, false),
+    :set_drift(:subtle),
+    :set_limit(60),
+    :set_limit(30),
+    :recruit(0),
+    :remove_member(2),
+    :add_picture("Stranger", stranger, stranger, edge),
+    :add_picture("Double", stranger, offer.stamp, edge),
+  ]
+}
+
+test "after a lock, any two choices and reloads leave the offer just when they should" {
+  set_time_limit(300s)
+  var session = with_two_keepers("amber fox"), is_held = false
+  for index in [0, each(0..16), each(0..16)] {
+    offer = copy session.outcome.offer else panic("there's an offer")
+    choice = aimed(choices_about(offer, session.plan)[index], session.plan.family.keepers.size)
+    apply(edit session, choice)
+    session = reloaded(session)
+    plan = session.plan
+    stays = match choice {
+      :judge(_) | :pull_back(_) | :start_new_line | :restart(_) => false
+      :toggle_lock(part, gene) => offer.genome.gene(part) == gene
+      :unlock_all | :set_on_sheet(_, _) => true
+      else => is_held and plan.cast.members.all(member => {
+        [member.stamp, member.filled else member.stamp].all(
+          reading => likeness(offer.stamp, reading) < plan.cast.limit
+        )
+      })
+    }
+
+    is_held = stays and (is_held or (choice is :toggle_lock(part, _) and plan.locks.has(part)))
+    expected = if stays { some(offer) } else { find_offer(plan).offer }
+    expect session.outcome.offer?.name == expected?.name and session.outcome.offer == expected
   }
 }

@@ -55,8 +55,9 @@ pub fn Plan.restamped(self, checked: Family) -> Plan {
   mended
 }
 
-// `turned_away` counts the shapes that were bred on the way, and were too like the cast.
-pub data Outcome { offer: Creature?, turned_away: Int }
+// `turned_away` counts the shapes that were bred on the way, and were too like the cast. An offer
+// is held once the artist has locked a part that it has, and a setting then leaves it in place.
+pub data Outcome { offer: Creature?, turned_away: Int, is_held: Bool = false }
 pub Outcome is Json
 
 // With tight locks or a strict limit there may be no answer, so the search has to give up.
@@ -81,6 +82,7 @@ spec fn Plan.is_too_close(self, child: Creature) -> Bool {
 
 pub fn find_offer(plan: Plan) -> Outcome {
   claim if result.offer is some(creature) { plan.permits(creature) }
+  claim not result.is_held
 
   // It gives up only after every attempt, and only if each was too like the cast or already judged.
   claim if result.offer is none { breed.calls.size == most_attempts }
