@@ -77,3 +77,24 @@ test "a lock that was set before a creature came on offer doesn't hold it" {
   tab.click("Subtle")
   expect offered(tab) == "Kaezuk"
 }
+
+test "a session that was saved before offers could be held opens with its offer not held" {
+  tab = after("k")
+  toggle_head(tab)
+  saved = tab.stored(:unsent, "session") else panic("the session was saved")
+  expect saved.contains(`,"is_held":true`)
+  tab.store(:unsent, "session", saved.replace(`,"is_held":true`, ""))
+  tab.reload()
+  expect offered(tab) == "Brezra"
+  tab.click("Subtle")
+  expect offered(tab) == "Glergra"
+}
+
+test "a hold comes back with Redo, and is shared with another tab" {
+  (first, second) = (after("k"), after(""))
+  toggle_head(first)
+  first.click("Undo")
+  first.click("Redo")
+  second.click("Subtle")
+  expect offered(first) == "Brezra" and offered(second) == "Brezra"
+}

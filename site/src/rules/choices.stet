@@ -6,7 +6,7 @@ import ./cast { Cast, Limit, has_joined }
 import ./family { has_kept, has_set_on_sheet }
 import ./genome { Gene, Part }
 import ./likeness { Stamp }
-import ./search { Outcome, Plan, find_offer }
+import ./search { Outcome, Plan }
 import ./studio { Studio, Verdict }
 
 pub type Choice =
@@ -84,7 +84,7 @@ pub fn apply(edit studio: Studio, choice: Choice) {
   } else if old studio.outcome.offer is none and choice is :judge(_) | :set_on_sheet(_, _) {
     studio.outcome == old studio.outcome
   } else {
-    studio.outcome == find_offer(studio.plan) and not studio.outcome.is_held
+    studio.is_searched_afresh()
   }
 
   // No lock is set, changed or freed unless she asks for that, and a toggle affects only its part.

@@ -3,6 +3,7 @@ import ./breeding { stamp_of }
 import ./family { Creature }
 import ./likeness { likeness }
 import ./samples { stock_genes }
+import ./search { find_offer }
 import ./studio { Snapshot }
 
 type Choices = List<Choice> where it.size <= 8

@@ -68,9 +68,26 @@ pub proof fn offers_keep_the_rules(studio: Studio) {
   }
 }
 
+// The offer is the one that the plan alone gives.
+pub spec fn Studio.is_searched_afresh(self) -> Bool {
+  @outcome == find_offer(@plan) and not @outcome.is_held
+}
+
+// A setting leaves a held offer in place just when the cast still allows it.
+spec fn Studio.follows_a_setting(self, was: Outcome) -> Bool {
+  if was.is_held
+      and was.offer is some(offer)
+      and @plan.cast.allows(offer.stamp)
+      and not @plan.cast.is_copied_by(offer) {
+    @outcome == was
+  } else {
+    @is_searched_afresh()
+  }
+}
+
 pub fn Studio.new(take plan: Plan) -> Studio {
   proved require plan.has_true_stamps()
-  claim identical(result.plan, plan)
+  claim identical(result.plan, plan) and result.is_searched_afresh()
 
   Studio { plan, outcome: find_offer(plan) }
 }
@@ -107,7 +124,7 @@ pub fn Studio.judge(edit self, verdict: Verdict) {
   claim if old @outcome.offer is none {
     identical(self, old self)
   } else {
-    @plan.verdicts == old @plan.verdicts + 1
+    @plan.verdicts == old @plan.verdicts + 1 and @is_searched_afresh()
   }
 
   // Keep adds the creature that she was looking at.
@@ -142,14 +159,16 @@ pub fn Studio.lock(edit self, part: Part, gene: Gene) {
   claim every other, _ in @plan.locks { other == part or (old @plan.locks).has(other) }
   claim identical(@plan, Plan { ..old @plan, locks: @plan.locks })
 
-  // Locking a part of the creature on offer doesn't take that creature away.
+  // Locking a part of the creature on offer doesn't take that creature away, and holds it.
   claim if old @outcome.offer is some(offer) and offer.genome.gene(part) == gene {
-    @outcome == old @outcome
+    @outcome == Outcome { ..old @outcome, is_held: true }
+  } else {
+    @is_searched_afresh()
   }
 
   var plan = @plan
   plan.locks[part] = gene
-  self = carry_on(plan, @outcome)
+  self = carry_on(plan, Outcome { ..@outcome, is_held: true })
 }
 
 pub fn Studio.unlock(edit self, parts: [Part]) {
@@ -159,7 +178,11 @@ pub fn Studio.unlock(edit self, parts: [Part]) {
   }
 
   claim identical(@plan, Plan { ..old @plan, locks: @plan.locks })
-  claim if old @outcome.offer is not none { @outcome == old @outcome }
+  claim if old @outcome.offer is not none {
+    @outcome == old @outcome
+  } else {
+    @is_searched_afresh()
+  }
 
   var plan = @plan
   plan.locks.retain((part, _) => not parts.has(part))
@@ -175,6 +198,7 @@ pub fn Studio.pull_back(edit self, id: Int) {
   claim @plan.family.line == [id] and @plan.family.ancestor == id
   claim @plan.family.keepers == old @plan.family.keepers
   claim identical(@plan, Plan { ..old @plan, family: @plan.family, misses: 0 })
+  claim @is_searched_afresh()
 
   var plan = Plan { ..@plan, misses: 0 }
   plan.family.pull_back(id)
@@ -185,6 +209,7 @@ pub fn Studio.start_new_line(edit self) {
   claim if @outcome.offer is some(offer) { offer.parents.is_empty() }
   claim @plan.family.line.is_empty() and @plan.family.keepers == old @plan.family.keepers
   claim identical(@plan, Plan { ..old @plan, family: @plan.family, misses: 0 })
+  claim @is_searched_afresh()
 
   var plan = Plan { ..@plan, misses: 0 }
   plan.family.start_new_line()
@@ -199,18 +224,28 @@ pub fn Studio.set_on_sheet(edit self, id: Int, is_on_sheet: Bool) {
   @plan.family.set_on_sheet(id, is_on_sheet)
 }
 
-// A setting runs the search again from its start, so it doesn't matter which were tried on the way.
+// Unless the offer is held, a setting runs the search again from its start, so it doesn't matter
+// which were tried on the way.
+fn Studio.adjust(edit self, take plan: Plan) {
+  proved require plan.has_true_stamps()
+  claim identical(@plan, plan)
+
+  self = if @outcome.is_held { carry_on(plan, @outcome) } else { Studio(plan) }
+}
+
 fn Studio.set_cast(edit self, cast: Cast) {
   proved require cast.has_true_stamps()
   claim identical(@plan, Plan { ..old @plan, cast })
+  claim @follows_a_setting(old @outcome)
 
-  self = Studio(Plan { ..@plan, cast })
+  @adjust(Plan { ..@plan, cast })
 }
 
 pub fn Studio.recruit(edit self, keeper: Int) {
   require 0 <= keeper < @plan.family.keepers.size
   spec kept = (old @plan.family.keepers)[keeper].creature
   claim identical(@plan, Plan { ..old @plan, cast: @plan.cast })
+  claim @follows_a_setting(old @outcome)
   claim has_joined(
     @plan.cast,
     old @plan.cast,
@@ -228,6 +263,7 @@ pub fn Studio.recruit(edit self, keeper: Int) {
 
 pub fn Studio.add_picture(edit self, name: Str, ink: Stamp, filled: Stamp, edge: Outline) {
   claim identical(@plan, Plan { ..old @plan, cast: @plan.cast })
+  claim @follows_a_setting(old @outcome)
   claim has_joined(@plan.cast, old @plan.cast, name, ink, :traced(edge), filled)
 
   var larger = copy @plan.cast
@@ -237,6 +273,7 @@ pub fn Studio.add_picture(edit self, name: Str, ink: Stamp, filled: Stamp, edge:
 
 pub fn Studio.remove_member(edit self, id: Int) {
   claim identical(@plan, Plan { ..old @plan, cast: @plan.cast })
+  claim @follows_a_setting(old @outcome)
   claim @plan.cast.members == (old @plan.cast.members).filter(member => member.id != id)
   claim @plan.cast.limit == old @plan.cast.limit
 
@@ -247,6 +284,7 @@ pub fn Studio.remove_member(edit self, id: Int) {
 
 pub fn Studio.set_limit(edit self, limit: Limit) {
   claim identical(@plan, Plan { ..old @plan, cast: @plan.cast })
+  claim @follows_a_setting(old @outcome)
   claim @plan.cast.limit == limit and @plan.cast.members == old @plan.cast.members
 
   @set_cast(@plan.cast.with_limit(limit))
@@ -254,8 +292,9 @@ pub fn Studio.set_limit(edit self, limit: Limit) {
 
 pub fn Studio.set_drift(edit self, drift: Drift) {
   claim identical(@plan, Plan { ..old @plan, drift })
+  claim @follows_a_setting(old @outcome)
 
-  self = Studio(Plan { ..@plan, drift })
+  @adjust(Plan { ..@plan, drift })
 }
 
 // The cast belongs to the game and not to a session, so it stays, and so does the drift.
@@ -264,7 +303,7 @@ pub fn Studio.restart(edit self, seed: Str) {
 
   // Nothing else of the old session can affect the new one.
   claim identical(@plan, Plan { seed: @plan.seed, cast: old @plan.cast, drift: old @plan.drift })
-  claim @outcome == find_offer(@plan)
+  claim @is_searched_afresh()
 
   self = Studio(Plan { seed, cast: @plan.cast, drift: @plan.drift })
 }
