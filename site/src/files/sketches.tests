@@ -22,17 +22,27 @@ pub table Paint | paper: u32 | line: u32 | rim: u32 | belly: u32 {
   line_on_black | black      | white     | black    | black
   cream_inside  | white      | black     | cream    | cream
   white_belly   | white      | green     | green    | white
+  solid_black   | white      | black     | black    | black
 }
 
 const rim_width = 10
-const margin = 20
+const usual_margin = 20
+
+pub table Cover | color: u32 {
+  cut_away | clear
+  inked | black
+  whited_out | white
+}
+
+// A rectangle of pixels that's painted over the strokes.
+data Patch { cover: Cover, left: Int, top: Int, width: Int, height: Int }
 
 // Strokes that are two pixels wide, on a square page.
-pub data Sketch { side: Size, strokes: List<List<(F64, F64)>> }
+pub data Sketch { side: Size, strokes: List<List<(F64, F64)>>, patches: List<Patch> = [] }
 
-pub fn Sketch.of_creature(creature: Creature, side: Size = 700) -> Sketch {
+pub fn Sketch.of_creature(creature: Creature, side: Size = 700, margin: Int = usual_margin) -> Sketch {
   loops = Outline.of_figure(figure_of(creature.genome)).loops
-  Sketch.fitted(loops.map(points => points + [points[0]]), side)
+  Sketch.fitted(loops.map(points => points + [points[0]]), side, margin)
 }
 
 pub fn Sketch.of_arc(degrees: Int, side: Size = 700) -> Sketch {
@@ -41,10 +51,10 @@ pub fn Sketch.of_arc(degrees: Int, side: Size = 700) -> Sketch {
     Point { x: whole(10_000 * angle.cos()), y: whole(10_000 * angle.sin()) }
   })
 
-  Sketch.fitted([points], side)
+  Sketch.fitted([points], side, usual_margin)
 }
 
-fn Sketch.fitted(strokes: [List<Point>], side: Size) -> Sketch {
+fn Sketch.fitted(strokes: [List<Point>], side: Size, margin: Int) -> Sketch {
   bounds = Bounds.of_points(strokes.flat_map(points => points)) else panic("there's a stroke")
   scale = F64(side - 2 * margin) / F64(max(bounds.width(), bounds.height()))
   placed = strokes.map(points => points.map(point => {
@@ -66,7 +76,20 @@ pub fn Sketch.with_scales(self, count: Int) -> Sketch {
     strokes.push([(x, y), (x + 3, y + 8), (x + 7, y + 11), (x + 11, y + 8), (x + 14, y)])
   }
 
-  Sketch { side: @side, strokes }
+  Sketch { ..self, strokes }
+}
+
+pub fn Sketch.with_patch(self, cover: Cover, left: Int, top: Int, width: Int, height: Int) -> Sketch {
+  Sketch { ..self, patches: @patches + [Patch { cover, left, top, width, height }] }
+}
+
+// Adds a square band, which starts `inset` pixels in from the page's edge.
+pub fn Sketch.with_band(self, cover: Cover, inset: Int, thickness: Int) -> Sketch {
+  (length, far) = (@side - 2 * inset, @side - inset - thickness)
+  @with_patch(cover, inset, inset, length, thickness)
+    .with_patch(cover, inset, far, length, thickness)
+    .with_patch(cover, inset, inset, thickness, length)
+    .with_patch(cover, far, inset, thickness, length)
 }
 
 pub fn Sketch.mirrored(self) -> Sketch {
@@ -81,6 +104,9 @@ const strengths = 64
 const on_paper = 0
 const on_rim = 64
 const on_belly = 128
+
+// Each cover has one color, after those.
+const first_cover = 192
 
 // The solid shape within the first stroke, which is a creature's outer edge. A line's soft
 // fringe is ink from half of its strength on clear paper, and from a fifth on any other.
@@ -103,6 +129,11 @@ pub fn Sketch.png(self, paint: Paint) -> List<u8> {
       palette.extend(color[..3])
       alphas.push(color[3])
     }
+  }
+
+  for cover in Cover.all {
+    palette.extend([24, 16, 8].map(shift => u8.wrap(cover.color >> shift)))
+    alphas.push(u8.wrap(cover.color))
   }
 
   var header = List<u8>()
@@ -142,6 +173,13 @@ fn Sketch.pixels(self) -> List<u8> {
         under = if pixel < on_rim { on_paper } else { on_rim }
         pixels[row * @side + column] = u8(under + max(strength, pixel % strengths))
       }
+    }
+  }
+
+  for patch in @patches {
+    for row in patch.top..patch.top + patch.height {
+      start = row * @side + patch.left
+      pixels[start..start + patch.width].fill(u8(first_cover + Int(patch.cover)))
     }
   }
 

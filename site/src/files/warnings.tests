@@ -1,0 +1,59 @@
+// A picture that may have been misread has a warning on its card.
+import test_tabs { BrowserTab, css, open_tab, role }
+import ../helpers { add_member, offer_after, open_empty_cast, saved_session }
+import ./sketches { Sketch }
+
+with test_tabs
+
+const of_a_break = "This outline may have a break, so it may rule out almost nothing."
+
+const of_a_rectangle =
+  "This was read as a rectangle. Remove any paper or frame around the character."
+
+fn warnings(tab: BrowserTab) -> List<Text> {
+  tab.click(role(:tab, "Cast"))
+  tab.texts(css(".members .warning"))
+}
+
+fn broken_braezzling() -> Sketch {
+  Sketch.of_creature(offer_after("")).with_patch(:whited_out, 337, 360, 10, 50)
+}
+
+test "an outline with a break has a warning for as long as it's in the cast" {
+  set_time_limit(120s)
+  tab = open_empty_cast()
+  add_member(tab, "Broken", broken_braezzling().png(:line_on_white))
+  expect warnings(tab) == [of_a_break]
+  tab.reload()
+  expect warnings(tab) == [of_a_break]
+  expect tab.texts(css(".members small")) == ["Braezzling is 2% alike"]
+
+  add_member(tab, "Closed", Sketch.of_creature(offer_after("")).png(:line_on_white))
+  expect tab.texts(css(".members li:first-child .warning")) == [of_a_break]
+  tab.click("Remove Broken")
+  expect warnings(tab) == []
+  expect saved_session(tab).outcome.offer is some(offer) and offer.name != "Braezzling"
+}
+
+test "paper or a frame around a character has a warning, and no stock monster has one" {
+  set_time_limit(120s)
+  braezzling = Sketch.of_creature(offer_after(""), margin: 50)
+  sketch = each(braezzling.with_band(:cut_away, 0, 30), braezzling.with_band(:inked, 20, 3))
+  tab = open_tab("/")
+  add_member(tab, "Hero", sketch.png(:solid_black))
+  expect warnings(tab) == [of_a_rectangle]
+  expect tab.texts(css(".members li:last-child .warning")) == [of_a_rectangle]
+}
+
+// An L whose arms are 400 pixels long.
+test "a shape is questioned only if it covers very little of its rectangle, or nearly all" {
+  set_time_limit(120s)
+  (thickness, expected) =
+    each((20, some(of_a_break)), (40, none), (280, none), (320, some(of_a_rectangle)))
+  sketch = Sketch { side: 500, strokes: [] }
+    .with_patch(:inked, 50, 50, 400, 400)
+    .with_patch(:whited_out, 50 + thickness, 50, 400 - thickness, 400 - thickness)
+  tab = open_tab("/")
+  add_member(tab, "Corner", sketch.png(:solid_black))
+  expect warnings(tab).first() == expected
+}
