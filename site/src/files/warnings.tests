@@ -1,7 +1,7 @@
 // A picture that may have been misread has a warning on its card.
 import test_tabs { BrowserTab, css, open_tab, role }
 import ../helpers { add_member, offer_after, open_empty_cast, saved_session }
-import ./sketches { Sketch }
+import ./sketches { Paint, Sketch }
 
 with test_tabs
 
@@ -56,4 +56,25 @@ test "a shape is questioned only if it covers very little of its rectangle, or n
   tab = open_tab("/")
   add_member(tab, "Corner", sketch.png(:solid_black))
   expect warnings(tab).first() == expected
+}
+
+type Flaw = sound | cut | on_paper | framed
+
+test "a picture either rules out its character or has a warning, whatever its flaw and size" {
+  set_time_limit(300s)
+  flaw = Flaw.all[each(0..Flaw.all.size)]
+  (paint, side) = (each(Paint.line_on_white, Paint.solid_black), each(300, 700, 1500))
+  creature = offer_after("k".repeat(Int(flaw) + side / 300))
+  drawn = Sketch.of_creature(creature, side: side, margin: 50)
+  sketch = match flaw {
+    :sound => drawn
+    :cut => drawn.with_patch(:whited_out, side / 2, 0, 4, side)
+    :on_paper => drawn.with_band(:cut_away, 0, 30)
+    :framed => drawn.with_band(:inked, 20, 2)
+  }
+
+  tab = open_empty_cast()
+  add_member(tab, "Hero", sketch.png(paint))
+  tab.reload()
+  expect saved_session(tab).plan.cast.allows(creature.stamp) == not warnings(tab).is_empty()
 }
