@@ -1,6 +1,7 @@
 // Adds the artist's own pictures to the cast.
 import widgets/toasts
 import ../rules/likeness { Stamp }
+import ../rules/misreading { Misreading, misreading_of }
 import ../session
 import ../shape/field { Field }
 import ../shape/outline { Outline }
@@ -26,14 +27,14 @@ pub action add_picture(file: File) {
   queue if running
 
   file_name = Files.name(file)
-  (stamp, filled, edge) = await read_shape(file) catch refusal {
+  (stamp, filled, edge, misreading) = await read_shape(file) catch refusal {
     return toasts.show("{file_name} {refusal.words}", kind: :error)
   }
 
-  session.change(:add_picture(file_name.cut_last('.').0, stamp, filled, edge))
+  session.change(:add_picture(file_name.cut_last('.').0, stamp, filled, edge, misreading))
 }
 
-fn read_shape(file: File) -> (Stamp, Stamp, Outline) {
+fn read_shape(file: File) -> (Stamp, Stamp, Outline, Misreading?) {
   bytes = await Files.read_bytes(file) else fail Refusal.unreadable
   ink = await silhouette_of(bytes, working_side, working_side)
   var solid = await silhouette_of(bytes, 1, largest_side)
@@ -49,7 +50,7 @@ fn read_shape(file: File) -> (Stamp, Stamp, Outline) {
 
   if not (0 < edge.corner_count() <= most_corners) { fail Refusal.no_shape }
   if session.plan.cast.has_picture(stamp, filled, :traced(edge)) { fail Refusal.duplicate }
-  (stamp, filled, edge)
+  (stamp, filled, edge, misreading_of(solid))
 }
 
 // The lines may have broken up, or be too many to keep. A scene has many too, but has no margin.

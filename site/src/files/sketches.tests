@@ -29,9 +29,9 @@ const rim_width = 10
 const usual_margin = 20
 
 pub table Cover | color: u32 {
-  cut_away | clear
-  inked | black
-  whited_out | white
+  cut_away      | clear
+  inked         | black
+  whited_out    | white
 }
 
 // A rectangle of pixels that's painted over the strokes.
@@ -40,7 +40,11 @@ data Patch { cover: Cover, left: Int, top: Int, width: Int, height: Int }
 // Strokes that are two pixels wide, on a square page.
 pub data Sketch { side: Size, strokes: List<List<(F64, F64)>>, patches: List<Patch> = [] }
 
-pub fn Sketch.of_creature(creature: Creature, side: Size = 700, margin: Int = usual_margin) -> Sketch {
+pub fn Sketch.of_creature(
+  creature: Creature,
+  side: Size = 700,
+  margin: Int = usual_margin,
+) -> Sketch {
   loops = Outline.of_figure(figure_of(creature.genome)).loops
   Sketch.fitted(loops.map(points => points + [points[0]]), side, margin)
 }
@@ -79,7 +83,14 @@ pub fn Sketch.with_scales(self, count: Int) -> Sketch {
   Sketch { ..self, strokes }
 }
 
-pub fn Sketch.with_patch(self, cover: Cover, left: Int, top: Int, width: Int, height: Int) -> Sketch {
+pub fn Sketch.with_patch(
+  self,
+  cover: Cover,
+  left: Int,
+  top: Int,
+  width: Int,
+  height: Int,
+) -> Sketch {
   Sketch { ..self, patches: @patches + [Patch { cover, left, top, width, height }] }
 }
 

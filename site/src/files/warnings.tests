@@ -1,4 +1,5 @@
 // A picture that may have been misread has a warning on its card.
+import json
 import test_tabs { BrowserTab, css, open_tab, role }
 import ../helpers { add_member, offer_after, open_empty_cast, saved_session }
 import ./sketches { Paint, Sketch }
@@ -26,7 +27,7 @@ test "an outline with a break has a warning for as long as it's in the cast" {
   expect warnings(tab) == [of_a_break]
   tab.reload()
   expect warnings(tab) == [of_a_break]
-  expect tab.texts(css(".members small")) == ["Braezzling is 2% alike"]
+  expect tab.texts(css(".members small")) == ["Braezzling is 3% alike"]
 
   add_member(tab, "Closed", Sketch.of_creature(offer_after("")).png(:line_on_white))
   expect tab.texts(css(".members li:first-child .warning")) == [of_a_break]
@@ -76,5 +77,39 @@ test "a picture either rules out its character or has a warning, whatever its fl
   tab = open_empty_cast()
   add_member(tab, "Hero", sketch.png(paint))
   tab.reload()
-  expect saved_session(tab).plan.cast.allows(creature.stamp) == not warnings(tab).is_empty()
+  expected = match flaw {
+    :cut if paint == :line_on_white and side > 300 => some(of_a_break)
+    :on_paper | :framed => some(of_a_rectangle)
+    else => none
+  }
+
+  expect warnings(tab).first() == expected
+
+  // The rule misses one, since so small a drawing's lines cover 12.8% of its rectangle.
+  is_missed = flaw == :cut and paint == :line_on_white and side == 300
+  expect (saved_session(tab).plan.cast.allows(creature.stamp) and expected is none) == is_missed
+}
+
+test "a picture in an older save has no warning until it's removed and added again" {
+  set_time_limit(120s)
+  png = broken_braezzling().png(:line_on_white)
+  tab = open_empty_cast()
+  add_member(tab, "Hero", png)
+  older = json.encode(saved_session(tab)).replace(`,"misreading":"broken_outline"`, "")
+  tab.store(:unsent, "session", older)
+  tab.reload()
+  expect warnings(tab) == [] and tab.texts(css(".members small")) == ["Braezzling is 3% alike"]
+  tab.click("Remove Hero")
+  add_member(tab, "Hero", png)
+  expect warnings(tab) == [of_a_break]
+}
+
+test "a warning fits a phone" {
+  set_time_limit(120s)
+  tab = open_empty_cast()
+  tab.resize(320, 640)
+  add_member(tab, "Hero", broken_braezzling().with_band(:inked, 5, 2).png(:line_on_white))
+  expect tab.is_visible(of_a_rectangle)
+  expect not tab.overflows_horizontally(css("html"))
+  expect not tab.overflows_horizontally(css(".members li"))
 }

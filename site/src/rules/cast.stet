@@ -6,6 +6,7 @@ import ./breeding { fine_stamp_of, stamp_of }
 import ./family { Creature }
 import ./genome { Gene, Genome }
 import ./likeness { Percent, Stamp, is_near_copy, likeness }
+import ./misreading { Misreading }
 
 // Two creatures that are picked at random are about 30% alike.
 pub const strictest_limit = 25
@@ -22,13 +23,24 @@ pub Look is Json
 
 // A picture can't say whether an area that its ink encloses is a white belly or a real gap, so it
 // has two readings: `stamp` is its ink alone, and `filled` has every such area filled in. A bred
-// member has only the first, and so may a picture in an older save.
-pub data Member { key id: Int, name: Text, stamp: Stamp, look: Look, filled: Stamp? = none }
+// member has only the first, and so may a picture in an older save. `misreading` is only for its
+// card.
+pub data Member {
+  key id: Int,
+  name: Text,
+  stamp: Stamp,
+  look: Look,
+  filled: Stamp? = none,
+  misreading: Misreading? = none,
+}
+
 pub Member is Json
 
 // A picture itself isn't saved, so there's nothing to hold its readings to.
 spec fn matches_its_look(member: Member) -> Bool {
-  if member.look is :bred(genes) { member.stamp == stamp_of(genes) and member.filled is none }
+  if member.look is :bred(genes) {
+    member.stamp == stamp_of(genes) and member.filled is none and member.misreading is none
+  }
 }
 
 // The reading that's more like this shape. On a tie, that's the ink alone.
@@ -86,8 +98,15 @@ fn stock_genome(forms: [Int; 8]) -> Genome {
   settled(stock, Map())
 }
 
-pub fn Cast.add(edit self, name: Str, stamp: Stamp, look: Look, filled: Stamp? = none) {
-  claim has_joined(self, old self, name, stamp, look, filled)
+pub fn Cast.add(
+  edit self,
+  name: Str,
+  stamp: Stamp,
+  look: Look,
+  filled: Stamp? = none,
+  misreading: Misreading? = none,
+) {
+  claim has_joined(self, old self, name, stamp, look, filled, misreading)
 
   // It rules out its own double, and lets in nothing that was ruled out before.
   claim not @allows(stamp) and not @allows(filled else stamp)
@@ -95,7 +114,7 @@ pub fn Cast.add(edit self, name: Str, stamp: Stamp, look: Look, filled: Stamp? =
     if @allows(shape) { (old self).allows(shape) }
   }
 
-  @members.push(Member { id: @next_id, name, stamp, look, filled })
+  @members.push(Member { id: @next_id, name, stamp, look, filled, misreading })
   @next_id += 1
 }
 
@@ -107,12 +126,14 @@ pub spec fn has_joined(
   stamp: Stamp,
   look: Look,
   filled: Stamp?,
+  misreading: Misreading?,
 ) -> Bool {
   added = now.members.last() else return false
   now.members == was.members + [added]
     and now.limit == was.limit
     and added.name == name
-    and (added.stamp, added.look, added.filled) == (stamp, look, filled)
+    and (added.stamp, added.look, added.filled, added.misreading)
+      == (stamp, look, filled, misreading)
 }
 
 pub fn Cast.remove(edit self, id: Int) {
@@ -126,7 +147,7 @@ pub spec fn Cast.has_true_stamps(self) -> Bool {
   every member in @members { matches_its_look(member) }
 }
 
-// Samples each bred member again from its genes. A picture keeps its readings.
+// Samples each bred member again from its genes. A picture keeps its readings and its warning.
 pub fn Cast.restamp(edit self) {
   claim @has_true_stamps() and @limit == old @limit and @members.size == old @members.size
   claim every i, was in old @members { is_same_member(@members[i], was) }
@@ -136,12 +157,13 @@ pub fn Cast.restamp(edit self) {
     :bred(genes) = copy @members[i].look else continue
     @members[i].stamp = stamp_of(genes)
     @members[i].filled = none
+    @members[i].misreading = none
   }
 }
 
 pub spec fn is_same_member(now: Member, was: Member) -> Bool {
   if was.look is :bred(_) {
-    now == Member { ..was, stamp: now.stamp, filled: now.filled }
+    now == Member { ..was, stamp: now.stamp, filled: now.filled, misreading: now.misreading }
   } else {
     now == was
   }

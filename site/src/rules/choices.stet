@@ -6,6 +6,7 @@ import ./cast { Cast, Limit, has_joined }
 import ./family { has_kept, has_set_on_sheet }
 import ./genome { Gene, Part }
 import ./likeness { Stamp }
+import ./misreading { Misreading }
 import ./search { Outcome, Plan }
 import ./studio { Studio, Verdict }
 
@@ -19,7 +20,7 @@ pub type Choice =
   | set_drift(Drift)
   | set_limit(Limit)
   | recruit(keeper: Int)
-  | add_picture(name: Text, ink: Stamp, filled: Stamp, edge: Outline)
+  | add_picture(name: Text, ink: Stamp, filled: Stamp, edge: Outline, misreading: Misreading?)
   | remove_member(id: Int)
   | restart(seed: Text)
 
@@ -44,10 +45,10 @@ spec fn is_carried_out(choice: Choice, now: Plan, was: Studio) -> Bool {
     :set_limit(limit) => now.cast.limit == limit
     :recruit(keeper) => {
       kept = was.plan.family.keepers.get(keeper)?.creature else return false
-      has_joined(now.cast, was.plan.cast, kept.name, kept.stamp, :bred(kept.genome), none)
+      has_joined(now.cast, was.plan.cast, kept.name, kept.stamp, :bred(kept.genome), none, none)
     }
-    :add_picture(name, ink, filled, edge) =>
-      has_joined(now.cast, was.plan.cast, name, ink, :traced(edge), filled)
+    :add_picture(name, ink, filled, edge, misreading) =>
+      has_joined(now.cast, was.plan.cast, name, ink, :traced(edge), filled, misreading)
     :remove_member(id) => every member in now.cast.members { member.id != id }
     :restart(seed) => identical(now, Plan { seed, cast: was.plan.cast, drift: was.plan.drift })
   }
@@ -57,7 +58,7 @@ spec fn is_setting(choice: Choice) -> Bool {
   choice is :set_drift(_)
     | :set_limit(_)
     | :recruit(_)
-    | :add_picture(_, _, _, _)
+    | :add_picture(_, _, _, _, _)
     | :remove_member(_)
 }
 
@@ -141,7 +142,8 @@ pub fn apply(edit studio: Studio, choice: Choice) {
     :set_drift(drift) => studio.set_drift(drift)
     :set_limit(limit) => studio.set_limit(limit)
     :recruit(keeper) => studio.recruit(keeper)
-    :add_picture(name, ink, filled, edge) => studio.add_picture(name, ink, filled, edge)
+    :add_picture(name, ink, filled, edge, misreading) =>
+      studio.add_picture(name, ink, filled, edge, misreading)
     :remove_member(id) => studio.remove_member(id)
     :restart(seed) => studio.restart(seed)
   }

@@ -61,8 +61,8 @@ fn choices_about(offer: Creature, plan: Plan) -> List<Choice> {
     :set_limit(30),
     :recruit(0),
     :remove_member(2),
-    :add_picture("Stranger", stranger, stranger, edge),
-    :add_picture("Double", stranger, offer.stamp, edge),
+    :add_picture("Stranger", stranger, stranger, edge, :rectangle),
+    :add_picture("Double", stranger, offer.stamp, edge, none),
   ]
 }
 

@@ -6,6 +6,7 @@ import ./cast { Cast, Limit, has_joined }
 import ./family { Family, has_kept, has_set_on_sheet }
 import ./genome { Gene, Part }
 import ./likeness { Stamp, likeness, percent_shared }
+import ./misreading { Misreading }
 import ./search { Outcome, Plan, find_offer }
 
 pub type Verdict = keep | discard
@@ -253,6 +254,7 @@ pub fn Studio.recruit(edit self, keeper: Int) {
     stamp_of(kept.genome),
     :bred(kept.genome),
     none,
+    none,
   )
 
   recruit = @plan.family.keepers[keeper].creature
@@ -261,13 +263,20 @@ pub fn Studio.recruit(edit self, keeper: Int) {
   @set_cast(larger)
 }
 
-pub fn Studio.add_picture(edit self, name: Str, ink: Stamp, filled: Stamp, edge: Outline) {
+pub fn Studio.add_picture(
+  edit self,
+  name: Str,
+  ink: Stamp,
+  filled: Stamp,
+  edge: Outline,
+  misreading: Misreading?,
+) {
   claim identical(@plan, Plan { ..old @plan, cast: @plan.cast })
   claim @follows_a_setting(old @outcome)
-  claim has_joined(@plan.cast, old @plan.cast, name, ink, :traced(edge), filled)
+  claim has_joined(@plan.cast, old @plan.cast, name, ink, :traced(edge), filled, misreading)
 
   var larger = copy @plan.cast
-  larger.add(name, ink, :traced(edge), filled: filled)
+  larger.add(name, ink, :traced(edge), filled: filled, misreading: misreading)
   @set_cast(larger)
 }
 

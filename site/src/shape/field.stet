@@ -24,7 +24,24 @@ pub fn Field.depth(self, column: Int, row: Int) -> F64 {
 
 pub fn Field.is_ink(self, column: Int, row: Int) -> Bool { @depth(column, row) > 0 }
 
-pub fn Field.inked_share(self) -> F64 { F64(@depths.count(depth => depth > 0)) / F64(@depths.size) }
+pub fn Field.inked_count(self) -> Int { @depths.count(depth => depth > 0) }
+
+pub fn Field.inked_share(self) -> F64 { F64(@inked_count()) / F64(@depths.size) }
+
+// The smallest upright rectangle around the ink. Its right and bottom are just past the last
+// sample.
+pub fn Field.ink_bounds(self) -> Bounds? {
+  var left: Int = @width, top: Int = @height, right = 0, bottom = 0
+  for row in 0..@height {
+    for column in 0..@width {
+      if not @is_ink(column, row) { continue }
+      (left, right) = (min(left, column), max(right, column + 1))
+      (top, bottom) = (min(top, row), row + 1)
+    }
+  }
+
+  if left < right { Bounds { left, top, right, bottom } } else { none }
+}
 
 // Merges squares of samples, so that neither side is over `most`. Each is ink if most of it was.
 pub fn Field.shrunk(self, most: Size) -> Field {

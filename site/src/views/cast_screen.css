@@ -26,9 +26,23 @@
   outline: none;
 }
 
-li { display: grid; grid-template-columns: minmax(0, 1fr) auto; align-items: end; margin: 0; padding: 1rem; border-radius: 0.8rem; }
+li { display: grid; grid-template: 1fr / minmax(0, 1fr) auto; align-items: end; margin: 0; padding: 1rem; border-radius: 0.8rem; }
 li small, li button { color: var(--faded-ink); }
 li button:hover { background: #0001; }
 h3 { font-size: 1.2rem; overflow-wrap: anywhere; }
 
-.pictures { grid-column: 1 / -1; display: grid; grid-template: 11rem / 1fr 1fr; gap: 0.5rem; margin-bottom: 0.75rem; }
+.pictures { grid-column: 1 / -1; display: grid; grid-template: 11rem / 1fr 1fr; gap: 0.5rem; margin-bottom: 0.75rem; align-self: start; }
+
+.warning {
+  grid-column: 1 / -1;
+  display: grid;
+  grid-template-columns: auto minmax(0, 1fr);
+  align-items: center;
+  gap: 0.6rem;
+  margin: 0 0 0.75rem;
+  padding: 0.6rem 0.75rem;
+  border-radius: 0.5rem;
+  background: #8f2408;
+  color: white;
+  font-weight: 600;
+}

@@ -98,6 +98,9 @@ view MemberCard(member: Member) {
         <Overlay offer={offer.stamp} member={member.closest_reading(offer.stamp)}/>
       }
     </div>
+    if member.misreading is some(misreading) {
+      <p class="warning"><Icon name={icons.triangle_alert}/>{misreading.warning}</p>
+    }
     <div class="caption">
       <h3>{member.name}</h3>
       if session.offer is some(offer) {
