@@ -248,3 +248,20 @@ pub fn Cast.nearest(self, stamp: Stamp) -> Member? {
 
   @members.max_by(member => member.likeness_to(stamp))
 }
+
+// A warning changes no likeness, and nothing that the cast refuses.
+pub proof fn warnings_change_nothing(one: Cast, other: Cast, creature: Creature) {
+  require one.limit == other.limit and one.members.size == other.members.size
+  require every i, member in one.members {
+    other.members[i] == Member { ..member, misreading: other.members[i].misreading }
+  }
+
+  claim every i, member in one.members {
+    other.members[i].likeness_to(creature.stamp) == member.likeness_to(creature.stamp)
+  }
+
+  claim one.allows(creature.stamp) == other.allows(creature.stamp)
+  claim if one.is_copied_by(creature) returns first {
+    if other.is_copied_by(creature) returns second { first == second }
+  }
+}

@@ -86,6 +86,12 @@ spec fn Studio.follows_a_setting(self, was: Outcome) -> Bool {
   }
 }
 
+pub proof fn only_pictures_have_warnings(studio: Studio) {
+  claim every member in studio.plan.cast.members {
+    member.misreading is none or member.look is :traced(_)
+  }
+}
+
 pub fn Studio.new(take plan: Plan) -> Studio {
   proved require plan.has_true_stamps()
   claim identical(result.plan, plan) and result.is_searched_afresh()

@@ -114,3 +114,18 @@ test "another tab's keeper doesn't get the stamp of a different one that had its
   play(edit there, "kdkk")
   expect Studio.resume(there.plan, there.outcome, checked: here.plan.family) == there
 }
+
+test "a warning never changes an offer" {
+  var plain = fresh("moth"), warned = fresh("moth")
+  (double, edge) = (offer_of(plain).stamp, Outline { width: 0, height: 0, loops: [] })
+  plain.add_picture("Hero", double, double, edge, none)
+  warned.add_picture(
+    "Hero",
+    double,
+    double,
+    edge,
+    each(Misreading.broken_outline, Misreading.rectangle),
+  )
+  expect warned.outcome == plain.outcome and offer_of(warned).stamp != double
+  expect play(edit warned, "kdkk") == play(edit plain, "kdkk")
+}
