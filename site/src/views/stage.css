@@ -12,7 +12,8 @@
 h2 { font-size: 2rem; line-height: 1.1; }
 hgroup p { color: var(--faded-ink); }
 
-.squint { display: grid; grid-template-columns: 64px 36px 20px; gap: 0.6rem; align-items: center; }
+.squint { display: grid; grid-template-columns: 64px 36px 20px; gap: 0 0.6rem; align-items: center; margin: 0; }
+.squint figcaption { grid-column: 1 / -1; margin: 0; color: var(--faded-ink); font-size: 0.75rem; text-align: center; }
 .squint :global(svg) { aspect-ratio: 1; height: auto; }
 
 #offer { grid-column: 1 / -1; width: 100%; height: 100%; }
@@ -50,6 +51,6 @@ hgroup p { color: var(--faded-ink); }
 
 @media (width < 62rem) {
   .specimen { height: min(56dvh, 100vw); padding: 0.9rem; }
-  .squint { grid-template-columns: 44px 28px 18px; gap: 0.3rem; }
+  .squint { grid-template-columns: 44px 28px 18px; column-gap: 0.3rem; }
   h2 { font-size: 1.5rem; }
 }

@@ -61,9 +61,10 @@ view Specimen(creature: Creature, pointed_at: Part?) {
         "Shape {session.plan.verdicts + 1} · generation {session.plan.family.generation_of(creature)}"
       </p>
     </hgroup>
-    <div class="squint" data-tip="How it reads at a game's sizes">
+    <figure class="squint">
       for size in 0..3 { <Silhouette genes={creature.genome}/> }
-    </div>
+      <figcaption>"At game sizes"</figcaption>
+    </figure>
     <svg
       id="offer"
       viewBox={view_box(@figure.bounds().padded(120))}

@@ -18,6 +18,12 @@ test "each verdict brings the creature that the rules give" {
   }
 }
 
+test "the three small previews have a caption, and no tooltip" {
+  tab = open_tab("/")
+  expect tab.count(css(".squint svg")) == 3 and tab.is_visible("At game sizes")
+  expect tab.attribute(css(".squint"), "data-tip") is none
+}
+
 // Only the horns can differ from a member's, and each shape that's far enough off was discarded.
 fn stuck_at(limit: Limit) -> Studio {
   var model = model_after("k")
