@@ -159,3 +159,14 @@ test "the page gives those creatures too, even if it's reloaded at every step" w
 
   expect (keepers_in(saved_session(tab).plan), digest) == (pin.keepers, pin.digest)
 }
+
+test "the stock monsters are drawn as they always have been" {
+  var digest: u32 = 0
+  for member in Cast.sample().members {
+    :bred(genome) = member.look else panic("the sample cast is bred")
+    monster = Creature { name: member.name, genome, stamp: member.stamp, parents: [] }
+    digest = digest_with(digest, monster)
+  }
+
+  expect digest == 0xd8ff53b4
+}
