@@ -29,9 +29,9 @@ pub fn form_name(part: Part, gene: Gene) -> Text {
     :body => gene.pick(BodyForm.all).label
     :neck => gene.pick(NeckForm.all).label
     :head => gene.pick(HeadForm.all).label
-    :horns => gene.pick(HornForm.all).label
-    :forelimbs => gene.pick(ArmForm.all).label
-    :hindlimbs => gene.pick(LegForm.all).label
+    :horns => HornForm.of(gene).label
+    :forelimbs => ArmForm.of(gene).label
+    :hindlimbs => LegForm.of(gene).label
     :back => gene.pick(BackForm.all).label
     :tail => gene.pick(TailForm.all).label
   }

@@ -1,4 +1,5 @@
 import random
+import ../rules/genome { Special, absent_gene }
 import ../shape/field { Field }
 import ../shape/figure { Bone, Point }
 
@@ -67,4 +68,39 @@ test "every form is one piece with its dials at either end" {
   (size, shape) = (each(0, 99), each(0, 99))
   gene = Gene { form: each(0..15) * 7, length: size, girth: 99 - size, bend: shape, flair: shape }
   expect is_one_piece(Field.of_figure(figure_of(Genome { genes: [gene; 8] }), 12))
+}
+
+test "flippers and missing parts leave one piece, on any body and with the dials at either end" {
+  (size, shape, special) = (each(0, 99), each(0, 99), each(Special.flippers, Special.absent))
+  gene = Gene {
+    form: each(0..8) * 13,
+    length: size,
+    girth: 99 - size,
+    bend: shape,
+    flair: shape,
+    special,
+  }
+
+  expect is_one_piece(Field.of_figure(figure_of(Genome { genes: [gene; 8] }), 12))
+}
+
+test "a part that's None leaves no stump, and the rest of the creature is as it was" {
+  part = each(Part.horns, Part.forelimbs, Part.hindlimbs)
+  whole = random_genome(each(0..10))
+  var bare = copy whole
+  bare.set(part, absent_gene)
+  expect form_name(part, absent_gene) == "None"
+  for other in Part.all {
+    expect shape_of(bare, other) == if other == part { ([], []) } else { shape_of(whole, other) }
+  }
+}
+
+test "flippers reach well clear of the bulkiest bodies" {
+  part = each(Part.forelimbs, Part.hindlimbs)
+  var genes = Genome { genes: [Gene { form: each(0..8) * 13, girth: 99 }; 8] }
+  genes.set(part, absent_gene)
+  without = Field.of_figure(figure_of(genes), 20).inked_count()
+  genes.set(part, Gene { form: 0, length: 0, special: :flippers })
+  expect form_name(part, genes.gene(part)) == "Flippers"
+  expect Field.of_figure(figure_of(genes), 20).inked_count() > without + 250
 }

@@ -1,8 +1,8 @@
-// Forelimbs are either legs, which reach the ground, or arms, which are held up.
+// Forelimbs are legs, which reach the ground, or arms, which are held up, or flippers, or nothing.
 import ../rules/genome { Gene, between }
 import ../shape/figure { Figure, Joint }
 import ../shape/strokes { Curve, bristle, curve, rod, thorn }
-import ./legs { LegForm, Stance, grow_legs }
+import ./legs { LegForm, Stance, grow_flippers, grow_legs }
 
 pub table ArmForm | label: Str    | legs: LegForm? {
   paws            | "Paws"        | :paws
@@ -14,12 +14,26 @@ pub table ArmForm | label: Str    | legs: LegForm? {
   claws           | "Claws"       | none
   scythes         | "Scythes"     | none
   pincers         | "Pincers"     | none
+  flippers        | "Flippers"    | none
+  absent          | "None"        | none
+}
+
+const dialed_forms = ArmForm.all.filter(form => form is not :flippers | :absent)
+
+pub fn ArmForm.of(gene: Gene) -> ArmForm {
+  special = gene.special else return gene.pick(dialed_forms)
+  match special {
+    :flippers => :flippers
+    :absent => :absent
+  }
 }
 
 pub fn fore_height(gene: Gene) -> F64 { between(gene.length, 55, 310) }
 
 pub fn grow_forelimbs(edit figure: Figure, socket: Joint, gene: Gene) {
-  form = gene.pick(ArmForm.all)
+  form = ArmForm.of(gene)
+  if form == :absent { return }
+  if form == :flippers { return grow_flippers(edit figure, socket, gene, -96, 1.12) }
   if form.legs is some(leg_form) {
     return grow_legs(edit figure, socket, gene, leg_form, Stance {
       height: fore_height(gene),

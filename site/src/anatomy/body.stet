@@ -27,14 +27,18 @@ table profile(form: BodyForm) -> [F64; 5] {
   :upright => [42, 44, 36, 28, 24]
 }
 
+// These run from the hip to the shoulder.
+pub fn body_radii(gene: Gene) -> List<F64> {
+  profile(gene.pick(BodyForm.all)).map(radius => radius * between(gene.girth, 0.75, 1.2))
+}
+
 pub data Sockets { shoulder: Joint, withers: Joint }
 
 pub fn grow_body(edit figure: Figure, gene: Gene) -> Sockets {
   form = gene.pick(BodyForm.all)
-  girth = between(gene.girth, 0.75, 1.2)
   pitch = between(gene.bend, form.least_pitch, form.most_pitch)
   arch = form.arch * between(gene.flair, 0.3, 1.4)
-  radii = profile(form).map(radius => radius * girth)
+  radii = body_radii(gene)
   length = form.span * between(gene.length, 0.75, 1.25)
   path = Curve { heading: pitch + arch / 2, length, radii, turn: -arch, steps: 16 }
   spine = curve(edit figure, hip, path)

@@ -14,6 +14,13 @@ pub table HornForm | label: Str {
   antennae         | "Antennae"
   frill            | "Frill"
   lure             | "Lure"
+  absent           | "None"
+}
+
+const dialed_forms = HornForm.all.filter(form => form != :absent)
+
+pub fn HornForm.of(gene: Gene) -> HornForm {
+  if gene.special == :absent { :absent } else { gene.pick(dialed_forms) }
 }
 
 pub fn grow_horns(edit figure: Figure, crown: Joint, gene: Gene) {
@@ -21,7 +28,8 @@ pub fn grow_horns(edit figure: Figure, crown: Joint, gene: Gene) {
   radius = between(gene.girth, 6, 11)
   up = between(gene.bend, 80, 112)
   flair = between(gene.flair, 0.7, 1.3)
-  match gene.pick(HornForm.all) {
+  match HornForm.of(gene) {
+    :absent => {}
     :nubs => for heading in [up - 15, up + 35] {
       thorn(edit figure, crown, heading, length * 0.38, radius, turn: 25 * flair)
     }

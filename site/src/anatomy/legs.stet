@@ -11,6 +11,20 @@ pub table LegForm | label: Str {
   haunches        | "Haunches"
   stilts          | "Spider legs"
   tentacles       | "Tentacles"
+  flippers        | "Flippers"
+  absent          | "None"
+}
+
+const dialed_forms = LegForm.all.filter(form => form.stands())
+
+pub fn LegForm.stands(self) -> Bool { self is not :flippers | :absent }
+
+pub fn LegForm.of(gene: Gene) -> LegForm {
+  special = gene.special else return gene.pick(dialed_forms)
+  match special {
+    :flippers => :flippers
+    :absent => :absent
+  }
 }
 
 // `outward` is 1 for forelegs and -1 for hind legs.
@@ -21,14 +35,37 @@ data Knee { forward: F64, down: F64, radius: F64 }
 
 fn knee(forward: F64, down: F64, radius: F64) -> Knee { Knee { forward, down, radius } }
 
-pub fn hind_height(gene: Gene) -> F64 { between(gene.length, 80, 185) }
+pub const lowest_hip = 80.0
+pub const highest_hip = 185.0
+
+pub fn hind_height(gene: Gene) -> F64 { between(gene.length, lowest_hip, highest_hip) }
 
 pub fn grow_hind_legs(edit figure: Figure, socket: Joint, gene: Gene) {
   stance = Stance { height: hind_height(gene), outward: -1 }
-  grow_legs(edit figure, socket, gene, gene.pick(LegForm.all), stance)
+  match LegForm.of(gene) {
+    :absent => {}
+    :flippers => grow_flippers(edit figure, socket, gene, -112, 0.88)
+    form => grow_legs(edit figure, socket, gene, form, stance)
+  }
+}
+
+// Two paddles, which are narrow at the root and sweep back to a point.
+pub fn grow_flippers(edit figure: Figure, socket: Joint, gene: Gene, heading: F64, size: F64) {
+  girth = between(gene.girth, 15, 21) * size
+  for (lead, share) in [(0.0, 1.0), (34.0, 0.9)] {
+    curve(edit figure, socket, Curve {
+      heading: heading + lead + between(gene.bend, -8, 8),
+      length: between(gene.length, 120, 155) * size * share,
+      radii: [0.8, 0.65, 1, 0.72, 0].map(width => width * girth * share),
+      turn: -between(gene.flair, 45, 70),
+      steps: 12,
+    })
+  }
 }
 
 pub fn grow_legs(edit figure: Figure, socket: Joint, gene: Gene, form: LegForm, stance: Stance) {
+  require form.stands()
+
   if form == :stilts { return grow_stilts(edit figure, socket, gene, stance) }
   if form == :tentacles { return grow_tentacles(edit figure, socket, gene, stance) }
   girth = between(gene.girth, 0.75, 1.3)

@@ -12,15 +12,20 @@ pub table NeckForm | label: Str | span: F64 | heading: F64 | turn: F64 | curl: F
   ruff             | "Ruff"     | 70        | 28           | 25        | 0         | 24
 }
 
+// These run from the shoulder to the head.
+pub fn neck_radii(gene: Gene) -> List<F64> {
+  radius = gene.pick(NeckForm.all).radius * between(gene.girth, 0.8, 1.2)
+  [radius * 1.1, radius * 0.7, radius * 0.55]
+}
+
 // Returns the joint that the head grows from.
 pub fn grow_neck(edit figure: Figure, socket: Joint, gene: Gene) -> Joint {
   form = gene.pick(NeckForm.all)
-  radius = form.radius * between(gene.girth, 0.8, 1.2)
   flair = between(gene.flair, 0.7, 1.15)
   joints = curve(edit figure, socket, Curve {
     heading: form.heading + between(gene.bend, -14, 14),
     length: form.span * between(gene.length, 0.8, 1.3),
-    radii: [radius * 1.1, radius * 0.7, radius * 0.55],
+    radii: neck_radii(gene),
     turn: form.turn * flair,
     curl: form.curl * flair,
     steps: 14,

@@ -17,9 +17,12 @@ pub table TailForm | label: Str | span: F64 | turn: F64 | curl: F64 | tip_radius
   plumes           | "Plumes"   | 45        | -25       | 0         | 9
 }
 
+// This is about how thick a tail is near its root.
+pub fn tail_radius(gene: Gene) -> F64 { between(gene.girth, 12, 22) }
+
 pub fn grow_tail(edit figure: Figure, socket: Joint, gene: Gene) {
   form = gene.pick(TailForm.all)
-  radius = between(gene.girth, 12, 22)
+  radius = tail_radius(gene)
   flair = between(gene.flair, 0.75, 1.2)
   path = Curve {
     heading: between(gene.bend, 158, 192),

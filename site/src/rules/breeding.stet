@@ -5,7 +5,7 @@ import ../anatomy/anatomy { figure_of, form_name }
 import ../anatomy/posture { settled }
 import ../shape/field { Field }
 import ./family { Creature, Family }
-import ./genome { Dial, Gene, Genome, Locks, Part, dial_steps }
+import ./genome { Dial, Gene, Genome, Locks, Part, absent_gene, dial_steps }
 import ./likeness { Stamp }
 import ./names { creature_name }
 
@@ -73,8 +73,9 @@ fn repeats_of(family: Family, part: Part, gene: Gene) -> Int {
 }
 
 fn nudged(edit rng: Rng, gene: Gene, most: Int) -> Gene {
+  if gene == absent_gene { return gene }
   Gene {
-    form: gene.form,
+    ..gene,
     length: nudged_dial(edit rng, gene.length, most),
     girth: nudged_dial(edit rng, gene.girth, most),
     bend: nudged_dial(edit rng, gene.bend, most),

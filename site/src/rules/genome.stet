@@ -18,9 +18,25 @@ pub Part is Json
 pub const dial_steps = 100
 pub type Dial = Int where 0 <= it < dial_steps
 
+// These forms have no share of the form dial, since making room would change what every gene draws.
+pub type Special = flippers | absent
+pub Special is Json
+
 // `form` chooses the kind of part, such as antlers or ears, and the other dials proportion it.
-pub data Gene { form: Dial, length: Dial = 50, girth: Dial = 50, bend: Dial = 50, flair: Dial = 50 }
+// `special` overrides `form`, in a part that has such a form.
+pub data Gene {
+  form: Dial,
+  length: Dial = 50,
+  girth: Dial = 50,
+  bend: Dial = 50,
+  flair: Dial = 50,
+  special: Special? = none,
+}
+
 pub Gene is Json
+
+// A part that isn't there has no proportions, so it's always this one gene.
+pub const absent_gene = Gene { form: 0, special: :absent }
 
 pub data Genome { genes: [Gene; 8] }
 pub Genome is Json
@@ -38,7 +54,7 @@ pub fn Gene.random(edit rng: Rng) -> Gene {
   }
 }
 
-// Each of a part's forms has an equal share of the form dial.
+// Each of these forms has an equal share of the form dial.
 pub fn Gene.pick<Form: Copy>(self, forms: [Form]) -> Form {
   require forms.size > 0
 

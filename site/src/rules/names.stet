@@ -13,6 +13,8 @@ pub fn creature_name(genome: Genome) -> Text {
     for dial in [gene.form, gene.length, gene.girth, gene.bend, gene.flair] {
       digest = (digest * 101 + dial) % 1_000_000_007
     }
+
+    if gene.special is some(special) { digest = (digest * 101 + 1 + Int(special)) % 1_000_000_007 }
   }
 
   var rng = random.new(digest)
