@@ -2,14 +2,15 @@
 // why a locked gene keeps its shape whatever it's attached to.
 import ../rules/genome { Gene, Genome, Part }
 import ../shape/figure { Figure, hip }
-import ./arms { ArmForm, grow_forelimbs }
-import ./back { BackForm, grow_back }
-import ./body { BodyForm, grow_body }
-import ./head { HeadForm, grow_head }
-import ./horns { HornForm, grow_horns }
-import ./legs { LegForm, grow_hind_legs }
-import ./neck { NeckForm, grow_neck }
-import ./tail { TailForm, grow_tail }
+import ./arms { grow_forelimbs }
+import ./back { grow_back }
+import ./body { grow_body }
+import ./forms { form_of }
+import ./head { grow_head }
+import ./horns { grow_horns }
+import ./legs { grow_hind_legs }
+import ./neck { grow_neck }
+import ./tail { grow_tail }
 
 pub fn figure_of(genome: Genome) -> Figure {
   var sketch = Figure()
@@ -24,15 +25,4 @@ pub fn figure_of(genome: Genome) -> Figure {
   sketch
 }
 
-pub fn form_name(part: Part, gene: Gene) -> Text {
-  match part {
-    :body => gene.pick(BodyForm.all).label
-    :neck => gene.pick(NeckForm.all).label
-    :head => gene.pick(HeadForm.all).label
-    :horns => HornForm.of(gene).label
-    :forelimbs => ArmForm.of(gene).label
-    :hindlimbs => LegForm.of(gene).label
-    :back => gene.pick(BackForm.all).label
-    :tail => gene.pick(TailForm.all).label
-  }
-}
+pub fn form_name(part: Part, gene: Gene) -> Text { form_of(part, gene).label() }

@@ -1,4 +1,5 @@
 // Forelimbs are legs, which reach the ground, or arms, which are held up, or flippers, or nothing.
+import json { Json }
 import ../rules/genome { Gene, between }
 import ../shape/figure { Figure, Joint }
 import ../shape/strokes { Curve, bristle, curve, rod, thorn }
@@ -17,6 +18,8 @@ pub table ArmForm | label: Str    | legs: LegForm? {
   flippers        | "Flippers"    | none
   absent          | "None"        | none
 }
+
+pub ArmForm is Json
 
 const dialed_forms = ArmForm.all.filter(form => form is not :flippers | :absent)
 

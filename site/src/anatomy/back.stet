@@ -1,4 +1,5 @@
 // Wings, and whatever else a creature carries on its back.
+import json { Json }
 import ../rules/genome { Gene, between }
 import ../shape/figure { Figure, Joint }
 import ../shape/strokes { Curve, ball, curve, leaf, membrane, mix, rod, spread, thorn, tip }
@@ -16,6 +17,8 @@ pub table BackForm | label: Str {
   fungus           | "Fungus"
   tendrils         | "Tendrils"
 }
+
+pub BackForm is Json
 
 pub fn grow_back(edit figure: Figure, socket: Joint, gene: Gene) {
   length = between(gene.length, 85, 135)

@@ -1,4 +1,5 @@
 // The body is a spine from the hip to the shoulder, with sockets for the other parts.
+import json { Json }
 import ../rules/genome { Gene, between }
 import ../shape/figure { Figure, Joint, hip }
 import ../shape/strokes { Curve, curve, rod, tip }
@@ -15,6 +16,8 @@ pub table BodyForm | label: Str | span: F64 | least_pitch: F64 | most_pitch: F64
   hunched          | "Hunched"  | 130       | 28               | 58              | 100
   upright          | "Upright"  | 110       | 38               | 64              | -35
 }
+
+pub BodyForm is Json
 
 table profile(form: BodyForm) -> [F64; 5] {
   :barrel  => [33, 39, 43, 41, 34]

@@ -1,4 +1,5 @@
 // A head is a round skull with a face. Every measure of a face is in proportion to its skull.
+import json { Json }
 import ../rules/genome { Gene, between }
 import ../shape/figure { Figure, Joint }
 import ../shape/strokes { Curve, bristle, curve, rod, spread, thorn, tip }
@@ -15,6 +16,8 @@ pub table HeadForm | label: Str {
   mandibles        | "Mandibles"
   feelers          | "Feelers"
 }
+
+pub HeadForm is Json
 
 // `length` is how far the face juts out, and `gape` how far each jaw opens.
 data Face { skull: Joint, heading: F64, radius: F64, length: F64, gape: F64 }

@@ -1,4 +1,5 @@
 // Horns, and whatever else grows on top of a head.
+import json { Json }
 import ../rules/genome { Gene, between }
 import ../shape/figure { Figure, Joint }
 import ../shape/strokes { Curve, ball, bristle, curve, leaf, membrane, rod, spread, thorn, tip }
@@ -16,6 +17,8 @@ pub table HornForm | label: Str {
   lure             | "Lure"
   absent           | "None"
 }
+
+pub HornForm is Json
 
 const dialed_forms = HornForm.all.filter(form => form != :absent)
 

@@ -1,4 +1,5 @@
 // Legs come in pairs, one a stride ahead of the other. Their soles are `height` below their socket.
+import json { Json }
 import ../rules/genome { Gene, between }
 import ../shape/figure { Figure, Joint }
 import ../shape/strokes { Curve, curve, mix, reach, rod, spread, thorn }
@@ -14,6 +15,8 @@ pub table LegForm | label: Str {
   flippers        | "Flippers"
   absent          | "None"
 }
+
+pub LegForm is Json
 
 const dialed_forms = LegForm.all.filter(form => form.stands())
 

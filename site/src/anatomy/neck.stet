@@ -1,3 +1,4 @@
+import json { Json }
 import ../rules/genome { Gene, between }
 import ../shape/figure { Figure, Joint }
 import ../shape/strokes { Curve, bristle, curve, tip }
@@ -11,6 +12,8 @@ pub table NeckForm | label: Str | span: F64 | heading: F64 | turn: F64 | curl: F
   maned            | "Maned"    | 82        | 60           | -35       | 0         | 25
   ruff             | "Ruff"     | 70        | 28           | 25        | 0         | 24
 }
+
+pub NeckForm is Json
 
 // These run from the shoulder to the head.
 pub fn neck_radii(gene: Gene) -> List<F64> {

@@ -1,3 +1,4 @@
+import json { Json }
 import ../rules/genome { Gene, between }
 import ../shape/figure { Figure, Joint }
 import ../shape/strokes {
@@ -16,6 +17,8 @@ pub table TailForm | label: Str | span: F64 | turn: F64 | curl: F64 | tip_radius
   spiral           | "Spiral"   | 280       | -80       | -430      | 2
   plumes           | "Plumes"   | 45        | -25       | 0         | 9
 }
+
+pub TailForm is Json
 
 // This is about how thick a tail is near its root.
 pub fn tail_radius(gene: Gene) -> F64 { between(gene.girth, 12, 22) }

@@ -1,0 +1,76 @@
+// Which forms the artist allows.
+import json { Json }
+import ../anatomy/forms { Form, all_forms, form_of }
+import ./genome { Gene, Part }
+
+pub type Brief { ticked: List<Form> }
+  // Every part has a form to take.
+  claim every part in Part.all {
+    any form in @ticked { form.part() == part }
+  }
+  // The ticks are always in the same order, so it doesn't matter how they were reached.
+  claim @ticked == all_forms.filter(form => @ticked.has(form))
+
+pub Brief is Json
+
+pub table Preset | label: Str {
+  usual          | "Usual"
+  beast          | "Beast"
+  flier          | "Flier"
+  serpent        | "Serpent"
+  swimmer        | "Swimmer"
+}
+
+// What a preset doesn't name is as in Usual.
+pub fn Preset.ticks(self, form: Form) -> Bool {
+  is_wing = form is :back(:bat_wing | :feathers | :fly_wings)
+  match (self, form) {
+    (:beast, :forelimbs(limbs)) => limbs is :paws | :hooves | :pillars
+    (:beast, :hindlimbs(limbs)) => limbs is :paws | :hooves | :pillars
+    (:beast, :back(_)) => not is_wing
+    (:flier, :back(_)) => is_wing
+    (:serpent, :body(body)) => body == :sinuous
+    (:serpent, :forelimbs(limbs)) => limbs == :absent
+    (:serpent, :hindlimbs(limbs)) => limbs == :absent
+    (:serpent, :tail(tail)) => tail != :stub
+    (:swimmer, :forelimbs(limbs)) => limbs == :flippers
+    (:swimmer, :hindlimbs(limbs)) => limbs is :flippers | :absent
+    (:swimmer, :horns(horns)) => horns is :absent | :frill | :lure
+    (:swimmer, :back(back)) => back is :bare | :sail | :spikes | :shell
+    (:swimmer, :tail(tail)) => tail is :fin | :forked
+    else => form.special() is none
+  }
+}
+
+pub fn Brief.of(preset: Preset) -> Brief {
+  Brief { ticked: all_forms.filter(form => preset.ticks(form)) }
+}
+
+// Returns none for a custom brief.
+pub fn Brief.preset(self) -> Preset? { Preset.all.first_where(preset => Brief.of(preset) == self) }
+
+pub fn Brief.label(self) -> Text { @preset()?.label else "Custom" }
+
+pub fn Brief.has(self, form: Form) -> Bool { @ticked.has(form) }
+
+pub fn Brief.allows(self, part: Part, gene: Gene) -> Bool { @has(form_of(part, gene)) }
+
+pub fn Brief.forms_for(self, part: Part) -> List<Form> {
+  @ticked.filter(form => form.part() == part)
+}
+
+pub fn Brief.is_last_tick(self, form: Form) -> Bool {
+  @has(form) and @ticked.all(other => other == form or other.part() != form.part())
+}
+
+// A part's last tick can't be removed.
+pub fn Brief.with_tick(self, form: Form, is_ticked: Bool) -> Brief {
+  if @is_last_tick(form) { return self }
+  Brief { ticked: all_forms.filter(other => if other == form { is_ticked } else { @has(other) }) }
+}
+
+// Shares a random gene's form dial among the ticked forms. Usual's are the ones that the dial
+// already chooses from, so that leaves the gene as it is.
+pub fn Brief.fitted(self, part: Part, gene: Gene) -> Gene {
+  gene.pick(@forms_for(part)).given_to(gene)
+}
