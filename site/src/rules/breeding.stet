@@ -2,8 +2,10 @@
 import json { Json }
 import random { Rng }
 import ../anatomy/anatomy { figure_of, form_name }
+import ../anatomy/forms { form_of }
 import ../anatomy/posture { settled }
 import ../shape/field { Field }
+import ./brief { Brief }
 import ./family { Creature, Family }
 import ./genome { Dial, Gene, Genome, Locks, Part, absent_gene, dial_steps }
 import ./likeness { Stamp }
@@ -35,18 +37,31 @@ fn sampled(genome: Genome, ticks_per_sample: Int) -> Stamp {
 }
 
 // `unrest` is added to the percentage of parts that are new.
-pub fn breed(edit rng: Rng, family: Family, locks: Locks, drift: Drift, unrest: Int) -> Creature {
+pub fn breed(
+  edit rng: Rng,
+  family: Family,
+  locks: Locks,
+  brief: Brief,
+  drift: Drift,
+  unrest: Int,
+) -> Creature {
   claim every part, gene in locks { result.genome.gene(part) == gene }
+  claim brief.admits(result.genome, locks)
   claim every parent in result.parents { family.line.has(parent) }
   claim family.ancestor is none or not result.parents.is_empty()
   claim result.stamp == stamp_of(result.genome)
 
   parents = choose_parents(edit rng, family)
   var genes = Genome.random(edit rng)
+  for part in Part.all { genes.set(part, brief.fitted(part, genes.gene(part))) }
   for part in Part.all {
     parent = rng.choice(parents) else break
     inherited = family.keepers[parent].creature.genome.gene(part)
-    crowding = drift.mutation * repeats_of(family, part, inherited) / 2
+    if not brief.allows(part, inherited) { continue }
+
+    // A form can't crowd out others if it's the only one that's ticked.
+    is_alone = brief.is_last_tick(form_of(part, inherited))
+    crowding = if is_alone { 0 } else { drift.mutation * repeats_of(family, part, inherited) / 2 }
     if rng.below(100) < drift.mutation + crowding + unrest { continue }
     genes.set(part, nudged(edit rng, inherited, drift.nudge))
   }

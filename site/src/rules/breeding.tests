@@ -1,8 +1,14 @@
+import ../anatomy/forms { all_forms }
 import ./samples { family_of }
 
-fn litter(kin: Family, drift: Drift, locks: Locks = Map()) -> List<Creature> {
+fn litter(
+  kin: Family,
+  drift: Drift,
+  locks: Locks = Map(),
+  brief: Brief = Brief.of(:usual),
+) -> List<Creature> {
   var rng = random.new(7), children = List<Creature>()
-  for _ in 0..60 { children.push(breed(edit rng, kin, locks, drift, 0)) }
+  for _ in 0..60 { children.push(breed(edit rng, kin, locks, brief, drift, 0)) }
   children
 }
 
@@ -41,4 +47,58 @@ test "a locked gene reaches founders and children alike, and the other parts sti
   for other in Part.all {
     expect children.all(child => child.genome.gene(other) == gene) == (other == part)
   }
+}
+
+test "children inherit a ticked form as usual, and get a ticked one in place of any other" {
+  var kin = family_of([[], []])
+  kin.pull_back(1)
+  (brief, parent) = (Brief.of(:swimmer), kin.keepers[1].creature.genome)
+  children = litter(kin, :subtle, brief: brief)
+  for part in Part.all {
+    forms = children.map(child => form_of(part, child.genome.gene(part)))
+    if brief.allows(part, parent.gene(part)) {
+      expect forms.count(form => form == form_of(part, parent.gene(part))) >= 50
+    } else {
+      expect Set.of(forms).same_as(Set.of(brief.forms_for(part)))
+    }
+  }
+}
+
+fn everything() -> Brief {
+  var brief = Brief.of(:usual)
+  for form in all_forms { brief = brief.with_tick(form, true) }
+  brief
+}
+
+test "flippers and missing parts are inherited, and a missing part is always the same gene" {
+  var rng = random.new(1), kin = Family()
+  swimmer = breed(
+    edit rng,
+    kin,
+    Map(),
+    Brief.of(:swimmer).with_tick(:hindlimbs(:flippers), false),
+    :wild,
+    0,
+  )
+  kin.keep(swimmer)
+  kin.pull_back(0)
+  genomes = litter(kin, :subtle, brief: everything()).map(child => child.genome)
+  expect genomes.count(genome => form_name(:forelimbs, genome.gene(:forelimbs)) == "Flippers") >= 50
+  expect genomes.count(genome => genome.gene(:hindlimbs) == absent_gene) >= 50
+}
+
+test "a part with one tick still takes its proportions from the line" {
+  var kin = Family(), rng = random.new(1)
+  brief = Brief.of(:swimmer)
+  for _ in 0..6 { kin.keep(breed(edit rng, kin, Map(), brief, :wild, 0)) }
+  kin.pull_back(5)
+  liked = kin.keepers[5].creature.genome.gene(:forelimbs)
+  alike = litter(kin, :roaming, brief: brief).count(child => {
+    gene = child.genome.gene(:forelimbs)
+    [gene.length - liked.length, gene.girth - liked.girth, gene.bend - liked.bend].all(
+      gap => gap.abs() <= 20
+    )
+  })
+
+  expect alike >= 45
 }

@@ -1,7 +1,7 @@
 // Which forms the artist allows.
 import json { Json }
 import ../anatomy/forms { Form, all_forms, form_of }
-import ./genome { Gene, Part }
+import ./genome { Gene, Genome, Locks, Part }
 
 pub type Brief { ticked: List<Form> }
   // Every part has a form to take.
@@ -55,6 +55,13 @@ pub fn Brief.has(self, form: Form) -> Bool { @ticked.has(form) }
 
 pub fn Brief.allows(self, part: Part, gene: Gene) -> Bool { @has(form_of(part, gene)) }
 
+// A lock beats the brief.
+pub fn Brief.admits(self, genome: Genome, locks: Locks) -> Bool {
+  claim result == (every part: Part { locks.has(part) or @allows(part, genome.gene(part)) })
+
+  Part.all.all(part => locks.has(part) or @allows(part, genome.gene(part)))
+}
+
 pub fn Brief.forms_for(self, part: Part) -> List<Form> {
   @ticked.filter(form => form.part() == part)
 }
@@ -65,12 +72,23 @@ pub fn Brief.is_last_tick(self, form: Form) -> Bool {
 
 // A part's last tick can't be removed.
 pub fn Brief.with_tick(self, form: Form, is_ticked: Bool) -> Brief {
+  claim has_set_tick(result, self, form, is_ticked)
+
   if @is_last_tick(form) { return self }
   Brief { ticked: all_forms.filter(other => if other == form { is_ticked } else { @has(other) }) }
+}
+
+// That one tick is all that changes, and it's refused only if its part would have no other.
+pub spec fn has_set_tick(now: Brief, was: Brief, form: Form, is_ticked: Bool) -> Bool {
+  has_another = any other: Form { other != form and other.part() == form.part() and was.has(other) }
+  now.has(form) == (is_ticked or not has_another)
+    and (every other: Form { other == form or now.has(other) == was.has(other) })
 }
 
 // Shares a random gene's form dial among the ticked forms. Usual's are the ones that the dial
 // already chooses from, so that leaves the gene as it is.
 pub fn Brief.fitted(self, part: Part, gene: Gene) -> Gene {
+  claim @allows(part, result)
+
   gene.pick(@forms_for(part)).given_to(gene)
 }

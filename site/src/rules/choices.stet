@@ -1,8 +1,10 @@
 // All that the artist can do to a session. The page changes one only by passing a Choice to
 // `apply`, so the claims there cover every control, and any choice that's added later.
+import ../anatomy/forms { Form }
 import ../shape/outline { Outline }
 import ./breeding { Drift }
-import ./cast { Cast, Limit, has_joined }
+import ./brief { Brief, Preset, has_set_tick }
+import ./cast { Limit, has_joined }
 import ./family { has_kept, has_set_on_sheet }
 import ./genome { Gene, Part }
 import ./likeness { Stamp }
@@ -17,6 +19,8 @@ pub type Choice =
   | pull_back(keeper: Int)
   | start_new_line
   | set_on_sheet(keeper: Int, is_on_sheet: Bool)
+  | choose_preset(Preset)
+  | set_tick(Form, is_ticked: Bool)
   | set_drift(Drift)
   | set_limit(Limit)
   | recruit(keeper: Int)
@@ -41,6 +45,8 @@ spec fn is_carried_out(choice: Choice, now: Plan, was: Studio) -> Bool {
     :start_new_line => now.family.line.is_empty()
     :set_on_sheet(keeper, is_on_sheet) =>
       has_set_on_sheet(now.family, was.plan.family, keeper, is_on_sheet)
+    :choose_preset(preset) => every form: Form { now.brief.has(form) == preset.ticks(form) }
+    :set_tick(form, is_ticked) => has_set_tick(now.brief, was.plan.brief, form, is_ticked)
     :set_drift(drift) => now.drift == drift
     :set_limit(limit) => now.cast.limit == limit
     :recruit(keeper) => {
@@ -50,26 +56,36 @@ spec fn is_carried_out(choice: Choice, now: Plan, was: Studio) -> Bool {
     :add_picture(name, ink, filled, edge, misreading) =>
       has_joined(now.cast, was.plan.cast, name, ink, :traced(edge), filled, misreading)
     :remove_member(id) => every member in now.cast.members { member.id != id }
-    :restart(seed) => identical(now, Plan { seed, cast: was.plan.cast, drift: was.plan.drift })
+    :restart(seed) => identical(now, Plan {
+      seed,
+      cast: was.plan.cast,
+      drift: was.plan.drift,
+      brief: was.plan.brief,
+    })
   }
 }
 
 spec fn is_setting(choice: Choice) -> Bool {
-  choice is :set_drift(_)
+  choice is :choose_preset(_)
+    | :set_tick(_, _)
+    | :set_drift(_)
     | :set_limit(_)
     | :recruit(_)
     | :add_picture(_, _, _, _, _)
     | :remove_member(_)
 }
 
-// Whether the creature that was on offer is to stay there, given the cast that the choice leaves.
-spec fn leaves_the_offer(choice: Choice, was: Outcome, now: Cast) -> Bool {
+// Whether the creature that was on offer is to stay there, given the plan that the choice leaves.
+spec fn leaves_the_offer(choice: Choice, was: Outcome, now: Plan) -> Bool {
   offer = was.offer else return false
+  if not now.brief.admits(offer.genome, now.locks) { return false }
   match choice {
     :toggle_lock(part, gene) => offer.genome.gene(part) == gene
     :unlock_all | :set_on_sheet(_, _) => true
-    else =>
-      is_setting(choice) and was.is_held and now.allows(offer.stamp) and not now.is_copied_by(offer)
+    else => is_setting(choice)
+      and was.is_held
+      and now.cast.allows(offer.stamp)
+      and not now.cast.is_copied_by(offer)
   }
 }
 
@@ -79,7 +95,7 @@ pub fn apply(edit studio: Studio, choice: Choice) {
   // Locking one of its parts holds the creature on offer, for as long as it stays. Any other offer
   // is the one that the plan alone gives, and isn't held.
   spec is_locking = choice is :toggle_lock(part, gene) and (old studio.plan.locks).get(part) != gene
-  claim if leaves_the_offer(choice, old studio.outcome, studio.plan.cast) {
+  claim if leaves_the_offer(choice, old studio.outcome, studio.plan) {
     studio.outcome
       == Outcome { ..old studio.outcome, is_held: old studio.outcome.is_held or is_locking }
   } else if old studio.outcome.offer is none and choice is :judge(_) | :set_on_sheet(_, _) {
@@ -105,6 +121,9 @@ pub fn apply(edit studio: Studio, choice: Choice) {
 
   claim studio.plan.cast.limit
     == if choice is :set_limit(limit) { limit } else { old studio.plan.cast.limit }
+
+  // The brief changes only when she ticks a form or chooses a preset.
+  claim choice is :choose_preset(_) | :set_tick(_, _) or studio.plan.brief == old studio.plan.brief
 
   // No keeper is lost or altered unless she starts over.
   claim choice is :restart(_)
@@ -139,6 +158,8 @@ pub fn apply(edit studio: Studio, choice: Choice) {
     :pull_back(keeper) => studio.pull_back(keeper)
     :start_new_line => studio.start_new_line()
     :set_on_sheet(keeper, is_on_sheet) => studio.set_on_sheet(keeper, is_on_sheet)
+    :choose_preset(preset) => studio.set_brief(Brief.of(preset))
+    :set_tick(form, is_ticked) => studio.set_brief(studio.plan.brief.with_tick(form, is_ticked))
     :set_drift(drift) => studio.set_drift(drift)
     :set_limit(limit) => studio.set_limit(limit)
     :recruit(keeper) => studio.recruit(keeper)

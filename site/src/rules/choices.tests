@@ -1,5 +1,7 @@
 import json
+import ../anatomy/forms { form_of }
 import ./breeding { stamp_of }
+import ./cast { Cast }
 import ./family { Creature }
 import ./likeness { likeness }
 import ./samples { stock_genes }
@@ -63,19 +65,26 @@ fn choices_about(offer: Creature, plan: Plan) -> List<Choice> {
     :remove_member(2),
     :add_picture("Stranger", stranger, stranger, edge, :rectangle),
     :add_picture("Double", stranger, offer.stamp, edge, none),
+    :choose_preset(:flier),
+    :set_tick(form_of(:head, offer.genome.gene(:head)), false),
+    :set_tick(form_of(:tail, offer.genome.gene(:tail)), false),
   ]
 }
 
 test "after a lock, any two choices and reloads leave the offer just when they should" {
   set_time_limit(300s)
   var session = with_two_keepers("amber fox"), is_held = false
-  for index in [0, each(0..16), each(0..16)] {
+  for index in [0, each(0..19), each(0..19)] {
     offer = copy session.outcome.offer else panic("there's an offer")
     choice = aimed(choices_about(offer, session.plan)[index], session.plan.family.keepers.size)
     apply(edit session, choice)
     session = reloaded(session)
     plan = session.plan
-    stays = match choice {
+    is_on_brief = Part.all.all(part => {
+      plan.locks.has(part) or plan.brief.has(form_of(part, offer.genome.gene(part)))
+    })
+
+    stays = is_on_brief and match choice {
       :judge(_) | :pull_back(_) | :start_new_line | :restart(_) => false
       :toggle_lock(part, gene) => offer.genome.gene(part) == gene
       :unlock_all | :set_on_sheet(_, _) => true

@@ -4,6 +4,7 @@ import random
 import ../anatomy/anatomy { figure_of }
 import ../anatomy/posture { clears_the_ground }
 import ./breeding { Drift, breed, stamp_of }
+import ./brief { Brief }
 import ./cast { Cast, is_same_member }
 import ./family { Creature, Family, is_same_keeper }
 import ./genome { Locks }
@@ -14,6 +15,7 @@ pub data Plan {
   seed: Text,
   cast: Cast,
   drift: Drift = :roaming,
+  brief: Brief = Brief.of(:usual),
   family: Family = Family(),
   locks: Locks = Map(),
   recent_discards: List<Creature> = [],
@@ -69,6 +71,7 @@ const shortlist_size = 10
 // The rules that every offer has to keep.
 pub fn Plan.permits(self, creature: Creature) -> Bool {
   creature.genome.carries(@locks)
+    and @brief.admits(creature.genome, @locks)
     and creature.stamp == stamp_of(creature.genome)
     and @cast.allows(creature.stamp)
     and not @cast.is_copied_by(creature)
@@ -106,7 +109,7 @@ pub fn find_offer(plan: Plan) -> Outcome {
 
     // A run of discards, or a search that's going badly, calls for bolder changes.
     unrest = min(3 * plan.misses, 30) + attempt / 2
-    child = breed(edit rng, plan.family, plan.locks, plan.drift, unrest)
+    child = breed(edit rng, plan.family, plan.locks, plan.brief, plan.drift, unrest)
     if not plan.cast.allows(child.stamp) {
       outcome.turned_away += 1
       continue

@@ -1,7 +1,9 @@
 // A whole session: the artist's choices so far, and the creature that awaits her verdict.
 import json { Json }
+import ../anatomy/forms { form_of }
 import ../shape/outline { Outline }
 import ./breeding { Drift, fine_stamp_of, stamp_of }
+import ./brief { Brief }
 import ./cast { Cast, Limit, has_joined }
 import ./family { Family, has_kept, has_set_on_sheet }
 import ./genome { Gene, Part }
@@ -25,6 +27,13 @@ pub Snapshot is Json
 pub proof fn offers_keep_the_rules(studio: Studio) {
   claim if studio.outcome.offer is some(offer) {
     every part, gene in studio.plan.locks { offer.genome.gene(part) == gene }
+  }
+
+  // No offer has an unticked form, except in a locked part.
+  claim if studio.outcome.offer is some(offer) {
+    every part: Part {
+      studio.plan.brief.has(form_of(part, offer.genome.gene(part))) or studio.plan.locks.has(part)
+    }
   }
 
   claim if studio.outcome.offer is some(offer) {
@@ -74,10 +83,11 @@ pub spec fn Studio.is_searched_afresh(self) -> Bool {
   @outcome == find_offer(@plan) and not @outcome.is_held
 }
 
-// A setting leaves a held offer in place just when the cast still allows it.
+// A setting leaves a held offer in place just when the brief and the cast still allow it.
 spec fn Studio.follows_a_setting(self, was: Outcome) -> Bool {
   if was.is_held
       and was.offer is some(offer)
+      and @plan.brief.admits(offer.genome, @plan.locks)
       and @plan.cast.allows(offer.stamp)
       and not @plan.cast.is_copied_by(offer) {
     @outcome == was
@@ -128,6 +138,7 @@ pub fn Studio.judge(edit self, verdict: Verdict) {
   claim identical(@plan.locks, old @plan.locks) and identical(@plan.cast, old @plan.cast)
   claim if verdict == :discard { identical(@plan.family, old @plan.family) }
   claim @plan.seed == old @plan.seed and @plan.drift == old @plan.drift
+  claim @plan.brief == old @plan.brief
   claim if old @outcome.offer is none {
     identical(self, old self)
   } else {
@@ -185,7 +196,9 @@ pub fn Studio.unlock(edit self, parts: [Part]) {
   }
 
   claim identical(@plan, Plan { ..old @plan, locks: @plan.locks })
-  claim if old @outcome.offer is not none {
+
+  // The offer stays, unless only a lock was letting it past the brief.
+  claim if old @outcome.offer is some(offer) and @plan.brief.admits(offer.genome, @plan.locks) {
     @outcome == old @outcome
   } else {
     @is_searched_afresh()
@@ -312,13 +325,27 @@ pub fn Studio.set_drift(edit self, drift: Drift) {
   @adjust(Plan { ..@plan, drift })
 }
 
-// The cast belongs to the game and not to a session, so it stays, and so does the drift.
+pub fn Studio.set_brief(edit self, brief: Brief) {
+  claim identical(@plan, Plan { ..old @plan, brief })
+  claim @follows_a_setting(old @outcome)
+
+  @adjust(Plan { ..@plan, brief })
+}
+
+// The cast belongs to the game and not to a session, so it stays, and so do the brief and the
+// drift.
 pub fn Studio.restart(edit self, seed: Str) {
   claim @plan.seed == seed
 
   // Nothing else of the old session can affect the new one.
-  claim identical(@plan, Plan { seed: @plan.seed, cast: old @plan.cast, drift: old @plan.drift })
+  claim identical(@plan, Plan {
+    seed: @plan.seed,
+    cast: old @plan.cast,
+    drift: old @plan.drift,
+    brief: old @plan.brief,
+  })
+
   claim @is_searched_afresh()
 
-  self = Studio(Plan { seed, cast: @plan.cast, drift: @plan.drift })
+  self = Studio(Plan { seed, cast: @plan.cast, drift: @plan.drift, brief: @plan.brief })
 }

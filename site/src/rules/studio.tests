@@ -1,5 +1,7 @@
-import ../anatomy/anatomy { form_name }
+import ../anatomy/anatomy { figure_of, form_name }
+import ../anatomy/forms { all_forms }
 import ./family { Creature }
+import ./genome { Genome }
 import ./samples { stock_genes }
 
 fn fresh(seed: Str) -> Studio { Studio(Plan { seed, cast: Cast.sample() }) }
@@ -128,4 +130,56 @@ test "a warning never changes an offer" {
   )
   expect warned.outcome == plain.outcome and offer_of(warned).stamp != double
   expect play(edit warned, "kdkk") == play(edit plain, "kdkk")
+}
+
+test "with everything ticked, every form is offered" {
+  set_time_limit(120s)
+  var session = fresh("moth")
+  for form in all_forms { session.set_brief(session.plan.brief.with_tick(form, true)) }
+  session.set_drift(:wild)
+  seen = play(edit session, "kdd".repeat(50))
+    .flat_map(creature => Part.all.map(part => form_of(part, creature.genome.gene(part))))
+  expect all_forms.filter(form => not seen.has(form)) == []
+}
+
+// Ticks that creature's eight forms, and no others.
+fn only_forms_of(genome: Genome) -> Brief {
+  var brief = Brief.of(:usual)
+  for part in Part.all {
+    brief = brief.with_tick(form_of(part, genome.gene(part)), true)
+  }
+
+  for form in all_forms {
+    if form != form_of(form.part(), genome.gene(form.part())) {
+      brief = brief.with_tick(form, false)
+    }
+  }
+
+  brief
+}
+
+test "the narrowest brief never stops the search by itself" (genome: Genome, drift: Drift) {
+  set_time_limit(120s)
+  var session = Studio(Plan { seed: "moth", cast: Cast(), drift, brief: only_forms_of(genome) })
+  judged = play(edit session, "kd")
+  expect Set.of(
+    (judged + [offer_of(session)]).map(creature => figure_of(creature.genome).bones)
+  ).size == 3
+}
+
+test "an offer with one pair of legs stands on them" {
+  set_time_limit(120s)
+  lone = each(Part.forelimbs, Part.hindlimbs)
+  var brief = Brief.of(:beast)
+  for form in reverse all_forms {
+    if form.part() == lone { brief = brief.with_tick(form, form.special() is not none) }
+  }
+
+  var session = Studio(Plan { seed: "moth", cast: Cast.sample(), brief })
+  for creature in play(edit session, "kd".repeat(10)) {
+    figure = figure_of(creature.genome)
+    feet = figure.bounds_of(if lone == :forelimbs { :hindlimbs } else { :forelimbs })
+    expect creature.genome.gene(lone).special is not none
+    expect feet is some(sole) and figure.bounds().bottom <= sole.bottom + 70
+  }
 }
