@@ -1,8 +1,9 @@
 import json
 import test_tabs { BrowserTab, becomes_true, css, open_tab, role }
 import ./anatomy/anatomy { figure_of }
-import ./rules/cast { Cast }
+import ./rules/cast { Cast, Limit }
 import ./rules/family { Creature }
+import ./rules/genome { Part }
 import ./rules/search { Plan }
 import ./rules/studio { Snapshot, Studio }
 import ./shape/paths { path_of }
@@ -25,6 +26,27 @@ pub fn start_from(tab: BrowserTab, seed: Str) {
   tab.type("Seed", "")
   tab.paste("Seed", seed)
   tab.click("Start over")
+}
+
+// Opens the brief, clicks each of those presets or ticks, and closes it.
+pub fn edit_brief(tab: BrowserTab, controls: [Str]) {
+  tab.click(css("#brief"))
+  for control in controls { tab.click(control) }
+  tab.click("Close")
+}
+
+pub fn brief_shown(tab: BrowserTab) -> Text { tab.texts(css("#brief")).join("").replace("Brief: ", "") }
+
+// The name of the form in that part's row on Breed.
+pub fn form_shown(tab: BrowserTab, part: Part) -> Text {
+  tab.texts(css("[data-lock={part.name}] b")).join("")
+}
+
+pub fn set_limit(tab: BrowserTab, limit: Limit) {
+  tab.click(role(:tab, "Cast"))
+  tab.type("Similarity limit", "{limit}")
+  tab.press("enter")
+  tab.click(role(:tab, "Breed"))
 }
 
 // What the rules alone make of those verdicts, with no page.

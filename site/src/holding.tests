@@ -1,7 +1,6 @@
 // A lock holds the creature on offer through a change of drift, limit or cast.
 import test_tabs { BrowserTab, css, open_tab, role }
-import ./helpers { offered, play }
-import ./rules/cast { Limit }
+import ./helpers { offered, play, set_limit }
 
 with test_tabs
 
@@ -12,13 +11,6 @@ fn after(verdicts: Str) -> BrowserTab {
 }
 
 fn toggle_head(tab: BrowserTab) { tab.click(css("[data-lock=head]")) }
-
-fn set_limit(tab: BrowserTab, limit: Limit) {
-  tab.click(role(:tab, "Cast"))
-  tab.type("Similarity limit", "{limit}")
-  tab.press("enter")
-  tab.click(role(:tab, "Breed"))
-}
 
 test "a lock holds the offer through a change of drift, a reload and an unlock" {
   tab = after("k")

@@ -80,7 +80,10 @@ pub fn Brief.with_tick(self, form: Form, is_ticked: Bool) -> Brief {
 
 // That one tick is all that changes, and it's refused only if its part would have no other.
 pub spec fn has_set_tick(now: Brief, was: Brief, form: Form, is_ticked: Bool) -> Bool {
-  has_another = any other: Form { other != form and other.part() == form.part() and was.has(other) }
+  has_another = any other: Form {
+    other != form and other.part() == form.part() and was.has(other)
+  }
+
   now.has(form) == (is_ticked or not has_another)
     and (every other: Form { other == form or now.has(other) == was.has(other) })
 }

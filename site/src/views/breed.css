@@ -1,4 +1,5 @@
 .breed { display: grid; grid-template-columns: minmax(0, 1fr); gap: 1.25rem 1.5rem; }
+.locks > header { display: flex; align-items: center; justify-content: space-between; gap: 0.5rem; }
 .lineage { display: grid; gap: 1.6rem; align-content: start; }
 
 .progress { display: grid; grid-row: 2; grid-template: 5.4rem / 7.5rem minmax(0, 1fr); gap: 1.25rem; align-items: center; }

@@ -2,6 +2,7 @@
 import ../navigation
 import ../rules/genome { Part }
 import ../session
+import ./brief { BriefButton }
 import ./lineage { DriftChoice, NearestInCast, Parents }
 import ./parts { PartList }
 import ./stage { Stage }
@@ -15,9 +16,8 @@ pub view BreedScreen() {
   <div class="breed">
     <Stage pointed_at={@pointed_at}/>
     <aside class="locks panel" aria-label="Parts">
-      <hgroup>
-        <h2>"Parts"</h2><p>"Lock one you like, and every offspring gets it unchanged."</p>
-      </hgroup>
+      <header><h2>"Parts"</h2><BriefButton/></header>
+      <p>"Lock one you like, and every offspring gets it unchanged."</p>
       <PartList genes={session.offer?.genome} pointed_at={edit @pointed_at}/>
     </aside>
     <aside class="lineage" aria-label="Lineage">

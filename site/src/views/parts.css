@@ -25,6 +25,7 @@ button[aria-pressed="true"] { border-color: var(--lock); background: #c8461e30; 
 
 .swatch { flex: none; width: 2.9rem; height: 2.9rem; padding: 0.3rem; border-radius: 0.45rem; }
 [aria-pressed="true"] .swatch { fill: var(--lock); }
+.faint { opacity: 0.25; }
 
 .words { display: grid; flex: 1; text-align: start; line-height: 1.25; }
 .words small { color: inherit; }

@@ -28,12 +28,20 @@ pub view PartList(genes: Genome?, edit pointed_at: Part? = none) {
   </ul>
 }
 
-view PartPicture(part: Part, gene: Gene) {
+// A part with nothing to draw is shown by the bare head or body that it would have grown from.
+pub view PartPicture(part: Part, gene: Gene) {
   live figure = figure_of(Genome { genes: [gene; 8] })
+  live host = if part == :horns { Part.head } else { Part.body }
+  live shown = if @figure.bounds_of(part) is none { @host } else { part }
 
-  if @figure.bounds_of(part) is some(bounds) {
-    <svg class="silhouette" viewBox={view_box(bounds)} aria-hidden="true">
-      <path d={path_of(@figure, parts: [part])}/>
+  if @figure.bounds_of(@shown) is some(bounds) {
+    <svg
+      class="silhouette"
+      class.faint={@shown != part}
+      viewBox={view_box(bounds)}
+      aria-hidden="true"
+    >
+      <path d={path_of(@figure, parts: [@shown])}/>
     </svg>
   }
 }
