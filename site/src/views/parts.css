@@ -7,9 +7,14 @@
   list-style: none;
 }
 
-li { margin: 0; }
+.roomy { grid-template-columns: repeat(auto-fill, minmax(14rem, 1fr)); }
 
-button {
+li { display: grid; grid-template-columns: minmax(0, 1fr) auto; align-content: start; align-items: center; margin: 0; }
+li .override { grid-column: 1 / -1; margin: 0.15rem 0.4rem 0; color: #ffb59c; font-size: 0.8rem; }
+
+.untick { margin-inline-start: 0.2rem; color: var(--muted-foreground); }
+
+.lock {
   display: flex;
   align-items: center;
   gap: 0.6rem;
@@ -20,8 +25,8 @@ button {
   color: var(--muted-foreground);
 }
 
-button:hover { background: var(--accent); }
-button[aria-pressed="true"] { border-color: var(--lock); background: #c8461e30; color: #ffb59c; }
+.lock:hover { background: var(--accent); }
+.lock[aria-pressed="true"] { border-color: var(--lock); background: #c8461e30; color: #ffb59c; }
 
 .swatch { flex: none; width: 2.9rem; height: 2.9rem; padding: 0.3rem; border-radius: 0.45rem; }
 [aria-pressed="true"] .swatch { fill: var(--lock); }

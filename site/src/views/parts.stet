@@ -1,19 +1,20 @@
 // The list of a creature's parts, each of which can be locked.
 import icons { Icon }
 import ../anatomy/anatomy { figure_of, form_name }
+import ../anatomy/forms { Form, form_of }
 import ../rules/genome { Gene, Genome, Part }
 import ../session
 import ../shape/paths { path_of, view_box }
 
 // With no creature to show, this lists the parts that are locked, so that they can be freed.
-pub view PartList(genes: Genome?, edit pointed_at: Part? = none) {
-  <ul class="parts">
+pub view PartList(genes: Genome?, can_untick: Bool = false, edit pointed_at: Part? = none) {
+  <ul class="parts" class.roomy={can_untick}>
     for part in Part.all {
       gene = genes?.gene(part) else session.plan.locks.get(part) else continue
       is_locked = session.plan.locks.get(part) == gene
       <li on.pointerenter={@pointed_at = part} on.pointerleave={@pointed_at = none}>
         <button
-          class="plain"
+          class="plain lock"
           aria-label="Lock {part.label.lower_ascii()}: {form_name(part, gene)}"
           aria-pressed={is_locked}
           data-lock={part.name}
@@ -23,9 +24,38 @@ pub view PartList(genes: Genome?, edit pointed_at: Part? = none) {
           <span class="words"><small>{part.label}</small><b>{form_name(part, gene)}</b></span>
           <Icon name={if is_locked { icons.lock } else { icons.lock_open }}/>
         </button>
+        if can_untick { <UntickButton form={form_of(part, gene)}/> }
+        if is_locked and not session.plan.brief.allows(part, gene) {
+          <p class="override">"The lock overrides the brief."</p>
+        }
       </li>
     }
   </ul>
+}
+
+// This isn't `disabled`, so that it keeps the focus when it runs out of forms, and can say why.
+view UntickButton(form: Form) {
+  live is_ticked = session.plan.brief.has(form)
+  live is_last = session.plan.brief.is_last_tick(form)
+
+  <button
+    class="ghost icon untick"
+    aria-label="Untick {form.part().label.lower_ascii()}: {form.label()}"
+    aria-disabled={@is_last or not @is_ticked}
+    data-tip={
+      if @is_last {
+        "A part's last tick can't be removed"
+      } else if @is_ticked {
+        "Untick this form in the brief"
+      } else {
+        "This form is unticked already"
+      }
+    }
+    id="untick-{form.part().name}"
+    on.click={if @is_ticked and not @is_last { session.change(:set_tick(form, false)) }}
+  >
+    <Icon name={icons.ban}/>
+  </button>
 }
 
 // A part with nothing to draw is shown by the bare head or body that it would have grown from.

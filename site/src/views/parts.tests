@@ -1,5 +1,5 @@
 import test_tabs { BrowserTab, css, open_tab }
-import ../helpers { offer_after, offered, play }
+import ../helpers { brief_shown, edit_brief, form_shown, offer_after, offered, play }
 
 with test_tabs
 
@@ -39,4 +39,52 @@ test "locking everything runs out of shapes, and the page offers a way out" {
   expect tab.is_disabled("Keep") and tab.is_disabled("Discard")
   tab.click("Unlock every part")
   expect not tab.is_disabled("Keep") and tab.count(css(".parts [aria-pressed=true]")) == 0
+}
+
+test "a row's button unticks the form on offer, and no other" {
+  part = Part.all[each(0..8)]
+  tab = open_tab("/")
+  form = form_shown(tab, part)
+  tab.click("Untick {part.label.lower_ascii()}: {form}")
+  expect brief_shown(tab) == "Custom" and form_shown(tab, part) != form
+  tab.click("Brief: Custom")
+  expect not tab.is_checked("{part.label}: {form}") and tab.count(css("dialog input:checked")) == 71
+}
+
+test "the keyboard can untick a part's forms down to the last, and keeps its place" {
+  tab = open_tab("/")
+  edit_brief(tab, ["Flier"])
+  tab.focus(css("#untick-back"))
+  var seen = Set.of([form_shown(tab, :back)])
+  for _ in 0..2 {
+    tab.press("enter")
+    seen.add(form_shown(tab, :back))
+  }
+
+  last = offered(tab)
+  expect seen.size == 3 and tab.is_disabled(css("#untick-back"))
+  tab.press("enter")
+  expect offered(tab) == last and tab.is_focused(css("#untick-back"))
+}
+
+test "a keeper's part that's outside the brief can be locked, and its rows say so" {
+  tab = open_tab("/")
+  play(tab, "k")
+  edit_brief(tab, ["Swimmer"])
+  tab.click(css(".strip .tile"))
+  expect tab.count(css("dialog .untick")) == 0 and tab.count(css(".override")) == 0
+  tab.click(css("dialog [data-lock=hindlimbs]"))
+  expect tab.texts(css("dialog .override")) == ["The lock overrides the brief."]
+  tab.click("Close")
+  expect form_shown(tab, :hindlimbs) == "Talons" and form_shown(tab, :forelimbs) == "Flippers"
+  expect tab.count(css(".override")) == 1 and tab.is_disabled("Untick hind legs: Talons")
+}
+
+test "the notice names the brief only if it isn't Usual" {
+  tab = open_tab("/")
+  for part in Part.all { tab.click(css("[data-lock={part.name}]")) }
+  play(tab, "k")
+  expect tab.count(css(".stuck")) == 1 and not tab.has_text(css(".stuck"), "brief")
+  edit_brief(tab, ["Beast"])
+  expect tab.is_visible("Your brief (Beast) may be the cause. Try ticking more forms.")
 }

@@ -43,6 +43,9 @@ view Stuck() {
     } else {
       <p>"With these parts locked, nothing is left to vary."</p>
     }
+    if session.plan.brief.preset() != :usual {
+      <p>"Your brief ({session.plan.brief.label()}) may be the cause. Try ticking more forms."</p>
+    }
     <div class="row">
       if session.plan.locks.size > 0 {
         <button class="primary" on.click={session.unlock_all()}>"Unlock every part"</button>
