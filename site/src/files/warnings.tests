@@ -1,6 +1,6 @@
 // A picture that may have been misread has a warning on its card.
 import json
-import test_tabs { BrowserTab, css, open_tab, role }
+import test_tabs { BrowserTab, becomes_true, css, open_tab, role }
 import ../helpers { add_member, offer_after, open_empty_cast, saved_session }
 import ./sketches { Paint, Sketch }
 
@@ -112,4 +112,24 @@ test "a warning fits a phone" {
   expect tab.is_visible(of_a_rectangle)
   expect not tab.overflows_horizontally(css("html"))
   expect not tab.overflows_horizontally(css(".members li"))
+}
+
+test "a new picture's card is brought into view, whether it was dropped or chosen" {
+  set_time_limit(120s)
+  ((width, height), is_dropped) = (each((360, 640), (1280, 720)), each(true, false))
+  tab = open_tab("/")
+  tab.resize(width, height)
+  tab.click(role(:tab, "Cast"))
+  tab.add_file("Hero.png", "image/png", broken_braezzling().png(:line_on_white))
+  if is_dropped {
+    tab.drop_files(css(".drop-zone"), ["Hero.png"])
+  } else {
+    tab.type(css("input[type=file]"), "Hero.png")
+  }
+
+  expect becomes_true(10s, () => tab.is_visible(of_a_break))
+  expect becomes_true(2s, () => {
+    card = tab.bounding_box(css(".members li:last-child"))
+    card.y >= 0 and card.y + card.height <= F64(height)
+  })
 }

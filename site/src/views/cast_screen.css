@@ -26,7 +26,7 @@
   outline: none;
 }
 
-li { display: grid; grid-template: 1fr / minmax(0, 1fr) auto; align-items: end; margin: 0; padding: 1rem; border-radius: 0.8rem; }
+li { display: grid; grid-template: 1fr / minmax(0, 1fr) auto; align-items: end; margin: 0; padding: 1rem; border-radius: 0.8rem; scroll-margin: 1rem; }
 li small, li button { color: var(--faded-ink); }
 li button:hover { background: #0001; }
 h3 { font-size: 1.2rem; overflow-wrap: anywhere; }

@@ -88,7 +88,7 @@ view LimitSlider() {
 }
 
 view MemberCard(member: Member) {
-  <li class="paper">
+  <li id="member-{member.id}" class="paper">
     <div class="pictures">
       match member.look {
         :bred(genes) => <Silhouette genes={genes}/>
