@@ -14,3 +14,14 @@
 
 .kin, .descent { transition: opacity 0.15s; }
 .tracing :is(.kin, .descent):not(.traced) { opacity: 0.25; }
+
+/* The tag lies over other cards, and mustn't keep the pointer from them. */
+.screen :global(#name-tag) {
+  padding: 0.25rem 0.6rem;
+  border: 1px solid var(--primary);
+  border-radius: 0.4rem;
+  background: var(--background);
+  font-size: 1rem;
+  white-space: nowrap;
+  pointer-events: none;
+}

@@ -1,4 +1,5 @@
 import extra/zoomable { Zoomable }
+import widgets/floating
 import ../navigation
 import ../rules/family { Keeper }
 import ../rules/pedigree { Pedigree, bloodline, card_height, card_width }
@@ -8,6 +9,8 @@ import ./download_menu { DownloadMenu }
 import ./silhouette { Silhouette }
 
 pub view FamilyScreen() {
+  var pointed_at: Int? = none
+
   <div class="screen">
     <header>
       <hgroup>
@@ -23,13 +26,30 @@ pub view FamilyScreen() {
     if session.plan.family.keepers.is_empty() {
       <p class="empty">"Keep a creature, and the tree starts here."</p>
     } else {
-      <div class="frame"><Zoomable label="Family tree" fills most={20.0}><Tree/></Zoomable></div>
+      <div class="frame">
+        <Zoomable label="Family tree" fills most={20.0}>
+          <Tree pointed_at={edit @pointed_at}/>
+        </Zoomable>
+      </div>
+    }
+    if @pointed_at is some(id) and session.plan.family.keepers.get(id) is some(keeper) {
+      <NameTag keeper={keeper} key={id}/>
     }
   </div>
 }
 
-view Tree() {
-  var pointed_at: Int? = none
+// A card's own name shrinks with the tree, until it can't be read.
+view NameTag(keeper: Keeper) {
+  <floating.Panel
+    id="name-tag"
+    anchor={:element("#kin-{keeper.id}")}
+    placement={floating.Placement { align: :center }}
+  >
+    {keeper.title()}
+  </floating.Panel>
+}
+
+view Tree(edit pointed_at: Int?) {
   live kin = session.plan.family
   live chart = Pedigree.of(@kin)
   live traced = if @pointed_at is some(id) { bloodline(@kin, id) } else { Set<Int>() }
@@ -54,6 +74,7 @@ view Tree() {
     // Tab traces a card. The focus alone doesn't, since it stays on one that was clicked.
     for keeper in @kin.keepers {
       <g
+        id="kin-{keeper.id}"
         class="kin"
         class.traced={@traced.has(keeper.id)}
         class.breeding={@kin.line.has(keeper.id)}

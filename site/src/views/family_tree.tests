@@ -1,5 +1,5 @@
 import test_tabs { css, open_tab, role }
-import ../helpers { drawing_of, offer_after, play }
+import ../helpers { drawing_of, model_after, offer_after, open_saved, play }
 
 with test_tabs
 
@@ -55,4 +55,26 @@ test "the keyboard and the pointer trace each keeper alike, and only while they'
   if each(true, false) { tab.hover(cards[5]) } else { tab.press_in(cards[4], "tab") }
   tab.press("ctrl+z")
   expect tab.count(css(".kin")) == 5 and tab.count(css(".tracing")) == 0
+}
+
+test "in a tree of fifty, the keeper that's pointed at or tabbed to is named in ordinary type" {
+  set_time_limit(120s)
+  fifty = model_after("k".repeat(50))
+  titles = fifty.plan.family.keepers.map(keeper => keeper.title())
+  tab = open_saved(fifty)
+  tab.resize(each(360, 1280), 720)
+  tab.click(role(:tab, "Family"))
+  tag = css("#name-tag")
+  expect tab.count(tag) == 0
+  for id in [1, 30, 49] {
+    tab.hover(role(:button, titles[id]))
+    expect tab.texts(tag) == [titles[id]]
+    (card, name) = (tab.bounding_box(role(:button, titles[id])), tab.bounding_box(tag))
+    expect name.height >= 24 and 0 <= name.y - card.y - card.height <= 10
+    expect name.x <= card.x + card.width and card.x <= name.x + name.width
+    tab.hover(role(:button, "Undo"))
+    expect tab.count(tag) == 0
+    tab.press_in(role(:button, titles[id - 1]), "tab")
+    expect tab.texts(tag) == [titles[id]]
+  }
 }
