@@ -188,7 +188,7 @@ test "one form of each part still gives variety, and the notice names the brief 
   forms: List<Text> = ["Hulking", "Swan", "Maw", "Lance", "Pincers", "Talons", "Bat wing", "Plumes"]
   tab = open_tab("/")
   tab.click("Brief: Usual")
-  for form in all_forms {
+  for form in all_forms() {
     if form.special() is none and form.label() != forms[Int(form.part())] {
       tab.click("{form.part().label}: {form.label()}")
     }

@@ -35,7 +35,9 @@ pub fn edit_brief(tab: BrowserTab, controls: [Str]) {
   tab.click("Close")
 }
 
-pub fn brief_shown(tab: BrowserTab) -> Text { tab.texts(css("#brief")).join("").replace("Brief: ", "") }
+pub fn brief_shown(tab: BrowserTab) -> Text {
+  tab.texts(css("#brief")).join("").replace("Brief: ", "")
+}
 
 // The name of the form in that part's row on Breed.
 pub fn form_shown(tab: BrowserTab, part: Part) -> Text {

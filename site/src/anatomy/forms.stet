@@ -22,14 +22,18 @@ pub type Form =
 
 pub Form is Json
 
-pub const all_forms: List<Form> = BodyForm.all.map(form => Form.body(form))
-  + NeckForm.all.map(form => Form.neck(form))
-  + HeadForm.all.map(form => Form.head(form))
-  + HornForm.all.map(form => Form.horns(form))
-  + ArmForm.all.map(form => Form.forelimbs(form))
-  + LegForm.all.map(form => Form.hindlimbs(form))
-  + BackForm.all.map(form => Form.back(form))
-  + TailForm.all.map(form => Form.tail(form))
+pub fn all_forms() -> List<Form> {
+  claim every form: Form { result.has(form) }
+
+  BodyForm.all.map(form => Form.body(form))
+    + NeckForm.all.map(form => Form.neck(form))
+    + HeadForm.all.map(form => Form.head(form))
+    + HornForm.all.map(form => Form.horns(form))
+    + ArmForm.all.map(form => Form.forelimbs(form))
+    + LegForm.all.map(form => Form.hindlimbs(form))
+    + BackForm.all.map(form => Form.back(form))
+    + TailForm.all.map(form => Form.tail(form))
+}
 
 pub fn form_of(part: Part, gene: Gene) -> Form {
   claim result.part() == part

@@ -1,5 +1,5 @@
 // Genes from different parents seldom agree on where the ground is, so this makes them.
-import ../rules/genome { Dial, Gene, Genome, Locks, dial_steps }
+import ../rules/genome { Dial, Gene, Genome, Locks, Part, dial_steps }
 import ../shape/figure { Figure, hip, ticks_per_unit }
 import ./arms { ArmForm, fore_height, grow_forelimbs }
 import ./body { BodyForm, body_radii, grow_body }
@@ -14,6 +14,9 @@ const slack = 2.0
 // the feet are level, or as nearly as the locks allow.
 pub fn settled(genome: Genome, locks: Locks) -> Genome {
   claim every part, gene in locks { result.gene(part) == gene }
+  claim every part: Part {
+    locks.has(part) or has_same_form(result.gene(part), genome.gene(part))
+  }
 
   var posed = genome.with_locks(locks)
   var fore = posed.gene(:forelimbs), hind = posed.gene(:hindlimbs), trunk = posed.gene(:body)
@@ -44,6 +47,10 @@ pub fn settled(genome: Genome, locks: Locks) -> Genome {
   }
 
   posed
+}
+
+pub spec fn has_same_form(one: Gene, other: Gene) -> Bool {
+  one.form == other.form and one.special == other.special
 }
 
 // With no hind legs, the hip stays where the forelegs carry it, if legs could have held it there

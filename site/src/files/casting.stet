@@ -34,7 +34,9 @@ pub action add_picture(file: File) {
   session.change(:add_picture(file_name.cut_last('.').0, stamp, filled, edge, misreading))
 
   // The card goes at the end of the cast, where its warning could be missed.
-  if session.plan.cast.members.last() is some(added) { Window.scroll_into_view("member-{added.id}") }
+  if session.plan.cast.members.last() is some(added) {
+    Window.scroll_into_view("member-{added.id}")
+  }
 }
 
 fn read_shape(file: File) -> (Stamp, Stamp, Outline, Misreading?) {

@@ -53,8 +53,15 @@ pub fn breed(
 
   parents = choose_parents(edit rng, family)
   var genes = Genome.random(edit rng)
-  for part in Part.all { genes.set(part, brief.fitted(part, genes.gene(part))) }
+  for at, part in Part.all {
+    invariant every done in Part.all[..at] { brief.allows(done, genes.gene(done)) }
+
+    genes.set(part, brief.fitted(part, genes.gene(part)))
+  }
+
   for part in Part.all {
+    invariant every each_part: Part { brief.allows(each_part, genes.gene(each_part)) }
+
     parent = rng.choice(parents) else break
     inherited = family.keepers[parent].creature.genome.gene(part)
     if not brief.allows(part, inherited) { continue }

@@ -66,7 +66,7 @@ test "children inherit a ticked form as usual, and get a ticked one in place of 
 
 fn everything() -> Brief {
   var brief = Brief.of(:usual)
-  for form in all_forms { brief = brief.with_tick(form, true) }
+  for form in all_forms() { brief = brief.with_tick(form, true) }
   brief
 }
 

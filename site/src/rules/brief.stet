@@ -9,7 +9,7 @@ pub type Brief { ticked: List<Form> }
     any form in @ticked { form.part() == part }
   }
   // The ticks are always in the same order, so it doesn't matter how they were reached.
-  claim @ticked == all_forms.filter(form => @ticked.has(form))
+  claim @ticked == all_forms().filter(form => @ticked.has(form))
 
 pub Brief is Json
 
@@ -42,8 +42,32 @@ pub fn Preset.ticks(self, form: Form) -> Bool {
   }
 }
 
+// This shows that no preset leaves a part without a form.
+spec fn one_ticked(preset: Preset, part: Part) -> Form {
+  match (preset, part) {
+    (_, :body) => :body(:sinuous)
+    (_, :neck) => :neck(:stout)
+    (_, :head) => :head(:muzzle)
+    (_, :horns) => :horns(:frill)
+    (:serpent, :forelimbs) => :forelimbs(:absent)
+    (:swimmer, :forelimbs) => :forelimbs(:flippers)
+    (_, :forelimbs) => :forelimbs(:paws)
+    (:serpent | :swimmer, :hindlimbs) => :hindlimbs(:absent)
+    (_, :hindlimbs) => :hindlimbs(:paws)
+    (:flier, :back) => :back(:feathers)
+    (_, :back) => :back(:bare)
+    (_, :tail) => :tail(:fin)
+  }
+}
+
 pub fn Brief.of(preset: Preset) -> Brief {
-  Brief { ticked: all_forms.filter(form => preset.ticks(form)) }
+  claim every form: Form { result.has(form) == preset.ticks(form) }
+
+  prove every part in Part.all {
+    one_ticked(preset, part).part() == part and preset.ticks(one_ticked(preset, part))
+  }
+
+  Brief { ticked: all_forms().filter(form => preset.ticks(form)) }
 }
 
 // Returns none for a custom brief.
@@ -75,7 +99,7 @@ pub fn Brief.with_tick(self, form: Form, is_ticked: Bool) -> Brief {
   claim has_set_tick(result, self, form, is_ticked)
 
   if @is_last_tick(form) { return self }
-  Brief { ticked: all_forms.filter(other => if other == form { is_ticked } else { @has(other) }) }
+  Brief { ticked: all_forms().filter(other => if other == form { is_ticked } else { @has(other) }) }
 }
 
 // That one tick is all that changes, and it's refused only if its part would have no other.
@@ -94,4 +118,12 @@ pub fn Brief.fitted(self, part: Part, gene: Gene) -> Gene {
   claim @allows(part, result)
 
   gene.pick(@forms_for(part)).given_to(gene)
+}
+
+// Briefs that have the same ticks are the same brief, so they breed the same creatures.
+pub proof fn only_the_ticks_matter(one: Brief, other: Brief) {
+  require every form: Form { one.has(form) == other.has(form) }
+  claim identical(one, other)
+
+  filter_same(all_forms(), form => one.ticked.has(form), form => other.ticked.has(form))
 }

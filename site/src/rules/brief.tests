@@ -13,7 +13,7 @@ fn differences(preset: Preset) -> List<Text> {
 }
 
 test "Usual has every form but the five that are Flippers or None" {
-  unticked = all_forms.filter(form => not Brief.of(:usual).has(form))
+  unticked = all_forms().filter(form => not Brief.of(:usual).has(form))
   expect unticked.map(form => "{form.part().label}: {form.label()}") == [
     "Horns: None",
     "Forelimbs: Flippers",
@@ -59,7 +59,7 @@ test "any ticking matches a plain set, and the dial reaches just the ticked form
   preset: Preset,
   ticks: List<(Form, Bool)>,
 ) {
-  var brief = Brief.of(preset), model = Set.of(all_forms.filter(form => preset.ticks(form)))
+  var brief = Brief.of(preset), model = Set.of(all_forms().filter(form => preset.ticks(form)))
   for (form, is_ticked) in ticks {
     brief = brief.with_tick(form, is_ticked)
     if is_ticked {
@@ -76,13 +76,13 @@ test "any ticking matches a plain set, and the dial reaches just the ticked form
     }
   }
 
-  expect all_forms.all(form => brief.has(form) == model.has(form)) and reached.same_as(model)
+  expect all_forms().all(form => brief.has(form) == model.has(form)) and reached.same_as(model)
   expect json.decode<Brief>(json.encode(brief)) == brief
 }
 
 test "unticking everything leaves each part its last form" {
   var brief = Brief.of(:usual)
-  for form in all_forms { brief = brief.with_tick(form, false) }
+  for form in all_forms() { brief = brief.with_tick(form, false) }
   expect Part.all.map(part => names(brief, part)).join(", ")
     == "Upright, Ruff, Feelers, Lure, Pincers, Tentacles, Tendrils, Plumes"
   expect brief.label() == "Custom"

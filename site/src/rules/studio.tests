@@ -135,11 +135,11 @@ test "a warning never changes an offer" {
 test "with everything ticked, every form is offered" {
   set_time_limit(120s)
   var session = fresh("moth")
-  for form in all_forms { session.set_brief(session.plan.brief.with_tick(form, true)) }
+  for form in all_forms() { session.set_brief(session.plan.brief.with_tick(form, true)) }
   session.set_drift(:wild)
   seen = play(edit session, "kdd".repeat(50))
     .flat_map(creature => Part.all.map(part => form_of(part, creature.genome.gene(part))))
-  expect all_forms.filter(form => not seen.has(form)) == []
+  expect all_forms().filter(form => not seen.has(form)) == []
 }
 
 // Ticks that creature's eight forms, and no others.
@@ -149,7 +149,7 @@ fn only_forms_of(genome: Genome) -> Brief {
     brief = brief.with_tick(form_of(part, genome.gene(part)), true)
   }
 
-  for form in all_forms {
+  for form in all_forms() {
     if form != form_of(form.part(), genome.gene(form.part())) {
       brief = brief.with_tick(form, false)
     }
@@ -171,7 +171,7 @@ test "an offer with one pair of legs stands on them" {
   set_time_limit(120s)
   lone = each(Part.forelimbs, Part.hindlimbs)
   var brief = Brief.of(:beast)
-  for form in reverse all_forms {
+  for form in reverse all_forms() {
     if form.part() == lone { brief = brief.with_tick(form, form.special() is not none) }
   }
 

@@ -18,7 +18,11 @@ pub view BreedScreen() {
     <aside class="locks panel" aria-label="Parts">
       <header><h2>"Parts"</h2><BriefButton/></header>
       <p>"Lock one you like, and every offspring gets it unchanged."</p>
-      <PartList genes={session.offer?.genome} can_untick={session.offer is not none} pointed_at={edit @pointed_at}/>
+      <PartList
+        genes={session.offer?.genome}
+        can_untick={session.offer is not none}
+        pointed_at={edit @pointed_at}
+      />
     </aside>
     <aside class="lineage" aria-label="Lineage">
       <Parents/>

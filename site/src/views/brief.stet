@@ -46,7 +46,9 @@ view BriefDialog(on.close) {
       <fieldset>
         <legend>{part.label}</legend>
         <div class="forms">
-          for i, form in all_forms.filter(form => form.part() == part) key i { <Tick form={form}/> }
+          for i, form in all_forms().filter(form => form.part() == part) key i {
+            <Tick form={form}/>
+          }
         </div>
       </fieldset>
     }

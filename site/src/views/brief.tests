@@ -9,7 +9,7 @@ test "the brief has a name, a picture and a tick for every form" {
   tab = open_tab("/")
   tab.click("Brief: Usual")
   expect tab.texts(css("dialog legend")) == Part.all.map(part => "{part.label}")
-  expect tab.texts(css("dialog .name")) == all_forms.map(form => form.label())
+  expect tab.texts(css("dialog .name")) == all_forms().map(form => form.label())
   expect tab.count(css("dialog label .swatch path")) == 77
   expect tab.count(css("dialog input:checked")) == 72
   expect not tab.is_checked("Horns: None") and tab.is_checked("Horns: Lure")
