@@ -1,6 +1,7 @@
 import ../anatomy/posture { settled }
 import ../shape/field { Field }
 import ../shape/outline { Outline }
+import ./brief { Preset }
 import ./genome { Gene, Genome, Part }
 import ./likeness { Stamp, likeness }
 import ./samples { stock_genes }
@@ -74,4 +75,15 @@ test "the loosest limit rules out any creature that looks just like a member, an
   plan = loosest_plan_with(double, founder(seed).genome)
   expect not plan.permits(founder(seed))
   expect plan.permits(founder(seed + 1))
+}
+
+test "the loosest limit rules out a serpent's or a swimmer's double too, and no stranger" {
+  set_time_limit(120s)
+  var rng = random.new(each(0..30))
+  brief = Brief.of(each(Preset.serpent, Preset.swimmer))
+  original = breed(edit rng, Family(), Map(), brief, :roaming, 0)
+  double = each(Double.picture(300), Double.picture(512), Double.twin(:head), Double.twin(:tail))
+  plan = Plan { ..loosest_plan_with(double, original.genome), brief }
+  expect not plan.permits(original)
+  expect plan.permits(breed(edit rng, Family(), Map(), brief, :roaming, 0))
 }
