@@ -4,6 +4,7 @@ import json
 import test_tabs { BrowserTab, css, open_tab, role }
 import ./helpers { drawing_of, saved_session }
 import ./rules/breeding { Drift }
+import ./rules/brief { Brief, Preset }
 import ./rules/cast { Cast, Limit }
 import ./rules/family { Creature }
 import ./rules/genome { Part }
@@ -169,4 +170,22 @@ test "the stock monsters are drawn as they always have been" {
   }
 
   expect digest == 0xd8ff53b4
+}
+
+test "a seed gives the creatures that it always has with each other preset" {
+  set_time_limit(120s)
+  (preset, pinned) = each(
+    (Preset.beast, 0x92911a4a),
+    (Preset.flier, 0x1f35c1cb),
+    (Preset.serpent, 0x1f260d59),
+    (Preset.swimmer, 0x69d1505c),
+  )
+  var session = Studio(Plan { seed: "amber fox", cast: Cast.sample(), brief: Brief.of(preset) })
+  var digest: u32 = 0
+  for _ in 0..10 {
+    digest = digest_with(digest, offer_in(session.outcome.offer))
+    session.judge(:keep)
+  }
+
+  expect Int(digest) == pinned
 }
