@@ -234,6 +234,9 @@ pub fn Studio.start_new_line(edit self) {
   var plan = Plan { ..@plan, misses: 0 }
   plan.family.start_new_line()
   self = Studio(plan)
+  prove if @outcome.offer is some(offer) and offer.parents.size > 0 {
+    @plan.family.line.has(offer.parents[0])
+  }
 }
 
 pub fn Studio.set_on_sheet(edit self, id: Int, is_on_sheet: Bool) {
