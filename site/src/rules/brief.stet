@@ -90,6 +90,15 @@ pub fn Brief.forms_for(self, part: Part) -> List<Form> {
   @ticked.filter(form => form.part() == part)
 }
 
+// The part's other ticked forms, as the brief lists them, going round from this one.
+pub fn Brief.forms_after(self, form: Form) -> List<Form> {
+  listed = all_forms()
+  at = listed.find(form) else panic("every form is listed")
+  (listed[at..] + listed[..at]).filter(
+    other => other != form and other.part() == form.part() and @has(other)
+  )
+}
+
 pub fn Brief.is_last_tick(self, form: Form) -> Bool {
   @has(form) and @ticked.all(other => other == form or other.part() != form.part())
 }

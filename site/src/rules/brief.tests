@@ -93,3 +93,10 @@ test "a saved brief that leaves a part with no form is refused" {
   expect json.try_decode<Brief>(saved) == Brief.of(:serpent)
   expect json.try_decode<Brief>(saved.replace(`{"body":"sinuous"},`, "")) is none
 }
+
+test "the forms after one go round from the last to the first, and leave out unticked ones" {
+  swimmer = Brief.of(:swimmer)
+  expect swimmer.forms_after(:back(:spikes)) == [:back(:shell), :back(:bare), :back(:sail)]
+  expect swimmer.forms_after(:horns(:absent)) == [:horns(:frill), :horns(:lure)]
+  expect swimmer.forms_after(:forelimbs(:flippers)) == []
+}

@@ -16,6 +16,7 @@ pub type Choice =
   | judge(Verdict)
   | toggle_lock(Part, Gene)
   | unlock_all
+  | next_form(Part)
   | pull_back(keeper: Int)
   | start_new_line
   | set_on_sheet(keeper: Int, is_on_sheet: Bool)
@@ -41,6 +42,7 @@ spec fn is_carried_out(choice: Choice, now: Plan, was: Studio) -> Bool {
     :judge(:discard) => now.family == was.plan.family
     :toggle_lock(part, gene) => (now.locks.get(part) == gene) != (was.plan.locks.get(part) == gene)
     :unlock_all => every part: Part { not now.locks.has(part) }
+    :next_form(_) => identical(now, was.plan)
     :pull_back(keeper) => now.family.line == [keeper] and now.family.ancestor == keeper
     :start_new_line => now.family.line.is_empty()
     :set_on_sheet(keeper, is_on_sheet) =>
@@ -155,6 +157,7 @@ pub fn apply(edit studio: Studio, choice: Choice) {
     :toggle_lock(part, gene) if studio.plan.locks.get(part) == gene => studio.unlock([part])
     :toggle_lock(part, gene) => studio.lock(part, gene)
     :unlock_all => studio.unlock(Part.all)
+    :next_form(part) => studio.move_to_next_form(part)
     :pull_back(keeper) => studio.pull_back(keeper)
     :start_new_line => studio.start_new_line()
     :set_on_sheet(keeper, is_on_sheet) => studio.set_on_sheet(keeper, is_on_sheet)

@@ -68,18 +68,28 @@ fn choices_about(offer: Creature, plan: Plan) -> List<Choice> {
     :choose_preset(:flier),
     :set_tick(form_of(:head, offer.genome.gene(:head)), false),
     :set_tick(form_of(:tail, offer.genome.gene(:tail)), false),
+    :next_form(:head),
+    :next_form(:horns),
   ]
 }
 
 test "after a lock, any two choices and reloads leave the offer just when they should" {
   set_time_limit(300s)
   var session = with_two_keepers("amber fox"), is_held = false
-  for index in [0, each(0..19), each(0..19)] {
+  for index in [0, each(0..21), each(0..21)] {
     offer = copy session.outcome.offer else panic("there's an offer")
     choice = aimed(choices_about(offer, session.plan)[index], session.plan.family.keepers.size)
     apply(edit session, choice)
     session = reloaded(session)
     plan = session.plan
+    if choice is :next_form(part) and not plan.locks.has(part) {
+      changed = session.outcome.offer else panic("there's an offer")
+      expect (changed.name, changed.parents) == (offer.name, offer.parents)
+      expect form_of(part, changed.genome.gene(part)) != form_of(part, offer.genome.gene(part))
+      is_held = true
+      continue
+    }
+
     is_on_brief = Part.all.all(part => {
       plan.locks.has(part) or plan.brief.has(form_of(part, offer.genome.gene(part)))
     })
@@ -87,7 +97,7 @@ test "after a lock, any two choices and reloads leave the offer just when they s
     stays = is_on_brief and match choice {
       :judge(_) | :pull_back(_) | :start_new_line | :restart(_) => false
       :toggle_lock(part, gene) => offer.genome.gene(part) == gene
-      :unlock_all | :set_on_sheet(_, _) => true
+      :unlock_all | :set_on_sheet(_, _) | :next_form(_) => true
       else => is_held and plan.cast.members.all(member => {
         [member.stamp, member.filled else member.stamp].all(
           reading => likeness(offer.stamp, reading) < plan.cast.limit

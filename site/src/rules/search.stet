@@ -58,7 +58,7 @@ pub fn Plan.restamped(self, checked: Family) -> Plan {
 }
 
 // `turned_away` counts the shapes that were bred on the way, and were too like the cast. An offer
-// is held once the artist has locked a part that it has, and a setting then leaves it in place.
+// is held once the artist has locked or changed one of its parts, and a setting then leaves it be.
 pub data Outcome { offer: Creature?, turned_away: Int, is_held: Bool = false }
 pub Outcome is Json
 

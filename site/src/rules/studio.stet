@@ -9,6 +9,7 @@ import ./family { Family, has_kept, has_set_on_sheet }
 import ./genome { Gene, Part }
 import ./likeness { Stamp, likeness, percent_shared }
 import ./misreading { Misreading }
+import ./next_form { next_form }
 import ./search { Outcome, Plan, find_offer }
 
 pub type Verdict = keep | discard
@@ -207,6 +208,12 @@ pub fn Studio.unlock(edit self, parts: [Part]) {
   var plan = @plan
   plan.locks.retain((part, _) => not parts.has(part))
   self = carry_on(plan, @outcome)
+}
+
+pub fn Studio.move_to_next_form(edit self, part: Part) {
+  offer = @outcome.offer else return
+  :found(changed, _) = next_form(@plan, offer, part) else return
+  @outcome = Outcome { ..@outcome, offer: changed, is_held: true }
 }
 
 pub fn Studio.pull_back(edit self, id: Int) {
