@@ -6,7 +6,7 @@ import ./family { Creature }
 import ./genome { Locks, Part }
 import ./search { Plan }
 
-pub table Obstacle | reason: Str {
+pub table Obstacle | reason: Literal {
   locked           | "This part is locked"
   only_tick        | "No other form is ticked"
   cast             | "Every other ticked form would be too like your cast"

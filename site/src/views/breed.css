@@ -20,7 +20,7 @@
 
 @media (width >= 62rem) {
   .breed {
-    grid-template: minmax(0, 1fr) auto / 15.5rem minmax(0, 1fr) 16rem;
+    grid-template: minmax(0, 1fr) auto / 17.75rem minmax(0, 1fr) 16rem;
     height: max(calc(100dvh - 6.3rem), 32rem);
   }
 

@@ -20,7 +20,7 @@ pub view BreedScreen() {
       <p>"Lock one you like, and every offspring gets it unchanged."</p>
       <PartList
         genes={session.offer?.genome}
-        can_untick={session.offer is not none}
+        is_on_offer={session.offer is not none}
         pointed_at={edit @pointed_at}
       />
     </aside>

@@ -7,9 +7,9 @@
   list-style: none;
 }
 
-.roomy { grid-template-columns: repeat(auto-fill, minmax(14rem, 1fr)); }
+.roomy { grid-template-columns: repeat(auto-fill, minmax(17rem, 1fr)); }
 
-li { display: grid; grid-template-columns: minmax(0, 1fr) auto; align-content: start; align-items: center; margin: 0; }
+li { display: grid; grid-template-columns: minmax(0, 1fr) auto auto; align-content: start; align-items: center; margin: 0; }
 li .override { grid-column: 1 / -1; margin: 0.15rem 0.4rem 0; color: #ffb59c; font-size: 0.8rem; }
 
 .untick { margin-inline-start: 0.2rem; color: var(--muted-foreground); }

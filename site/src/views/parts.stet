@@ -5,10 +5,11 @@ import ../anatomy/forms { Form, form_of }
 import ../rules/genome { Gene, Genome, Part }
 import ../session
 import ../shape/paths { path_of, view_box }
+import ./next_form { NextFormButton }
 
 // With no creature to show, this lists the parts that are locked, so that they can be freed.
-pub view PartList(genes: Genome?, can_untick: Bool = false, edit pointed_at: Part? = none) {
-  <ul class="parts" class.roomy={can_untick}>
+pub view PartList(genes: Genome?, is_on_offer: Bool = false, edit pointed_at: Part? = none) {
+  <ul class="parts" class.roomy={is_on_offer}>
     for part in Part.all {
       gene = genes?.gene(part) else session.plan.locks.get(part) else continue
       is_locked = session.plan.locks.get(part) == gene
@@ -24,7 +25,10 @@ pub view PartList(genes: Genome?, can_untick: Bool = false, edit pointed_at: Par
           <span class="words"><small>{part.label}</small><b>{form_name(part, gene)}</b></span>
           <Icon name={if is_locked { icons.lock } else { icons.lock_open }}/>
         </button>
-        if can_untick { <UntickButton form={form_of(part, gene)}/> }
+        if is_on_offer and session.offer is some(offer) {
+          <NextFormButton offer={offer} part={part}/>
+          <UntickButton form={form_of(part, gene)}/>
+        }
         if is_locked and not session.plan.brief.allows(part, gene) {
           <p class="override">"The lock overrides the brief."</p>
         }
