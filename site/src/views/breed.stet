@@ -5,6 +5,7 @@ import ../session
 import ./brief { BriefButton }
 import ./lineage { DriftChoice, NearestInCast, Parents }
 import ./parts { PartList }
+import ./silhouette { Silhouette }
 import ./stage { Stage }
 import ./tile { KeeperTile }
 
@@ -18,6 +19,9 @@ pub view BreedScreen() {
     <aside class="locks panel" aria-label="Parts">
       <header><h2>"Parts"</h2><BriefButton/></header>
       <p>"Lock one you like, and every offspring gets it unchanged."</p>
+      if session.offer is some(offer) {
+        <div class="glimpse paper"><Silhouette genes={offer.genome}/></div>
+      }
       <PartList
         genes={session.offer?.genome}
         is_on_offer={session.offer is not none}

@@ -6,4 +6,5 @@
   font-size: 0.75rem;
   line-height: 1.15;
   white-space: normal;
+  touch-action: manipulation;
 }

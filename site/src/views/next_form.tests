@@ -1,5 +1,5 @@
-import test_tabs { BrowserTab, css, open_tab, role, wait }
-import ../helpers { edit_brief, form_shown, offered, play, saved_session, set_limit }
+import test_tabs { BrowserTab, css, open_blank_tab, open_tab, role, wait }
+import ../helpers { drawing_of, edit_brief, form_shown, offered, play, saved_session, set_limit }
 
 with test_tabs
 
@@ -97,4 +97,22 @@ test "a press that's refused doesn't hold the offer, or spoil a Redo" {
   tab.click("Undo")
   press_by_key(tab, :body)
   expect not saved_session(tab).outcome.is_held and not tab.is_disabled("Redo")
+}
+
+test "on a phone, a tap changes the tail with the creature in view, or says why it can't" {
+  set_time_limit(120s)
+  tab = open_blank_tab()
+  tab.add_touch_screen()
+  tab.resize(320, 640)
+  tab.visit("/")
+  tab.tap("Next form: tail")
+  expect form_shown(tab, :tail) == "Stub" and not tab.overflows_horizontally(css("html"))
+  offer = saved_session(tab).outcome.offer else panic("there's an offer")
+  expect tab.attribute(css(".glimpse path"), "d") == drawing_of(offer)
+  (glimpse, button) = (tab.bounding_box(css(".glimpse")), tab.bounding_box("Next form: tail"))
+  expect glimpse.y >= 0 and glimpse.y + glimpse.height <= button.y <= 640 - button.height
+  expect button.width >= 44 and button.height >= 44
+  tab.tap("Lock tail: Stub")
+  tab.tap("Next form: tail")
+  expect tab.is_visible("Tail: This part is locked")
 }
