@@ -92,6 +92,10 @@ pub fn Brief.forms_for(self, part: Part) -> List<Form> {
 
 // The part's other ticked forms, as the brief lists them, going round from this one.
 pub fn Brief.forms_after(self, form: Form) -> List<Form> {
+  claim every other: Form {
+    result.has(other) == (other != form and other.part() == form.part() and @has(other))
+  }
+
   listed = all_forms()
   at = listed.find(form) else panic("every form is listed")
   (listed[at..] + listed[..at]).filter(

@@ -94,10 +94,12 @@ spec fn leaves_the_offer(choice: Choice, was: Outcome, now: Plan) -> Bool {
 pub fn apply(edit studio: Studio, choice: Choice) {
   claim is_carried_out(choice, studio.plan, old studio)
 
-  // Locking one of its parts holds the creature on offer, for as long as it stays. Any other offer
-  // is the one that the plan alone gives, and isn't held.
+  // Locking one of its parts, or moving one to its next form, holds the creature on offer for as
+  // long as it stays. Any other offer is the one that the plan alone gives, and isn't held.
   spec is_locking = choice is :toggle_lock(part, gene) and (old studio.plan.locks).get(part) != gene
-  claim if leaves_the_offer(choice, old studio.outcome, studio.plan) {
+  claim if choice is :next_form(part) {
+    studio.has_moved_on(old studio.outcome, part)
+  } else if leaves_the_offer(choice, old studio.outcome, studio.plan) {
     studio.outcome
       == Outcome { ..old studio.outcome, is_held: old studio.outcome.is_held or is_locking }
   } else if old studio.outcome.offer is none and choice is :judge(_) | :set_on_sheet(_, _) {

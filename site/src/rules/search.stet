@@ -79,7 +79,7 @@ pub fn Plan.permits(self, creature: Creature) -> Bool {
     and (@family.ancestor is none or not creature.parents.is_empty())
 }
 
-spec fn Plan.is_too_close(self, child: Creature) -> Bool {
+pub spec fn Plan.is_too_close(self, child: Creature) -> Bool {
   not @cast.allows(child.stamp) or @cast.is_copied_by(child)
 }
 

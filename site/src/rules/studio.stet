@@ -9,7 +9,7 @@ import ./family { Family, has_kept, has_set_on_sheet }
 import ./genome { Gene, Part }
 import ./likeness { Stamp, likeness, percent_shared }
 import ./misreading { Misreading }
-import ./next_form { next_form }
+import ./next_form { differs_in_one_form, next_form }
 import ./search { Outcome, Plan, find_offer }
 
 pub type Verdict = keep | discard
@@ -210,7 +210,19 @@ pub fn Studio.unlock(edit self, parts: [Part]) {
   self = carry_on(plan, @outcome)
 }
 
+// The offer has that part's next form and is held, or else the outcome is just as it was.
+pub spec fn Studio.has_moved_on(self, was: Outcome, part: Part) -> Bool {
+  if was.offer is some(offer) and next_form(@plan, offer, part) is :found(changed, _) {
+    @outcome == Outcome { ..was, offer: changed, is_held: true }
+      and differs_in_one_form(changed, offer, part)
+  } else {
+    @outcome == was
+  }
+}
+
 pub fn Studio.move_to_next_form(edit self, part: Part) {
+  claim identical(@plan, old @plan) and @has_moved_on(old @outcome, part)
+
   offer = @outcome.offer else return
   :found(changed, _) = next_form(@plan, offer, part) else return
   @outcome = Outcome { ..@outcome, offer: changed, is_held: true }
