@@ -70,3 +70,70 @@ README.md names most of these gaps. I tried each, and each could hurt an artist.
 - A second tab, one that was frozen, one reached by Back, and undoing a start over with both open.
 
 I didn't measure README.md's figures for line drawings and coarse sampling again, or edit a picture's readings in a save.
+
+## 2027-01-08, a second look
+
+The program is as it was for the review above, whose findings I didn't try again.
+
+### Bugs
+
+All three were seen in Chromium, on a release build. Each starts on a fresh page, with "amber fox" and the stock cast.
+The pictures are the stage's own shape, filled in black on a canvas, with the usual smooth edges.
+
+**1. A clean black silhouette on white doesn't rule out its exact double at a looser limit.**
+- Input: discard five times, so that Grogyx is on offer. Draw it in black, 500 pixels across, in the middle of a white
+  PNG of 1000 by 1000. Set the limit to 80%, and add the picture.
+- Right answer: Grogyx leaves the stage, as it does when the same picture has a transparent background. SPEC.md says
+  that a shape within the limit is never offered, and README.md that a double is caught at any limit, since it
+  "scores at least 70% the first time, and 90% the second". The picture follows all of the page's advice.
+- What it did: Grogyx stays on offer, "76% alike". There's no warning, and the shape on the card looks right, so
+  checking the card doesn't help.
+- It's common. Drawn that way, 16 of 24 offers got past their own picture at 90%, and none did on a transparent
+  background. It's worse for a sprite. At 120 pixels on a white 128 by 128, Braezzling stays at a limit of 75%
+  ("73% alike"), and Grogyx at 60% ("58% alike"). Both are ruled out if the sprite's background is transparent.
+- I didn't see it let a double through at the default of 45%. The lowest score was 52%, for a sprite of 64 pixels.
+
+**2. Empty space around a character lets its exact double through, even on a transparent background.**
+- Input: discard five times. Draw Grogyx in black, 300 pixels across, in the middle of a transparent PNG of 3508 by
+  2480, which is an A4 page. Set the limit to 70%, and add the picture.
+- Right answer: Grogyx leaves the stage. The same drawing on a transparent 340 by 340 rules it out at 70%, and even
+  at 90%. The Cast screen says "at any size", and README.md warns of scaling only over 4,096 pixels.
+- What it did: Grogyx stays on offer, "67% alike", with no warning. On such a page, 17 of 24 offers got past their own
+  picture at 90%, Braezzling among them (84%). I didn't see this at 45% either.
+
+**3. In a dark high-contrast theme, the creatures are black on black.**
+- Input: open the page with forced colors and a dark scheme, as Windows' contrast themes give. I used Chromium's
+  emulation of `forced-colors: active` and `prefers-color-scheme: dark`.
+- Right answer: the creature can be seen, since the page is for judging it by eye.
+- What it did: the text and buttons adapt, but the paper turns black and the ink stays #0d0b09. The creature on offer,
+  its parts' pictures and every keeper on the sheet are all but invisible.
+
+### For the owner to decide
+
+README.md names each of these gaps, at least in part.
+
+1. **Should paper that isn't an upright rectangle get a warning?** On a transparent background, Braezzling on a white
+   sheet that's tilted by three degrees, or on a round white token, is read as the paper. There's no warning, and it
+   stays on offer at 45% (37% alike). So it does under a screenshot's dark title bar (25%), or drawn twice in one
+   picture (15%). A painted checkerboard with 40-pixel squares is read as a block, also with no warning.
+2. **Is it acceptable that a closed line drawing misses its own creature this often?** README.md says 1 in 200 at 45%,
+   and 1 in 16 at 60%. With a 3-pixel black line just outside a 900-pixel shape, on white, I got 3 in 150 and 35 in
+   150. For example, discard 104 times and add Miryx's drawing, and it stays on offer at 43%. Bug 1 may play a part.
+3. **Should a save's readings be checked against its tracing?** With a picture's two readings zeroed in the save, it
+   loads with no warning, and its double is offered at "0% alike". That takes editing by hand.
+
+### What else was tried, and held
+
+- Thirty creatures' own saved PNGs, each of which ruled out its creature at 90%.
+- Sixty hatched pictures added at once, and then 130 verdicts. Those that I timed took under a tenth of a second, the
+  page's memory stayed near 100 MB or under, and a reload took under half a second.
+- Empty, cut-short and repeated files among good ones, and nine bad files at once. Each refusal was shown.
+- Killing the browser half a second after a verdict. All ten keepers came back, even with a verdict given in the
+  moment before they did. With storage blocked, the page works and warns.
+- 7,000 random clicks, keys, undos and reloads over two tabs, one the size of a phone. There was no error, no offer at
+  the limit, and no offer, slider or count of ticks that disagreed with the save.
+- 200 keepers under four presets, whose shapes in the saved sheet matched the screen's to 99%. Seeds with control
+  characters or half an emoji still gave a sheet.
+- 1,400 offers under seven briefs, four of them with one pair of legs, of which none dragged on the ground.
+- 150 verdicts at each of five limits from 25% to 35%, with no dead end. With 34 members, there was none at 45% or
+  35%, and one after 11 verdicts at 30%.
