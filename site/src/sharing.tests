@@ -1,6 +1,9 @@
 // Tabs share one saved session, and none may replace another's work unasked.
+import json
+import random
 import test_tabs { BrowserTab, css, open_tab, role }
-import ./helpers { offered, play }
+import ./helpers { model_after, offered, play, saved_session }
+import ./rules/studio { Snapshot }
 
 with test_tabs
 
@@ -87,4 +90,121 @@ test "if no other tab has saved, the next change saves everything, with no quest
     expect warning_in(tab) is none
     tab.reload()
   }
+}
+
+// In this model, a session is the verdicts that made it.
+data TabModel { shown: Text = "", earlier: List<Text> = [], warning: Warning? = none }
+data BrowserModel { tabs: List<TabModel>, stored: Text = "", is_full: Bool = false }
+
+fn BrowserModel.save(edit self, saver: Int) {
+  session = copy @tabs[saver].shown
+  if session != @stored and @is_full {
+    @tabs[saver].warning = :unsaved
+    return
+  }
+
+  @tabs[saver].warning = none
+  if session == @stored { return }
+  @stored = session
+  for i in 0..@tabs.size {
+    if i == saver { continue }
+    if @tabs[i].warning is none {
+      @tabs[i] = TabModel { shown: session }
+    } else {
+      @tabs[i].warning = :contested
+    }
+  }
+}
+
+fn counts_of(verdicts: Str) -> (Int, Int) { (verdicts.size, verdicts.bytes.count(it => it == 'k')) }
+
+test "whatever three tabs do, none loses or replaces a session that it wasn't told to" {
+  set_time_limit(300s)
+  var rng = random.new(each(0..4))
+  tabs = [open_tab("/"), open_tab("/"), open_tab("/")]
+  play(tabs[0], "k")
+  var model = BrowserModel { tabs: List.filled(3, TabModel { shown: "k" }), stored: "k" }
+  model.tabs[0].earlier = [""]
+  for _ in 0..40 {
+    if rng.below(3) == 0 { model.is_full = not model.is_full }
+    i = rng.below(tabs.size)
+    (tab, is_contested) = (tabs[i], model.tabs[i].warning == :contested)
+    tab.set_storage_full(model.is_full)
+    match rng.below(10) {
+      0 | 1 | 2 if is_contested => {
+        tab.click(use_this)
+        model.save(i)
+      }
+      3 | 4 if is_contested => {
+        tab.click(use_other)
+        model.tabs[i] = TabModel { shown: model.stored }
+      }
+      5 => {
+        tab.reload()
+        model.tabs[i] = TabModel { shown: model.stored }
+      }
+      6 => if model.tabs[i].earlier.pop() is some(before) {
+        tab.click("Undo")
+        model.tabs[i].shown = before
+        if not is_contested { model.save(i) }
+      }
+      else => {
+        verdict = ["k", "d"][rng.below(2)]
+        play(tab, verdict)
+        model.tabs[i].earlier.push(copy model.tabs[i].shown)
+        model.tabs[i].shown += verdict
+        if not is_contested { model.save(i) }
+      }
+    }
+
+    stored = saved_session(tab).plan
+    expect (stored.verdicts, stored.family.keepers.size) == counts_of(model.stored)
+    for j, expected in model.tabs {
+      (verdicts, kept) = counts_of(expected.shown)
+      expect tabs[j].has_text(css("#offer-place"), "Shape {verdicts + 1} ")
+      expect tabs[j].texts(css("#tally b")) == ["{kept}"]
+      expect warning_in(tabs[j]) == expected.warning
+      expect tabs[j].is_disabled("Undo") == expected.earlier.is_empty()
+    }
+  }
+}
+
+// A tab that's frozen misses a save, and a later version of the page may write what it can't read.
+test "no change replaces a save that the tab hasn't shown, even one that it didn't hear of" {
+  set_time_limit(120s)
+  (has_failed, is_readable) = (each(false, true), each(true, false))
+  tab = open_tab("/")
+  play(tab, "kk")
+  tab.set_storage_full(has_failed)
+  tab.click("Undo")
+  tab.set_storage_full(false)
+  other = model_after("ddk")
+  text = if is_readable {
+    json.encode(Snapshot { plan: other.plan, outcome: other.outcome })
+  } else {
+    "?"
+  }
+
+  tab.store(:unsent, "session", text, is_heard: false)
+  for key in ["right", "ctrl+z", "ctrl+shift+z", "3"] {
+    tab.press(key)
+    expect tab.stored(:unsent, "session") == text and warning_in(tab) == :contested
+  }
+
+  tab.click(use_other)
+  expect tab.stored(:unsent, "session") == text and not tab.is_visible(use_other)
+  expect tab.has_text(css("#offer-place"), if is_readable { "Shape 4 " } else { "Shape 1 " })
+  expect tab.has_text(css("main"), "couldn't be read") != is_readable
+}
+
+test "clearing the storage to make room isn't taken for another tab's work" {
+  set_time_limit(120s)
+  tab = open_tab("/")
+  play(tab, "k")
+  tab.set_storage_full(true)
+  play(tab, "k")
+  tab.set_storage_full(false)
+  tab.store(:unsent, "session", none)
+  play(tab, "k")
+  expect warning_in(tab) is none and saved_session(tab).plan.family.keepers.size == 3
 }
