@@ -1,6 +1,7 @@
 import widgets/tabs
 import widgets/toasts
 import widgets/tooltips
+import ./files/canvas
 import ./keyboard
 import ./navigation
 import ./rules/choices { apply }
@@ -12,6 +13,7 @@ import ./views/family_tree { FamilyScreen }
 import ./views/keeper { KeeperDialog }
 import ./views/masthead { Masthead }
 import ./views/parts { PartList }
+import ./views/save_warnings { SaveWarnings, SessionQuestion }
 import ./views/seed { SeedButton }
 import ./views/sheet { SheetScreen }
 import ./views/stage
@@ -34,20 +36,16 @@ claim never uses Studio.lock except [apply]
 claim never uses Studio.unlock except [apply]
 claim never uses Studio.restart except [apply]
 
+// Only the artist's answer can replace a save without first looking for another tab's. `png_of`
+// stores nothing, but its opt-out counts as every operation.
+claim never uses Storage.set except [session.overwrite, canvas.png_of]
+claim never uses session.overwrite except [session.save, SessionQuestion]
+
 view Page() {
   <div class="app dark" on.keydown={keyboard.press(event)}>
     <Masthead/>
     <main id="screen" tabindex="-1">
-      if session.is_save_unreadable {
-        <p class="alert warning" role="alert">
-          "Your saved session couldn't be read, so this is a new one."
-        </p>
-      }
-      if session.has_save_failed {
-        <p class="alert warning" role="alert">
-          "Your latest changes couldn't be saved on this device, and will be lost if you close or reload the page."
-        </p>
-      }
+      <SaveWarnings/>
       <tabs.Panel id="screens">
         match navigation.screen {
           :breed => <BreedScreen/>

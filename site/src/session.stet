@@ -1,4 +1,5 @@
 // The session that the page is showing. Each of the artist's choices goes through `carry_out`.
+import json
 import storage
 import extra/undo as steps
 import ./rules/cast { Cast }
@@ -15,21 +16,26 @@ const unsaved = Snapshot {
   outcome: Outcome { offer: none, turned_away: 0 },
 }
 
-live saved = storage.slot(
-  "session",
-  unsaved,
-  area: :unsent,
-  shows_notice: false,
-  on.outside_change: follow_other_tab(),
-)
+const storage_key = "session"
+
+// The saved text that this tab last read or wrote. It replaces no other without asking.
+var seen = saved_text()
+
+// A slot stops following other tabs once a save has failed, so it's read only as the page opens.
+live saved = storage.slot(storage_key, unsaved, area: :unsent, shows_notice: false)
+live other_tabs = storage.watch(storage_key, on.outside_change: hear_other_tab())
 
 var current = Studio.resume(@saved.value.plan, @saved.value.outcome)
 var history = steps.History<Studio>.new(max_steps: 100)
 
+// A tab is `contested` if it has unsaved changes, and another tab has saved since.
+pub type Standing = in_step | save_failed | contested
+
+pub var standing = Standing.in_step
+pub var is_save_unreadable = @saved.is_unreadable
+
 pub live can_undo = @history.can_undo()
 pub live can_redo = @history.can_redo()
-pub live is_save_unreadable = @saved.is_unreadable
-pub live has_save_failed = @saved.has_failed
 
 pub live plan = @current.plan
 pub live offer = @current.outcome.offer
@@ -63,12 +69,43 @@ pub fn redo() {
   if @history.redo(edit @current) { save() }
 }
 
+fn saved_text() -> Text? { Storage.get(:unsent, storage_key) }
+
+// This looks at the storage itself, since a frozen tab isn't told of a save.
+fn has_rival_save() -> Bool {
+  text = saved_text() else return false
+  @standing == :contested or text != @seen
+}
+
 fn save() {
+  claim before overwrite() { last has_rival_save() returned false }
+
+  if has_rival_save() { @standing = :contested } else { overwrite() }
+}
+
+// If this fails, the next change may still replace what's there, but nothing that's saved later.
+pub fn overwrite() {
   @saved.set(Snapshot { plan: @current.plan, outcome: @current.outcome })
+  @seen = saved_text()
+  @standing = if @saved.has_failed { :save_failed } else { :in_step }
+  if not @saved.has_failed { @is_save_unreadable = false }
+}
+
+fn hear_other_tab() {
+  if @standing != :in_step {
+    @standing = if has_rival_save() { :contested } else { :save_failed }
+  } else if saved_text() != @seen {
+    follow_other_tab()
+  }
 }
 
 // The history has to go, or Undo would erase what the other tab did.
-fn follow_other_tab() {
-  @current = Studio.resume(@saved.value.plan, @saved.value.outcome, checked: @current.plan.family)
+pub fn follow_other_tab() {
+  @seen = saved_text()
+  found = if @seen is some(text) { json.try_decode<Snapshot>(text) } else { some(unsaved) }
+  snapshot = found else unsaved
+  @current = Studio.resume(snapshot.plan, snapshot.outcome, checked: @current.plan.family)
   @history.clear()
+  @standing = :in_step
+  @is_save_unreadable = found is none
 }
