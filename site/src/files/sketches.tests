@@ -9,11 +9,11 @@ import ../shape/figure { Bounds, Point }
 import ../shape/outline { Outline }
 
 // Colors are 0xRRGGBBAA.
-const clear: u32 = 0x00000000
-const black: u32 = 0x000000ff
-const white: u32 = 0xffffffff
+pub const clear: u32 = 0x00000000
+pub const black: u32 = 0x000000ff
+pub const white: u32 = 0xffffffff
 const cream: u32 = 0xebe1d2ff
-const green: u32 = 0x2e8b3cff
+pub const green: u32 = 0x2e8b3cff
 
 // The belly is all that's more than `rim_width` pixels inside the edge.
 pub table Paint | paper: u32 | line: u32 | rim: u32 | belly: u32 {
@@ -129,33 +129,41 @@ pub fn Sketch.solid(self, paint: Paint) -> Stamp {
 }
 
 pub fn Sketch.png(self, paint: Paint) -> List<u8> {
-  var palette = List<u8>(), alphas = List<u8>()
+  var palette = List<u32>()
   for under in [paint.paper, paint.rim, paint.belly] {
-    for strength in 0..strengths {
-      color = [24, 16, 8, 0].map(shift => {
-        (from, to) = (Int(u8.wrap(under >> shift)), Int(u8.wrap(paint.line >> shift)))
-        u8(from + (to - from) * strength / (strengths - 1))
-      })
+    palette.extend(blends(under, paint.line, strengths))
+  }
 
-      palette.extend(color[..3])
-      alphas.push(color[3])
+  for cover in Cover.all { palette.push(cover.color) }
+  png_with(palette, @pixels(), @side)
+}
+
+// This many colors, evenly spaced from one to the other.
+pub fn blends(first: u32, last: u32, count: Size) -> List<u32> {
+  List.filled_by(count, step => {
+    var color: u32 = 0
+    for shift in [24, 16, 8, 0] {
+      (from, to) = (Int(u8.wrap(first >> shift)), Int(u8.wrap(last >> shift)))
+      color |= u32(from + (to - from) * step / (count - 1)) << shift
     }
-  }
 
-  for cover in Cover.all {
-    palette.extend([24, 16, 8].map(shift => u8.wrap(cover.color >> shift)))
-    alphas.push(u8.wrap(cover.color))
-  }
+    color
+  })
+}
 
+// Each pixel is a position in the palette.
+pub fn png_with(palette: [u32], pixels: [u8], width: Size) -> List<u8> {
   var header = List<u8>()
-  header.put_be32(u32(@side))
-  header.put_be32(u32(@side))
+  header.put_be32(u32(width))
+  header.put_be32(u32(pixels.size / width))
   header.extend([8, 3, 0, 0, 0])
+  var colors = List<u8>()
+  for color in palette { colors.extend([24, 16, 8].map(shift => u8.wrap(color >> shift))) }
   var file: List<u8> = [0x89, 'P', 'N', 'G', 13, 10, 26, 10]
   add_chunk(edit file, "IHDR", header)
-  add_chunk(edit file, "PLTE", palette)
-  add_chunk(edit file, "tRNS", alphas)
-  add_chunk(edit file, "IDAT", stored_rows(@pixels(), @side))
+  add_chunk(edit file, "PLTE", colors)
+  add_chunk(edit file, "tRNS", palette.map(color => u8.wrap(color)))
+  add_chunk(edit file, "IDAT", stored_rows(pixels, width))
   add_chunk(edit file, "IEND", [])
   file
 }
@@ -205,7 +213,7 @@ fn distance_to_segment(x: F64, y: F64, from: (F64, F64), to: (F64, F64)) -> F64 
   (across * across + down * down).sqrt()
 }
 
-fn whole(number: F64) -> Int { number.round().to_int() else panic("it's finite") }
+pub fn whole(number: F64) -> Int { number.round().to_int() else panic("it's finite") }
 
 fn add_chunk(edit file: List<u8>, kind: Str, body: [u8]) {
   file.put_be32(u32(body.size))
@@ -215,12 +223,13 @@ fn add_chunk(edit file: List<u8>, kind: Str, body: [u8]) {
 }
 
 // A zlib stream with no compression, and a block for each row.
-fn stored_rows(pixels: [u8], side: Size) -> List<u8> {
+fn stored_rows(pixels: [u8], width: Size) -> List<u8> {
+  height = pixels.size / width
   var stream: List<u8> = [0x78, 0x01], low = 1, high = 0
-  for row in 0..side {
+  for row in 0..height {
     var bytes: List<u8> = [0]
-    bytes.extend(pixels[row * side..(row + 1) * side])
-    stream.push(if row == side - 1 { 1 } else { 0 })
+    bytes.extend(pixels[row * width..(row + 1) * width])
+    stream.push(if row == height - 1 { 1 } else { 0 })
     stream.put_le16(u16(bytes.size))
     stream.put_le16(~u16(bytes.size))
     stream.extend(bytes)

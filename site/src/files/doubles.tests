@@ -1,0 +1,37 @@
+// A good picture of the creature on offer rules that creature out.
+import test_tabs { BrowserTab, css, open_tab, role }
+import ../helpers { add_member, offer_after, offered, play, set_limit }
+import ../rules/cast { Limit }
+import ./portraits { Portrait }
+import ./sketches { black, white }
+
+with test_tabs
+
+const to_braezzling = ""
+const to_grogyx = "ddddd"
+
+fn expect_ruled_out(verdicts: Str, limit: Limit, png: [u8]) {
+  tab = open_tab("/")
+  play(tab, verdicts)
+  set_limit(tab, limit)
+  name = if verdicts == to_grogyx { "Grogyx" } else { "Braezzling" }
+  expect offered(tab) == name
+  add_member(tab, "Hero", png)
+  expect tab.texts(css(".members .warning")) == []
+  tab.click(role(:tab, "Breed"))
+  expect offered(tab) != name and offered(tab) != ""
+}
+
+test "a silhouette on plain paper rules out its double at a loose limit" {
+  set_time_limit(120s)
+  (limit, ink, paper) = each((80, black, white), (90, black, white), (90, white, black))
+  grogyx = Portrait.of(offer_after(to_grogyx), 500, 1000, 1000)
+  expect_ruled_out(to_grogyx, limit, grogyx.png(ink, paper))
+}
+
+test "a sprite on white rules out its double" {
+  set_time_limit(120s)
+  (verdicts, limit) = each((to_grogyx, 60), (to_braezzling, 75))
+  sprite = Portrait.of(offer_after(verdicts), 120, 128, 128)
+  expect_ruled_out(verdicts, limit, sprite.png(black, white))
+}

@@ -1,0 +1,72 @@
+// Paints a creature's own shape, filled in and with smooth edges.
+import ../anatomy/anatomy { figure_of }
+import ../rules/family { Creature }
+import ../shape/outline { Outline }
+import ../shape/picture { Picture }
+import ./sketches { blends, png_with, whole }
+
+// Each pixel is how much of it the creature covers, from 0 to `full`.
+pub data Portrait { width: Size, height: Size, pixels: List<u8> }
+
+const full = 255
+const scans_per_row = 8
+
+// The creature's longer side is `size` pixels, and it's in the middle of the page.
+pub fn Portrait.of(creature: Creature, size: Size, width: Size, height: Size) -> Portrait {
+  figure = figure_of(creature.genome)
+  outline = Outline.of_figure(figure)
+  bounds = outline.bounds() else panic("a creature has ink")
+  scale = F64(size) / F64(max(bounds.width(), bounds.height()))
+  loops = outline.loops.map(points => points.map(point => {
+    (F64(point.x - bounds.left) * scale, F64(point.y - bounds.top) * scale)
+  }))
+
+  left = (width - size * bounds.width() / max(bounds.width(), bounds.height())) / 2
+  top = (height - size * bounds.height() / max(bounds.width(), bounds.height())) / 2
+  var pixels = List.filled(width * height, u8(0))
+  for row in 0..min(size, height - top) {
+    for column, share in coverage(loops, row, size) {
+      if share > 0 { pixels[(top + row) * width + left + column] = u8(whole(share * F64(full))) }
+    }
+  }
+
+  Portrait { width, height, pixels }
+}
+
+// The share of each pixel in a row that's inside the loops.
+fn coverage(loops: [List<(F64, F64)>], row: Int, width: Size) -> List<F64> {
+  var shares = List.filled(width + 1, 0.0)
+  for scan in 0..scans_per_row {
+    y = F64(row) + (F64(scan) + 0.5) / F64(scans_per_row)
+    var crossings = List<F64>()
+    for points in loops {
+      for i, from in points {
+        to = points[(i + 1) % points.size]
+        if (from.1 > y) == (to.1 > y) { continue }
+        crossings.push(from.0 + (to.0 - from.0) * (y - from.1) / (to.1 - from.1))
+      }
+    }
+
+    crossings.sort_with((a, b) => a < b)
+    for ends in crossings.chunks(2) {
+      for column in whole(ends[0].floor())..whole(ends[1].ceil()) {
+        covered = min(ends[1], F64(column + 1)) - max(ends[0], F64(column))
+        shares[column] += covered / F64(scans_per_row)
+      }
+    }
+  }
+
+  shares
+}
+
+// Colors are 0xRRGGBBAA.
+pub fn Portrait.png(self, ink: u32, paper: u32) -> List<u8> {
+  png_with(blends(paper, ink, full + 1), @pixels, @width)
+}
+
+pub fn Portrait.picture(self, ink: u32, paper: u32) -> Picture {
+  palette = blends(paper, ink, full + 1)
+  var bytes = List<u8>()
+  for pixel in @pixels { bytes.put_be32(palette[Int(pixel)]) }
+  Picture { width: @width, height: @height, bytes }
+}
