@@ -29,7 +29,7 @@ test "any color on any that contrasts with it is read as on a transparent backgr
   set_time_limit(120s)
   if [0, 1, 2].all(i => (Int(ink[i]) - Int(paper[i])).abs() <= 48) { return }
   portrait = Portrait.of(offer_after("d".repeat(discards)), size, size + 8, size + 8)
-  on_nothing = portrait.picture(black, clear).silhouette()
-  on_paper = portrait.picture(opaque(ink), opaque(paper)).silhouette()
+  on_nothing = portrait.picture(black, clear).contrast().silhouette()
+  on_paper = portrait.picture(opaque(ink), opaque(paper)).contrast().silhouette()
   expect differing_percent(on_nothing, on_paper) < 5
 }

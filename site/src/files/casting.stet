@@ -3,6 +3,7 @@ import widgets/toasts
 import ../rules/likeness { Stamp }
 import ../rules/misreading { Misreading, misreading_of }
 import ../session
+import ../shape/contrast { Contrast }
 import ../shape/field { Field }
 import ../shape/outline { Outline }
 import ./canvas { Side, picture_of }
@@ -41,9 +42,11 @@ pub action add_picture(file: File) {
 
 fn read_shape(file: File) -> (Stamp, Stamp, Outline, Misreading?) {
   bytes = await Files.read_bytes(file) else fail Refusal.unreadable
-  ink = await silhouette_of(bytes, working_side, working_side)
-  var solid = await silhouette_of(bytes, 1, largest_side)
-  encloses = solid.fill_enclosed()
+  ink = (await contrast_of(bytes, working_side, working_side)).silhouette()
+  contrast = await contrast_of(bytes, 1, largest_side)
+  full_size = contrast.silhouette()
+  closed = contrast.filled_in(full_size)
+  (solid, encloses) = (closed else full_size, closed is not none)
   filled = Stamp.of_field(if encloses { solid } else { ink }) else fail Refusal.no_shape
 
   // A thin line can vanish at the working size.
@@ -64,7 +67,7 @@ fn is_clearer_filled(lines: Outline, solid: Field) -> Bool {
     or (lines.corner_count() > most_corners and solid.has_margin())
 }
 
-fn silhouette_of(bytes: [u8], least: Side, most: Side) -> Field {
+fn contrast_of(bytes: [u8], least: Side, most: Side) -> Contrast {
   picture = await picture_of(bytes, least, most) catch _ { fail Refusal.unreadable }
-  picture.silhouette()
+  picture.contrast()
 }

@@ -111,10 +111,10 @@ test "any closed drawing is on its card and rules out its shape, whatever its pa
   sketch = Sketch.of_creature(offer_after("k".repeat(Int(paint) + side / 300)), side: side)
   tab = open_tab("/")
   add_member(tab, "Hero", sketch.png(paint))
-  expect is_like_newest(tab, sketch.solid(paint), 90)
+  expect is_like_newest(tab, sketch.solid(), 90)
   :traced(edge) = saved_session(tab).plan.cast.members[4].look else panic("it's a picture")
   outer_edge = edge.loops.max_by(points => area_within(points)) else panic("it has a tracing")
-  expect overlap(stamp_within([outer_edge]), sketch.solid(paint)) >= 90
+  expect overlap(stamp_within([outer_edge]), sketch.solid()) >= 90
 }
 
 // A thin circle's ink falls off the grid, so only filling tells these two apart.
@@ -147,7 +147,7 @@ test "a picture in an older save keeps its one reading until it's removed and ad
 
   drop_picture(tab, "Hero", png)
   expect becomes_true(3s, () => tab.is_visible("Hero.png is in the cast already."))
-  expect tab.texts(css(".members small")) == ["Braezzling is 3% alike"]
+  expect tab.texts(css(".members small")) == ["Braezzling is 1% alike"]
   tab.click("Remove Hero")
   add_member(tab, "Hero", png)
   expect is_like_newest(tab, offer_after("").stamp, 60)
@@ -237,7 +237,7 @@ test "a large, closed drawing in thin, straight lines joins the cast" {
   sketch = Sketch { side: 2048, strokes: [corners + [corners[0]]] }
   tab = open_empty_cast()
   add_member(tab, "Monolith", sketch.png(:line_on_white))
-  expect is_like_newest(tab, sketch.solid(:line_on_white), 90)
+  expect is_like_newest(tab, sketch.solid(), 90)
 }
 
 test "a closed drawing rules out its shape, however much is drawn inside it" {
@@ -246,7 +246,7 @@ test "a closed drawing rules out its shape, however much is drawn inside it" {
   circle = Sketch.of_arc(360)
   tab = open_tab("/")
   add_member(tab, "Pangolin", circle.with_scales(scales).png(paint))
-  expect is_like_newest(tab, circle.solid(paint), 90)
+  expect is_like_newest(tab, circle.solid(), 90)
 }
 
 test "a busy picture that reaches its border is still taken for a scene" {

@@ -120,11 +120,10 @@ const on_belly = 128
 const first_cover = 192
 
 // The solid shape within the first stroke, which is a creature's outer edge. A line's soft
-// fringe is ink from half of its strength on clear paper, and from a fifth on any other.
-pub fn Sketch.solid(self, paint: Paint) -> Stamp {
-  faint = if paint.paper == clear { strengths / 2 } else { strengths / 5 }
+// fringe is ink from half of its strength.
+pub fn Sketch.solid(self) -> Stamp {
   pixels = Sketch { ..self, strokes: [@strokes[0]] }.pixels()
-  depths = pixels.map(pixel => F64(Int(pixel) - faint))
+  depths = pixels.map(pixel => F64(Int(pixel) - strengths / 2) + 0.5)
   Stamp.of_field(Field { width: @side, height: @side, depths }) else panic("a stroke has ink")
 }
 

@@ -27,7 +27,7 @@ test "an outline with a break has a warning for as long as it's in the cast" {
   expect warnings(tab) == [of_a_break]
   tab.reload()
   expect warnings(tab) == [of_a_break]
-  expect tab.texts(css(".members small")) == ["Braezzling is 3% alike"]
+  expect tab.texts(css(".members small")) == ["Braezzling is 2% alike"]
 
   add_member(tab, "Closed", Sketch.of_creature(offer_after("")).png(:line_on_white))
   expect tab.texts(css(".members li:first-child .warning")) == [of_a_break]
@@ -78,16 +78,13 @@ test "a picture either rules out its character or has a warning, whatever its fl
   add_member(tab, "Hero", sketch.png(paint))
   tab.reload()
   expected = match flaw {
-    :cut if paint == :line_on_white and side > 300 => some(of_a_break)
+    :cut if paint == :line_on_white => some(of_a_break)
     :on_paper | :framed => some(of_a_rectangle)
     else => none
   }
 
   expect warnings(tab).first() == expected
-
-  // The rule misses one, since so small a drawing's lines cover 12.8% of its rectangle.
-  is_missed = flaw == :cut and paint == :line_on_white and side == 300
-  expect (saved_session(tab).plan.cast.allows(creature.stamp) and expected is none) == is_missed
+  expect not saved_session(tab).plan.cast.allows(creature.stamp) or expected is not none
 }
 
 test "a picture in an older save has no warning until it's removed and added again" {
@@ -98,7 +95,7 @@ test "a picture in an older save has no warning until it's removed and added aga
   older = json.encode(saved_session(tab)).replace(`,"misreading":"broken_outline"`, "")
   tab.store(:unsent, "session", older)
   tab.reload()
-  expect warnings(tab) == [] and tab.texts(css(".members small")) == ["Braezzling is 3% alike"]
+  expect warnings(tab) == [] and tab.texts(css(".members small")) == ["Braezzling is 2% alike"]
   tab.click("Remove Hero")
   add_member(tab, "Hero", png)
   expect warnings(tab) == [of_a_break]

@@ -1,36 +1,30 @@
-// Finds the silhouette in one of the artist's pictures.
-import ./field { Field }
+// Tells the character in one of the artist's pictures from its background.
+import ./contrast { Contrast }
 
 // There are four bytes for each pixel, which are red, green, blue and alpha.
 pub data Picture { width: Size, height: Size, bytes: List<u8> }
 
-// A color has to differ from the background by more than this, so that JPEG noise isn't ink.
-const least_contrast = 48.0
-
-// A picture with transparency is ink wherever it's opaque. Any other is ink wherever it differs
-// from the color around its border.
-pub fn Picture.silhouette(self) -> Field {
+// In a picture with transparency, a pixel stands out by its opacity. In any other, it stands out by
+// how far it is from the color around the border, in the channel where that's furthest.
+pub fn Picture.contrast(self) -> Contrast {
   count = @width * @height
-  opacity = List.filled_by(count, pixel => F64(@bytes[4 * pixel + 3]) - 127.5)
-  if opacity.count(depth => depth < 0) > count / 20 {
-    return Field { width: @width, height: @height, depths: opacity }
+  var levels = List.filled_by(count, pixel => @bytes[4 * pixel + 3])
+  is_opacity = levels.count(opacity => opacity < 128) > count / 20
+  if not is_opacity {
+    (red, green, blue) = (@border_median(0), @border_median(1), @border_median(2))
+    for pixel in 0..count {
+      most =
+        max(@distance(pixel, 0, red), max(@distance(pixel, 1, green), @distance(pixel, 2, blue)))
+      levels[pixel] = if levels[pixel] < 128 { 0 } else { most }
+    }
   }
 
-  background = [0, 1, 2].map(channel => @border_median(channel))
-  contrast = List.filled_by(
-    count,
-    pixel => min(opacity[pixel], @contrast(pixel, background) - least_contrast),
-  )
-  Field { width: @width, height: @height, depths: contrast }
+  Contrast { width: @width, height: @height, levels, is_opacity }
 }
 
-fn Picture.contrast(self, pixel: Int, background: [u8]) -> F64 {
-  var most = 0.0
-  for channel, level in background {
-    most = max(most, (F64(@bytes[4 * pixel + channel]) - F64(level)).abs())
-  }
-
-  most
+fn Picture.distance(self, pixel: Int, channel: Int, level: u8) -> u8 {
+  own = @bytes[4 * pixel + channel]
+  max(own, level) - min(own, level)
 }
 
 fn Picture.border_median(self, channel: Int) -> u8 {

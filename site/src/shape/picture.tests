@@ -5,7 +5,8 @@ fn read_back(ink: [u8; 4], background: [u8; 4]) -> Text {
     bytes.extend(if mark == '#' { ink } else { background })
   }
 
-  Picture { width: 4, height: 3, bytes }.silhouette().depths
+  Picture { width: 4, height: 3, bytes }.contrast()
+    .silhouette().depths
     .map(depth => if depth > 0 { "#" } else { "." })
     .join("")
 }

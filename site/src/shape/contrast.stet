@@ -1,0 +1,95 @@
+// Finds a picture's ink, from how far each pixel stands out from the background.
+import ./field { Field }
+
+pub data Contrast { width: Size, height: Size, levels: List<u8>, is_opacity: Bool }
+
+// A color has to differ from the background by more than this, so that JPEG noise isn't ink.
+const least_contrast = 48
+const half_opaque = 127
+
+// A smooth edge fades out within this many pixels.
+const edge_width = 2
+
+// A pixel is marked if its level is over this.
+fn Contrast.floor(self) -> u8 {
+  if @is_opacity { half_opaque } else { least_contrast }
+}
+
+fn Contrast.above(self, level: F64) -> Field {
+  Field { width: @width, height: @height, depths: @levels.map(own => F64(own) - level) }
+}
+
+// The ink is what's marked, except at its edge, where it's what the character at least half covers.
+// So the edge is in the same place on any background.
+pub fn Contrast.silhouette(self) -> Field {
+  if @is_opacity { return @above(half_opaque + 0.5) }
+  half = @edge_tone() / 2
+  var ink = @above(F64(half) + 0.5)
+  for pixel, level in @levels {
+    if (level > least_contrast) == (level > half) { continue }
+    is_ink = if level > half {
+      @any_near(pixel, 1, near => @levels[near] > least_contrast)
+    } else {
+      not @is_fringe(pixel, half)
+    }
+
+    if is_ink != (level > half) {
+      ink.depths[pixel] = if is_ink { F64(level) } else { -F64(level) }
+    }
+  }
+
+  ink
+}
+
+// The commonest level that's reached just inside the edge of what's marked.
+fn Contrast.edge_tone(self) -> u8 {
+  var counts = [0; 256]
+  for pixel, level in @levels {
+    if level <= least_contrast or (pixel > 0 and @levels[pixel - 1] > least_contrast) { continue }
+    peak = @levels[pixel..min(pixel + edge_width + 1, @levels.size)].max() else level
+    counts[Int(peak)] += 1
+  }
+
+  var tone: u8 = 255
+  for level in reverse 0..255 {
+    if counts[level] > counts[Int(tone)] { tone = u8(level) }
+  }
+
+  tone
+}
+
+// Whether a pale pixel is just where stronger ink fades into the background. If it's beside one
+// that has no such ink near it, it belongs to a pale part of the character.
+fn Contrast.is_fringe(self, pixel: Int, half: u8) -> Bool {
+  @any_near(pixel, edge_width, near => @levels[near] <= least_contrast)
+    and not @any_near(pixel, edge_width, near => {
+      @levels[near] > least_contrast and not @any_near(near, edge_width, far => @levels[far] > half)
+    })
+}
+
+fn Contrast.any_near(self, pixel: Int, reach: Int, matches: fn(Int) -> Bool) -> Bool {
+  (column, row) = (pixel % @width, pixel / @width)
+  for near_row in max(row - reach, 0)..min(row + reach + 1, @height) {
+    for near_column in max(column - reach, 0)..min(column + reach + 1, @width) {
+      if matches(near_row * @width + near_column) { return true }
+    }
+  }
+
+  false
+}
+
+// The silhouette with every area that it encloses inked too, or none if there's no such area.
+pub fn Contrast.filled_in(self, ink: Field) -> Field? {
+  var solid = copy ink, marked = @above(F64(@floor()) + 0.5)
+  (enclosed, marked_enclosed) = (fill(edit solid), fill(edit marked))
+
+  // A fine line can have spots where it covers less than half of a pixel, which aren't breaks.
+  if marked_enclosed - enclosed > ink.inked_count() { return marked }
+  if enclosed > 0 { solid } else { none }
+}
+
+// Returns how many samples were filled.
+fn fill(edit field: Field) -> Int {
+  before = field.inked_count()
+  if field.fill_enclosed() { field.inked_count() - before } else { 0 }
+}
