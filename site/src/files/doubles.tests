@@ -3,7 +3,7 @@ import test_tabs { BrowserTab, css, open_tab, role }
 import ../helpers { add_member, offer_after, offered, play, set_limit }
 import ../rules/cast { Limit }
 import ./portraits { Portrait }
-import ./sketches { black, white }
+import ./sketches { black, clear, white }
 
 with test_tabs
 
@@ -34,4 +34,16 @@ test "a sprite on white rules out its double" {
   (verdicts, limit) = each((to_grogyx, 60), (to_braezzling, 75))
   sprite = Portrait.of(offer_after(verdicts), 120, 128, 128)
   expect_ruled_out(verdicts, limit, sprite.png(black, white))
+}
+
+test "a small character on an A4 page rules out its double" {
+  set_time_limit(300s)
+  (verdicts, limit, paper) = each(
+    (to_grogyx, 70, clear),
+    (to_grogyx, 90, clear),
+    (to_grogyx, 90, white),
+    (to_braezzling, 90, clear),
+  )
+  page = Portrait.of(offer_after(verdicts), 300, 3508, 2480)
+  expect_ruled_out(verdicts, limit, page.png(black, paper))
 }
