@@ -1,8 +1,10 @@
-// A solid character is read as the same shape, whatever is behind it.
-import ../helpers { offer_after }
+// A solid character is read as the same shape, whatever is behind it or around it.
+import test_tabs
+import ../helpers { add_member, offer_after, open_empty_cast, saved_session }
+import ../rules/cast { Member }
 import ../shape/field { Field }
 import ./portraits { Portrait }
-import ./sketches { black, clear }
+import ./sketches { black, clear, white }
 
 type Discards = Int where 0 <= it <= 8
 type Side = Int where 120 <= it <= 260
@@ -32,4 +34,20 @@ test "any color on any that contrasts with it is read as on a transparent backgr
   on_nothing = portrait.picture(black, clear).contrast().silhouette()
   on_paper = portrait.picture(opaque(ink), opaque(paper)).contrast().silhouette()
   expect differing_percent(on_nothing, on_paper) < 5
+}
+
+test "the space around a character changes nothing in how it's read" with test_tabs {
+  set_time_limit(300s)
+  (size, paper) = (each(90, 250, 700), each(clear, white))
+  creature = offer_after("k".repeat(size / 100))
+  tab = open_empty_cast()
+  var readings = List<Member>()
+  for (width, height) in [(size + 8, size + 8), (901, 777), (4096, size + 9), (size + 30, 2000)] {
+    add_member(tab, "Hero", Portrait.of(creature, size, width, height).png(black, paper))
+    readings.push(Member { ..saved_session(tab).plan.cast.members[0], id: 0 })
+    tab.click("Remove Hero")
+  }
+
+  expect readings.all(reading => reading.stamp == readings[0].stamp)
+  expect readings.all(reading => reading == readings[0])
 }
