@@ -5,7 +5,7 @@ import ../shape/picture { Picture }
 
 // Chromium has no larger square canvas.
 const longest_side = 16_384
-pub type Side = Int where 1 <= it <= longest_side
+type Side = Int where 1 <= it <= longest_side
 
 fn new_canvas(width: Int, height: Int) -> OffscreenCanvas {
   proved require 1 <= width <= longest_side and 1 <= height <= longest_side
@@ -13,13 +13,13 @@ fn new_canvas(width: Int, height: Int) -> OffscreenCanvas {
   OffscreenCanvas(width, height)
 }
 
-// Scales a size so that its longer side is from `least` to `most`.
-fn fitted(width: Int, height: Int, least: Side, most: Side) -> (Int, Int) {
+// Scales a size down if its longer side is over `most`.
+fn fitted(width: Int, height: Int, most: Side) -> (Int, Int) {
   require width > 0 and height > 0
-  claim if least <= max(width, height) <= most { result == (width, height) }
+  claim if max(width, height) <= most { result == (width, height) }
 
   longer = max(width, height)
-  side = longer.clamp(least, most)
+  side = min(longer, most)
   (max(width * side / longer, 1), max(height * side / longer, 1))
 }
 
@@ -32,7 +32,7 @@ pub fn png_of(svg: Html) -> List<u8> {
   image.src = address
   await image.decode()
   URL.revoke_object_url(address)
-  (width, height) = fitted(image.natural_width, image.natural_height, 1, longest_side)
+  (width, height) = fitted(image.natural_width, image.natural_height, longest_side)
   surface = new_canvas(width, height)
   pen = surface.get_context("2d") else panic("a new canvas has a 2D context")
   pen.draw_image(image, 0, 0, width, height)
@@ -40,10 +40,10 @@ pub fn png_of(svg: Html) -> List<u8> {
   (await png.array_buffer()).list()
 }
 
-// Decodes a picture, and scales it so that its longer side is from `least` to `most` pixels.
-pub fn picture_of(bytes: [u8], least: Side, most: Side) -> Picture {
+// Decodes a picture, and scales it down if its longer side is over `most` pixels.
+pub fn picture_of(bytes: [u8], most: Side) -> Picture {
   bitmap = await window.create_image_bitmap(Blob([Uint8Array(bytes)]))
-  (width, height) = fitted(bitmap.width, bitmap.height, least, most)
+  (width, height) = fitted(bitmap.width, bitmap.height, most)
   pen = new_canvas(width, height).get_context("2d") else panic("a new canvas has a 2D context")
   pen.draw_image(bitmap, 0, 0, width, height)
   Picture { width, height, bytes: pen.get_image_data(0, 0, width, height).data.list() }

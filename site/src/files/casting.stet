@@ -3,11 +3,11 @@ import widgets/toasts
 import ../rules/likeness { Stamp }
 import ../rules/misreading { Misreading, misreading_of }
 import ../session
-import ../shape/contrast { Contrast }
 import ../shape/field { Field }
 import ../shape/outline { Outline }
-import ./canvas { Side, picture_of }
+import ./canvas { picture_of }
 
+// A character is traced at this size, whatever space was around it.
 const working_side = 512
 const ticks_per_pixel = 10
 
@@ -42,10 +42,11 @@ pub action add_picture(file: File) {
 
 fn read_shape(file: File) -> (Stamp, Stamp, Outline, Misreading?) {
   bytes = await Files.read_bytes(file) else fail Refusal.unreadable
-  ink = (await contrast_of(bytes, working_side, working_side)).silhouette()
-  contrast = await contrast_of(bytes, 1, largest_side)
-  full_size = contrast.silhouette()
-  closed = contrast.filled_in(full_size)
+  picture = await picture_of(bytes, largest_side) catch _ { fail Refusal.unreadable }
+  character = picture.contrast().cropped() else fail Refusal.no_shape
+  full_size = character.silhouette()
+  ink = full_size.scaled(working_side)
+  closed = character.filled_in(full_size)
   (solid, encloses) = (closed else full_size, closed is not none)
   filled = Stamp.of_field(if encloses { solid } else { ink }) else fail Refusal.no_shape
 
@@ -65,9 +66,4 @@ fn read_shape(file: File) -> (Stamp, Stamp, Outline, Misreading?) {
 fn is_clearer_filled(lines: Outline, solid: Field) -> Bool {
   lines.enclosed_share() < solid.inked_share() / 2
     or (lines.corner_count() > most_corners and solid.has_margin())
-}
-
-fn contrast_of(bytes: [u8], least: Side, most: Side) -> Contrast {
-  picture = await picture_of(bytes, least, most) catch _ { fail Refusal.unreadable }
-  picture.contrast()
 }

@@ -26,7 +26,9 @@ pub fn Portrait.of(creature: Creature, size: Size, width: Size, height: Size) ->
   var pixels = List.filled(width * height, u8(0))
   for row in 0..min(size, height - top) {
     for column, share in coverage(loops, row, size) {
-      if share > 0 { pixels[(top + row) * width + left + column] = u8(whole(share * F64(full))) }
+      if share > 0 {
+        pixels[(top + row) * width + left + column] = u8(whole(share * F64(full)))
+      }
     }
   }
 

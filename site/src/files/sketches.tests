@@ -157,7 +157,10 @@ pub fn png_with(palette: [u32], pixels: [u8], width: Size) -> List<u8> {
   header.put_be32(u32(pixels.size / width))
   header.extend([8, 3, 0, 0, 0])
   var colors = List<u8>()
-  for color in palette { colors.extend([24, 16, 8].map(shift => u8.wrap(color >> shift))) }
+  for color in palette {
+    colors.extend([24, 16, 8].map(shift => u8.wrap(color >> shift)))
+  }
+
   var file: List<u8> = [0x89, 'P', 'N', 'G', 13, 10, 26, 10]
   add_chunk(edit file, "IHDR", header)
   add_chunk(edit file, "PLTE", colors)

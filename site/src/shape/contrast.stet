@@ -10,21 +10,35 @@ const half_opaque = 127
 // A smooth edge fades out within this many pixels.
 const edge_width = 2
 
-// A pixel is marked if its level is over this.
-fn Contrast.floor(self) -> u8 {
-  if @is_opacity { half_opaque } else { least_contrast }
+fn Contrast.above(self, level: u8) -> Field {
+  Field { width: @width, height: @height, depths: @levels.map(own => F64(own) - F64(level) - 0.5) }
 }
 
-fn Contrast.above(self, level: F64) -> Field {
-  Field { width: @width, height: @height, depths: @levels.map(own => F64(own) - level) }
+// The pixels that surely aren't background.
+fn Contrast.marked(self) -> Field {
+  @above(if @is_opacity { half_opaque } else { least_contrast })
+}
+
+// Cuts away the space around what's marked, apart from room for its edge. Returns none if nothing
+// is.
+pub fn Contrast.cropped(self) -> Contrast? {
+  frame = (try @marked().ink_bounds()).padded(edge_width)
+  (left, right) = (max(frame.left, 0), min(frame.right, @width))
+  (top, bottom) = (max(frame.top, 0), min(frame.bottom, @height))
+  var levels = List<u8>()
+  for row in top..bottom {
+    levels.extend(@levels[row * @width + left..row * @width + right])
+  }
+
+  Contrast { ..self, width: right - left, height: bottom - top, levels }
 }
 
 // The ink is what's marked, except at its edge, where it's what the character at least half covers.
 // So the edge is in the same place on any background.
 pub fn Contrast.silhouette(self) -> Field {
-  if @is_opacity { return @above(half_opaque + 0.5) }
+  if @is_opacity { return @marked() }
   half = @edge_tone() / 2
-  var ink = @above(F64(half) + 0.5)
+  var ink = @above(half)
   for pixel, level in @levels {
     if (level > least_contrast) == (level > half) { continue }
     is_ink = if level > half {
@@ -80,7 +94,7 @@ fn Contrast.any_near(self, pixel: Int, reach: Int, matches: fn(Int) -> Bool) -> 
 
 // The silhouette with every area that it encloses inked too, or none if there's no such area.
 pub fn Contrast.filled_in(self, ink: Field) -> Field? {
-  var solid = copy ink, marked = @above(F64(@floor()) + 0.5)
+  var solid = copy ink, marked = @marked()
   (enclosed, marked_enclosed) = (fill(edit solid), fill(edit marked))
 
   // A fine line can have spots where it covers less than half of a pixel, which aren't breaks.

@@ -1,6 +1,7 @@
 // A field is a silhouette sampled on a grid. Creatures and the artist's own pictures both become
 // fields, so they're compared and traced by the same code.
 import ./figure { Bone, Bounds, Figure, Point, thinnest }
+import ./strokes { mix }
 
 part proofs/field
 
@@ -80,6 +81,30 @@ pub fn Field.shrunk(self, most: Size) -> Field {
   }
 
   Field { width, height, depths }
+}
+
+// Samples it afresh, so that its longer side has this many. Depths are blended, so an edge that's
+// enlarged stays smooth.
+pub fn Field.scaled(self, side: Size) -> Field {
+  longer = max(@width, @height)
+  (width, height) = ((@width * side).ceil_div(longer), (@height * side).ceil_div(longer))
+  step = F64(longer) / F64(side)
+  depths = List.filled_by(width * height, sample => {
+    (left, right, across) = neighbors(sample % width, step, @width)
+    (top, bottom, down) = neighbors(sample / width, step, @height)
+    upper = mix(@depth(left, top), @depth(right, top), across)
+    lower = mix(@depth(left, bottom), @depth(right, bottom), across)
+    mix(upper, lower, down)
+  })
+
+  Field { width, height, depths }
+}
+
+// The two old samples that a new one lies between, and how far it is toward the second.
+fn neighbors(sample: Int, step: F64, count: Size) -> (Int, Int, F64) {
+  place = max((F64(sample) + 0.5) * step - 0.5, 0)
+  first = place.floor().to_int_clamped(0, count - 1)
+  (first, min(first + 1, count - 1), place - F64(first))
 }
 
 // Samples are numbered row by row.

@@ -72,6 +72,12 @@ test "shrinking keeps the squares that are mostly ink, and counts what's past th
   expect field.shrunk(3) == Field { width: 3, height: 2, depths: [1, -1, 0, 0, -1, -1] }
 }
 
+test "scaling blends the depths, and keeps the edge where it was" {
+  field = Field { width: 2, height: 1, depths: [4, -4] }
+  expect field.scaled(4) == Field { width: 4, height: 2, depths: [4, 2, -2, -4, 4, 2, -2, -4] }
+  expect field.scaled(4).scaled(2) == Field { width: 2, height: 1, depths: [3, -3] }
+}
+
 test "the ink's bounds are those of its samples' corners" (places: List<u8>) {
   var field = Field.blank(7, 6), corners = List<Point>()
   for place in places.map(number => Int(number) % 42) {
