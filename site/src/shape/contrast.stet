@@ -1,5 +1,6 @@
 // Finds a picture's ink, from how far each pixel stands out from the background.
 import ./field { Field }
+import ./figure { Bounds, Point }
 
 pub data Contrast { width: Size, height: Size, levels: List<u8>, is_opacity: Bool }
 
@@ -11,23 +12,33 @@ const half_opaque = 127
 const edge_width = 2
 
 fn Contrast.above(self, level: u8) -> Field {
-  Field { width: @width, height: @height, depths: @levels.map(own => F64(own) - F64(level) - 0.5) }
+  var depths = List.filled(@levels.size, -F64(level) - 0.5)
+  for pixel in 0..@levels.size { depths[pixel] += F64(@levels[pixel]) }
+  Field { width: @width, height: @height, depths }
 }
 
-// The pixels that surely aren't background.
-fn Contrast.marked(self) -> Field {
-  @above(if @is_opacity { half_opaque } else { least_contrast })
+// A pixel is marked if its level is over this, and then it surely isn't background.
+fn Contrast.floor(self) -> u8 {
+  if @is_opacity { half_opaque } else { least_contrast }
 }
 
-// Cuts away the space around what's marked, apart from room for its edge. Returns none if nothing
-// is.
+// Cuts away the space around what's marked, but for room for its edge. It's none if nothing is.
 pub fn Contrast.cropped(self) -> Contrast? {
-  frame = (try @marked().ink_bounds()).padded(edge_width)
+  floor = @floor()
+  var row_ends = List<Point>()
+  for y in 0..@height {
+    row = @levels[y * @width..(y + 1) * @width]
+    first = row.find_where(level => level > floor) else continue
+    last = row.find_last_where(level => level > floor) else first
+    row_ends.extend([Point { x: first, y }, Point { x: last + 1, y: y + 1 }])
+  }
+
+  frame = (try Bounds.of_points(row_ends)).padded(edge_width)
   (left, right) = (max(frame.left, 0), min(frame.right, @width))
   (top, bottom) = (max(frame.top, 0), min(frame.bottom, @height))
   var levels = List<u8>()
-  for row in top..bottom {
-    levels.extend(@levels[row * @width + left..row * @width + right])
+  for y in top..bottom {
+    levels.extend(@levels[y * @width + left..y * @width + right])
   }
 
   Contrast { ..self, width: right - left, height: bottom - top, levels }
@@ -36,7 +47,7 @@ pub fn Contrast.cropped(self) -> Contrast? {
 // The ink is what's marked, except at its edge, where it's what the character at least half covers.
 // So the edge is in the same place on any background.
 pub fn Contrast.silhouette(self) -> Field {
-  if @is_opacity { return @marked() }
+  if @is_opacity { return @above(half_opaque) }
   half = @edge_tone() / 2
   var ink = @above(half)
   for pixel, level in @levels {
@@ -77,7 +88,8 @@ fn Contrast.edge_tone(self) -> u8 {
 fn Contrast.is_fringe(self, pixel: Int, half: u8) -> Bool {
   @any_near(pixel, edge_width, near => @levels[near] <= least_contrast)
     and not @any_near(pixel, edge_width, near => {
-      @levels[near] > least_contrast and not @any_near(near, edge_width, far => @levels[far] > half)
+      least_contrast < @levels[near] <= half
+        and not @any_near(near, edge_width, far => @levels[far] > half)
     })
 }
 
@@ -94,16 +106,16 @@ fn Contrast.any_near(self, pixel: Int, reach: Int, matches: fn(Int) -> Bool) -> 
 
 // The silhouette with every area that it encloses inked too, or none if there's no such area.
 pub fn Contrast.filled_in(self, ink: Field) -> Field? {
-  var solid = copy ink, marked = @marked()
-  (enclosed, marked_enclosed) = (fill(edit solid), fill(edit marked))
+  var solid = copy ink
+  inked = ink.inked_count()
+  enclosed = if solid.fill_enclosed() { solid.inked_count() - inked } else { 0 }
 
-  // A fine line can have spots where it covers less than half of a pixel, which aren't breaks.
-  if marked_enclosed - enclosed > ink.inked_count() { return marked }
+  // In a sparse drawing, a spot where a fine line covers less than half of a pixel isn't a break.
+  if not @is_opacity and 8 * inked < @levels.size {
+    var marked = @above(least_contrast)
+    before = marked.inked_count()
+    if marked.fill_enclosed() and marked.inked_count() - before > inked + enclosed { return marked }
+  }
+
   if enclosed > 0 { solid } else { none }
-}
-
-// Returns how many samples were filled.
-fn fill(edit field: Field) -> Int {
-  before = field.inked_count()
-  if field.fill_enclosed() { field.inked_count() - before } else { 0 }
 }

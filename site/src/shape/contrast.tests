@@ -22,11 +22,15 @@ test ink_in {
 }
 
 test "a spot where a fine line is weak doesn't stop it from being filled" {
-  side = "00" + "9" + "0".repeat(8) + "9" + "00"
-  blank = "0".repeat(14)
-  rows = [blank, "00999939999900"] + List.filled(8, side) + ["00999999999900", blank]
+  rows = ["9993" + "9".repeat(36)] + List.filled(38, "9" + "0".repeat(38) + "9") + ["9".repeat(40)]
   contrast = contrast_of(rows.join(" "))
   ink = contrast.silhouette()
-  expect not ink.is_ink(6, 1)
-  expect contrast.filled_in(ink)?.inked_count() == 100
+  expect not ink.is_ink(3, 0)
+  expect contrast.filled_in(ink)?.inked_count() == 1600
+}
+
+test "cropping leaves two pixels around what's marked, where the picture has them" {
+  expect contrast_of("0000000 0000000 0000000 0100010 0000009 0000000").cropped()
+    == contrast_of("000 010 009 000")
+  expect contrast_of("010 000").cropped() is none
 }
