@@ -3,12 +3,13 @@ import ../anatomy/anatomy { figure_of }
 import ../rules/family { Creature }
 import ../shape/outline { Outline }
 import ../shape/picture { Picture }
-import ./sketches { blends, png_with, whole }
+import ./sketches { black, blends, png_with, whole }
 
-// Each pixel is how much of it the creature covers, from 0 to `full`.
+// Each pixel is how much of it the creature covers, from 0 to `full`, or else is `in_eye`.
 pub data Portrait { width: Size, height: Size, pixels: List<u8> }
 
-const full = 255
+const full = 253
+const in_eye = 254
 const scans_per_row = 8
 
 // The creature's longer side is `size` pixels, and it's in the middle of the page.
@@ -61,13 +62,28 @@ fn coverage(loops: [List<(F64, F64)>], row: Int, width: Size) -> List<F64> {
   shares
 }
 
+// Adds a round eye, at the first place from the top where it's wholly on the creature.
+pub fn Portrait.with_eye(self, across: Int) -> Portrait {
+  offsets = List.filled_by(across * across, i => (i % across, i / across))
+    .filter(((x, y)) => F64(2 * x + 1 - across).hypot(F64(2 * y + 1 - across)) <= F64(across))
+    .map(((x, y)) => y * @width + x)
+  for corner in 0..@pixels.size {
+    if not offsets.all(offset => @pixels.get(corner + offset) == u8(full)) { continue }
+    var pixels = @pixels
+    for offset in offsets { pixels[corner + offset] = in_eye }
+    return Portrait { ..self, pixels }
+  }
+
+  panic("there's no room for an eye")
+}
+
 // Colors are 0xRRGGBBAA.
-pub fn Portrait.png(self, ink: u32, paper: u32) -> List<u8> {
-  png_with(blends(paper, ink, full + 1), @pixels, @width)
+pub fn Portrait.png(self, ink: u32, paper: u32, eye: u32 = black) -> List<u8> {
+  png_with(blends(paper, ink, full + 1) + [eye], @pixels, @width)
 }
 
 pub fn Portrait.picture(self, ink: u32, paper: u32) -> Picture {
-  palette = blends(paper, ink, full + 1)
+  palette = blends(paper, ink, full + 1) + [black]
   var bytes = List<u8>()
   for pixel in @pixels { bytes.put_be32(palette[Int(pixel)]) }
   Picture { width: @width, height: @height, bytes }

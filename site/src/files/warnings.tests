@@ -2,7 +2,8 @@
 import json
 import test_tabs { BrowserTab, becomes_true, css, open_tab, role }
 import ../helpers { add_member, offer_after, open_empty_cast, saved_session }
-import ./sketches { Paint, Sketch }
+import ./portraits { Portrait }
+import ./sketches { Paint, Sketch, black, clear, white }
 
 with test_tabs
 
@@ -10,6 +11,9 @@ const of_a_break = "This outline may have a break, so it may rule out almost not
 
 const of_a_rectangle =
   "This was read as a rectangle. Remove any paper or frame around the character."
+
+const of_faintness =
+  "This character may be too faint to read whole. It needs a contrasting background."
 
 fn warnings(tab: BrowserTab) -> List<Text> {
   tab.click(role(:tab, "Cast"))
@@ -57,6 +61,18 @@ test "a shape is questioned only if it covers very little of its rectangle, or n
   tab = open_tab("/")
   add_member(tab, "Corner", sketch.png(:solid_black))
   expect warnings(tab).first() == expected
+}
+
+test "a character that's close in tone to its background has a warning, also after a reload" {
+  set_time_limit(120s)
+  (ink, paper, eye) =
+    each((0xd3d3d3ff, white, black), (black, 0x303030ff, 0xff0000ff), (0x00000073, clear, black))
+  braezzling = Portrait.of(offer_after(""), 700, 1000, 800).with_eye(14)
+  tab = open_tab("/")
+  add_member(tab, "Hero", braezzling.png(u32(ink), u32(paper), eye: u32(eye)))
+  expect warnings(tab) == [of_faintness]
+  tab.reload()
+  expect warnings(tab) == [of_faintness]
 }
 
 type Flaw = sound | cut | on_paper | framed
