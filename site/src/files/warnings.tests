@@ -75,6 +75,17 @@ test "a character that's close in tone to its background has a warning, also aft
   expect warnings(tab) == [of_faintness]
 }
 
+test "in any tone that can be told from its background, a character is read whole or has a warning" {
+  set_time_limit(300s)
+  (level, is_on_paper) = (u32(each(13, 30, 48, 49, 90, 127, 128, 200)), each(true, false))
+  (ink, paper) = if is_on_paper { (white - level * 0x01010100, white) } else { (level, clear) }
+  creature = offer_after("k".repeat(Int(level) % 5))
+  tab = open_empty_cast()
+  add_member(tab, "Hero", Portrait.of(creature, 400, 420, 420).with_eye(8).png(ink, paper))
+  is_read_whole = not saved_session(tab).plan.cast.with_limit(70).allows(creature.stamp)
+  expect warnings(tab) == if is_read_whole { List<Text>() } else { [of_faintness] }
+}
+
 type Flaw = sound | cut | on_paper | framed
 
 test "a picture either rules out its character or has a warning, whatever its flaw and size" {
