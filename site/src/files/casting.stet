@@ -28,11 +28,12 @@ pub action add_picture(file: File) {
   queue if running
 
   file_name = Files.name(file)
-  (stamp, filled, edge, misreading) = await read_shape(file) catch refusal {
+  name: Text = file_name.cut_last('.').0
+  (stamp, filled, edge, misreading) = await read_shape(file, name) catch refusal {
     return toasts.show("{file_name} {refusal.words}", kind: :error)
   }
 
-  session.change(:add_picture(file_name.cut_last('.').0, stamp, filled, edge, misreading))
+  session.change(:add_picture(name, stamp, filled, edge, misreading))
 
   // The card goes at the end of the cast, where its warning could be missed.
   if session.plan.cast.members.last() is some(added) {
@@ -40,10 +41,11 @@ pub action add_picture(file: File) {
   }
 }
 
-fn read_shape(file: File) -> (Stamp, Stamp, Outline, Misreading?) {
+fn read_shape(file: File, name: Str) -> (Stamp, Stamp, Outline, Misreading?) {
   bytes = await Files.read_bytes(file) else fail Refusal.unreadable
   picture = await picture_of(bytes, largest_side) catch _ { fail Refusal.unreadable }
-  character = picture.contrast().cropped() else fail Refusal.no_shape
+  page = picture.contrast()
+  character = page.cropped() else fail Refusal.no_shape
   full_size = character.silhouette()
   ink = full_size.scaled(working_side)
   closed = character.filled_in(full_size)
@@ -58,8 +60,21 @@ fn read_shape(file: File) -> (Stamp, Stamp, Outline, Misreading?) {
   }
 
   if not (0 < edge.corner_count() <= most_corners) { fail Refusal.no_shape }
-  if session.plan.cast.has_picture(stamp, filled, :traced(edge)) { fail Refusal.duplicate }
-  (stamp, filled, edge, misreading_of(solid))
+  misreading = misreading_of(solid, page.faint_count() - character.faint_count_near(solid))
+  if session.plan.cast.has_picture(stamp, filled, :traced(edge))
+      and not is_new_faint(name, misreading) {
+    fail Refusal.duplicate
+  }
+
+  (stamp, filled, edge, misreading)
+}
+
+// Two faint characters can be read as the same eye, and each needs its warning.
+fn is_new_faint(name: Str, misreading: Misreading?) -> Bool {
+  misreading == :faint
+    and not session.plan.cast.members.any(
+      member => member.name == name and member.misreading == :faint
+    )
 }
 
 // The lines may have broken up, or be too many to keep. A scene has many too, but has no margin.

@@ -3,7 +3,7 @@ import test_tabs { BrowserTab, css, open_tab, role }
 import ../helpers { add_member, offer_after, offered, play, set_limit }
 import ../rules/cast { Limit }
 import ./portraits { Portrait }
-import ./sketches { black, clear, white }
+import ./sketches { Sketch, black, clear, white }
 
 with test_tabs
 
@@ -46,4 +46,16 @@ test "a small character on an A4 page rules out its double" {
   )
   page = Portrait.of(offer_after(verdicts), 300, 3508, 2480)
   expect_ruled_out(verdicts, limit, page.png(black, paper))
+}
+
+test "a character that contrasts with white paper has no warning, however it's painted" {
+  set_time_limit(120s)
+  braezzling = offer_after(to_braezzling)
+  sketch = Sketch.of_creature(braezzling, side: 1000, margin: 150)
+  png = each(
+    Portrait.of(braezzling, 700, 1000, 800).png(black, white),
+    sketch.png(:white_belly),
+    sketch.png(:line_on_white),
+  )
+  expect_ruled_out(to_braezzling, 45, png)
 }

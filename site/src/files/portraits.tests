@@ -64,7 +64,8 @@ fn coverage(loops: [List<(F64, F64)>], row: Int, width: Size) -> List<F64> {
 
 // Adds a round eye, at the first place from the top where it's wholly on the creature.
 pub fn Portrait.with_eye(self, across: Int) -> Portrait {
-  offsets = List.filled_by(across * across, i => (i % across, i / across))
+  offsets = List
+    .filled_by(across * across, i => (i % across, i / across))
     .filter(((x, y)) => F64(2 * x + 1 - across).hypot(F64(2 * y + 1 - across)) <= F64(across))
     .map(((x, y)) => y * @width + x)
   for corner in 0..@pixels.size {

@@ -1,7 +1,7 @@
 // A picture that may have been misread has a warning on its card.
 import json
 import test_tabs { BrowserTab, becomes_true, css, open_tab, role }
-import ../helpers { add_member, offer_after, open_empty_cast, saved_session }
+import ../helpers { add_member, drop_picture, offer_after, open_empty_cast, saved_session }
 import ./portraits { Portrait }
 import ./sketches { Paint, Sketch, black, clear, white }
 
@@ -84,6 +84,20 @@ test "in any tone that can be told from its background, a character is read whol
   add_member(tab, "Hero", Portrait.of(creature, 400, 420, 420).with_eye(8).png(ink, paper))
   is_read_whole = not saved_session(tab).plan.cast.with_limit(70).allows(creature.stamp)
   expect warnings(tab) == if is_read_whole { List<Text>() } else { [of_faintness] }
+}
+
+test "faint characters with the same eye each get a warning, and neither can be added twice" {
+  set_time_limit(120s)
+  tab = open_empty_cast()
+  for (name, verdicts) in [("Hero", ""), ("Rival", "k")] {
+    png = Portrait.of(offer_after(verdicts), 400, 420, 420).with_eye(8).png(0xd3d3d3ff, white)
+    add_member(tab, name, png)
+    drop_picture(tab, name, png)
+    expect becomes_true(3s, () => tab.is_visible("{name}.png is in the cast already."))
+  }
+
+  members = saved_session(tab).plan.cast.members
+  expect members[0].stamp == members[1].stamp and warnings(tab) == [of_faintness, of_faintness]
 }
 
 type Flaw = sound | cut | on_paper | framed

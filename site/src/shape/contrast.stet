@@ -8,6 +8,9 @@ pub data Contrast { width: Size, height: Size, levels: List<u8>, is_opacity: Boo
 const least_contrast = 48
 const half_opaque = 127
 
+// A pixel that isn't marked is faint if its level is over this.
+const least_faint = 12
+
 // A smooth edge fades out within this many pixels.
 const edge_width = 2
 
@@ -118,4 +121,23 @@ pub fn Contrast.filled_in(self, ink: Field) -> Field? {
   }
 
   if enclosed > 0 { solid } else { none }
+}
+
+pub fn Contrast.faint_count(self) -> Size {
+  floor = @floor()
+  @levels.count(level => least_faint < level <= floor)
+}
+
+// The faint pixels that are in a shape, or are just its edge fading out.
+pub fn Contrast.faint_count_near(self, shape: Field) -> Size {
+  floor = @floor()
+  var count = 0
+  for pixel, level in @levels {
+    if least_faint < level <= floor
+        and @any_near(pixel, edge_width, near => shape.depths[near] > 0) {
+      count += 1
+    }
+  }
+
+  count
 }
