@@ -1,5 +1,5 @@
 // A solid character is read as the same shape, whatever is behind it or around it.
-import test_tabs
+import test_tabs { BrowserTab }
 import ../helpers { add_member, offer_after, open_empty_cast, saved_session }
 import ../rules/cast { Member }
 import ../shape/field { Field }
@@ -22,6 +22,13 @@ fn differing_percent(first: Field, second: Field) -> Int {
   100 * differing / first.inked_count()
 }
 
+fn reading_of(tab: BrowserTab, png: [u8]) -> Member {
+  add_member(tab, "Hero", png)
+  member = Member { ..saved_session(tab).plan.cast.members[0], id: 0 }
+  tab.click("Remove Hero")
+  member
+}
+
 test "any color on any that contrasts with it is read as on a transparent background" (
   ink: [u8; 3],
   paper: [u8; 3],
@@ -36,6 +43,22 @@ test "any color on any that contrasts with it is read as on a transparent backgr
   expect differing_percent(on_nothing, on_paper) < 5
 }
 
+test "black on white gives the very same card and readings as on a transparent background"
+    with test_tabs {
+  set_time_limit(300s)
+  (discards, size) = each((0, 120), (5, 120), (1, 90), (2, 200), (3, 500))
+  portrait = Portrait.of(offer_after("d".repeat(discards)), size, size + 8, size + 8)
+  tab = open_empty_cast()
+  expect reading_of(tab, portrait.png(black, white)) == reading_of(tab, portrait.png(black, clear))
+}
+
+test "a pale patch on a character doesn't fatten its edge" {
+  portrait = Portrait.of(offer_after("d".repeat(each(0..4))), 300, 308, 308).with_eye(9)
+  on_nothing = portrait.picture(black, clear).contrast().silhouette()
+  on_paper = portrait.picture(black, white, eye: 0xaaaaaaff).contrast().silhouette()
+  expect differing_percent(on_nothing, on_paper) < 2
+}
+
 test "the space around a character changes nothing in how it's read" with test_tabs {
   set_time_limit(300s)
   (size, paper) = (each(90, 250, 700), each(clear, white))
@@ -43,9 +66,7 @@ test "the space around a character changes nothing in how it's read" with test_t
   tab = open_empty_cast()
   var readings = List<Member>()
   for (width, height) in [(size + 8, size + 8), (901, 777), (4096, size + 9), (size + 30, 2000)] {
-    add_member(tab, "Hero", Portrait.of(creature, size, width, height).png(black, paper))
-    readings.push(Member { ..saved_session(tab).plan.cast.members[0], id: 0 })
-    tab.click("Remove Hero")
+    readings.push(reading_of(tab, Portrait.of(creature, size, width, height).png(black, paper)))
   }
 
   expect readings.all(reading => reading.stamp == readings[0].stamp)

@@ -83,8 +83,8 @@ pub fn Portrait.png(self, ink: u32, paper: u32, eye: u32 = black) -> List<u8> {
   png_with(blends(paper, ink, full + 1) + [eye], @pixels, @width)
 }
 
-pub fn Portrait.picture(self, ink: u32, paper: u32) -> Picture {
-  palette = blends(paper, ink, full + 1) + [black]
+pub fn Portrait.picture(self, ink: u32, paper: u32, eye: u32 = black) -> Picture {
+  palette = blends(paper, ink, full + 1) + [eye]
   var bytes = List<u8>()
   for pixel in @pixels { bytes.put_be32(palette[Int(pixel)]) }
   Picture { width: @width, height: @height, bytes }

@@ -14,6 +14,9 @@ const least_faint = 12
 // A smooth edge fades out within this many pixels.
 const edge_width = 2
 
+// A horn or a claw that's under half a pixel wide is at most this many long.
+const longest_point = 16
+
 fn Contrast.above(self, level: u8) -> Field {
   var depths = List.filled(@levels.size, -F64(level) - 0.5)
   for pixel in 0..@levels.size { depths[pixel] += F64(@levels[pixel]) }
@@ -25,14 +28,14 @@ fn Contrast.floor(self) -> u8 {
   if @is_opacity { half_opaque } else { least_contrast }
 }
 
-// Cuts away the space around what's marked, but for room for its edge. It's none if nothing is.
+// Cuts away the space around whatever stands out, in the same place on any background. It's none if
+// nothing does.
 pub fn Contrast.cropped(self) -> Contrast? {
-  floor = @floor()
   var row_ends = List<Point>()
   for y in 0..@height {
     row = @levels[y * @width..(y + 1) * @width]
-    first = row.find_where(level => level > floor) else continue
-    last = row.find_last_where(level => level > floor) else first
+    first = row.find_where(level => level > least_contrast) else continue
+    last = row.find_last_where(level => level > least_contrast) else first
     row_ends.extend([Point { x: first, y }, Point { x: last + 1, y: y + 1 }])
   }
 
@@ -52,13 +55,14 @@ pub fn Contrast.cropped(self) -> Contrast? {
 pub fn Contrast.silhouette(self) -> Field {
   if @is_opacity { return @above(half_opaque) }
   half = @edge_tone() / 2
+  has_pale_part = @has_pale_part(half)
   var ink = @above(half)
   for pixel, level in @levels {
     if (level > least_contrast) == (level > half) { continue }
     is_ink = if level > half {
       @any_near(pixel, 1, near => @levels[near] > least_contrast)
     } else {
-      not @is_fringe(pixel, half)
+      has_pale_part and not @is_fringe(pixel, half)
     }
 
     if is_ink != (level > half) {
@@ -84,6 +88,20 @@ fn Contrast.edge_tone(self) -> u8 {
   }
 
   tone
+}
+
+// A marked pixel is pale if its level is no more than half of the edge's. A character in one color
+// has such pixels too, but only in strips, along its edges and its finest points.
+fn Contrast.has_pale_part(self, half: u8) -> Bool {
+  for pixel, level in @levels {
+    if not (least_contrast < level <= half) { continue }
+    is_in_strip = @any_near(pixel, 1, near => not (least_contrast < @levels[near] <= half))
+    is_by_ink =
+      [1, longest_point].any(reach => @any_near(pixel, reach, near => @levels[near] > half))
+    if not (is_in_strip and is_by_ink) { return true }
+  }
+
+  false
 }
 
 // Whether a pale pixel is just where stronger ink fades into the background. If it's beside one

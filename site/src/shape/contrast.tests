@@ -15,9 +15,10 @@ test ink_in {
   "0049995000"     => "...####..."  // An edge is ink from half of its strength.
   "0249999420"     => "...####..."
   "0133332000"     => "..#####..."
-  "0999333330"     => ".########."  // A pale part stays, right up to the strong ink.
-  "099939990"      => ".#######."   // So does a pale detail inside.
-  "0999000300"     => ".###...#.."  // And a pale line.
+  "0999333330"     => ".########."    // A pale part stays, right up to the strong ink.
+  "099939993330"   => ".##########."  // Then so does a pale detail inside.
+  "099939990"      => ".###.###."     // In one color, that's a narrow gap.
+  "0999000300"     => ".###......"    // And this is the tip of a horn.
   "03999333399930" => "..##########.."
 }
 
@@ -33,4 +34,8 @@ test "cropping leaves two pixels around what's marked, where the picture has the
   expect contrast_of("0000000 0000000 0000000 0100010 0000009 0000000").cropped()
     == contrast_of("000 010 009 000")
   expect contrast_of("010 000").cropped() is none
+}
+
+test "a pale line that's far from the strong ink stays" {
+  expect ink_in("0999" + "0".repeat(17) + "30") == ".###" + ".".repeat(17) + "#."
 }
