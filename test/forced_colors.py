@@ -2,10 +2,14 @@
 """With forced colors, silhouettes stand out, and overlays and locks can be read. It goes by screenshots."""
 import base64
 import sys
+from concurrent.futures import ThreadPoolExecutor
 
 from support.chromium import open_tab
 
 LEAST_CONTRAST = 7
+
+# A halo is the ring around a locked part, which `check_lock` looks at.
+EVERY_SHAPE = "path:not(.halo)"
 
 # For each path that matches, gives the commonest pair of colors where it alone is filled: as it's
 # shown, and with the paths hidden. A part that's wholly behind others has none.
@@ -18,7 +22,7 @@ COLORS = """async (selector, shown, hidden) => {
   }))
   return [...document.querySelectorAll(selector)].flatMap(path => {
     const box = path.getBoundingClientRect(), counts = new Map()
-    if (box.width == 0) return []
+    if (box.width == 0 || getComputedStyle(path).fill == "none") return []
     const fromScreen = path.getScreenCTM().inverse()
     const others = [...path.parentNode.querySelectorAll("path:not(.halo)")].filter(other => other != path)
     for (let i = 0; i < 900; i++) {
@@ -84,16 +88,48 @@ def check_overlays(tab, place):
 
 def check_lock(tab, place):
     [ink] = check_shapes(tab, place, ["#offer [data-part=body]"])[0] or [(0, 0, 0)]
-    ring, paper, widths = tab.run("""() => {
+    ring, paper, words, widths = tab.run("""() => {
       const numbers = color => color.match(/[0-9.]+/g).slice(0, 3).map(Number)
       const style = selector => getComputedStyle(document.querySelector(selector))
       const widths = ["tail", "body"].map(part => style(`[data-lock=${part}]`).borderTopWidth)
-      return [numbers(style(".halo").stroke), numbers(style(".specimen").backgroundColor), widths]
+      const words = ["small", "b"].map(tag => numbers(style(`[data-lock=tail] ${tag}`).color))
+      return [numbers(style(".halo").stroke), numbers(style(".specimen").backgroundColor), words, widths]
     }""")
     if min(contrast(ring, ink), contrast(ring, paper)) < 3 or settled_screenshot(tab) == without(tab, ".halo"):
         faults.append(f"{place}: the ring around the locked tail can't be seen")
+    if any(contrast(color, paper) < LEAST_CONTRAST for color in words):
+        faults.append(f"{place}: the locked row's words can't be read")
     if widths[0] == widths[1]:
         faults.append(f"{place}: the locked row has the same border as the rest")
+
+
+def point_at(tab, selector):
+    x, y = tab.run("""selector => {
+      const box = document.querySelector(selector).getBoundingClientRect()
+      return [box.left + box.width / 2, box.top + box.height / 2]
+    }""", selector)
+    tab.call("Input.dispatchMouseEvent", type="mouseMoved", x=x, y=y)
+
+
+def check_every_screen(tab, scheme):
+    tab.click("[role=tab]:nth-of-type(1)")
+    point_at(tab, "[data-lock=body]")
+    tab.wait_for(".pointed-at")
+    check_shapes(tab, f"{scheme}, pointing at a part", [EVERY_SHAPE])
+    tab.click(".strip .tile")
+    check_shapes(tab, f"{scheme} keeper", [f"dialog {EVERY_SHAPE}"])
+    tab.click("dialog .row button:nth-child(2)")  # This takes it off the sheet.
+    tab.click("dialog [aria-label=Close]")
+    tab.click("[role=tab]:nth-of-type(3)")
+    point_at(tab, ".kin")
+    tab.wait_for(".tracing .off-sheet")
+    tab.run(SET_VISIBILITY, "#name-tag", "hidden")
+    check_shapes(tab, f"{scheme}, tracing a keeper", [EVERY_SHAPE])
+    for width, height in [(1280, 1250), (390, 2200)]:
+        tab.call("Emulation.setDeviceMetricsOverride", width=width, height=height, deviceScaleFactor=2, mobile=False)
+        for screen in range(1, tab.run("() => document.querySelectorAll('[role=tab]').length") + 1):
+            tab.click(f"[role=tab]:nth-of-type({screen})")
+            check_shapes(tab, f"{scheme} screen {screen}, {width} wide", [EVERY_SHAPE])
 
 
 def check_scheme(tab, scheme):
@@ -117,8 +153,13 @@ def check_scheme(tab, scheme):
     check_overlays(tab, f"{scheme} Cast")
 
 
-for scheme in ["dark", "light"]:
+def check(scheme):
     with open_tab() as tab:
         check_scheme(tab, scheme)
+        check_every_screen(tab, scheme)
+
+
+with ThreadPoolExecutor() as pool:
+    list(pool.map(check, ["dark", "light"]))
 
 sys.exit("\n".join(faults) or 0)

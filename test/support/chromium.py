@@ -68,7 +68,7 @@ class Tab:
         }""", selector)
 
     def screenshot(self):
-        return base64.b64decode(self.call("Page.captureScreenshot")["data"])
+        return base64.b64decode(self.call("Page.captureScreenshot", optimizeForSpeed=True)["data"])
 
 
 def find_chromium():
