@@ -52,3 +52,9 @@ h1, h2, h3 { margin: 0; font-family: var(--font-heading); }
 .screen > header { display: flex; flex-wrap: wrap; align-items: center; gap: 0.6rem; }
 .screen > header hgroup { flex: 1 1 20rem; }
 .screen > header h2 { font-size: 1.5rem; }
+
+/* A contrast theme replaces the paper but not an SVG's fill, so both take the theme's own colors. */
+@media (forced-colors: active) {
+  :root { --paper: Canvas; --ink: CanvasText; --faded-ink: CanvasText; }
+  .paper { border: 1px solid; }
+}

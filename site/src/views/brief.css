@@ -37,3 +37,7 @@ label:has(:focus-visible) .swatch { outline: 2px solid var(--ring); outline-offs
   .segmented button { flex: auto; min-width: 0; padding-inline: 0.2rem; }
   .forms { grid-template-columns: repeat(auto-fill, minmax(4.6rem, 1fr)); }
 }
+
+@media (forced-colors: active) {
+  label:has(:not(:checked) + .name) .swatch { opacity: 1; border-color: Canvas; }
+}

@@ -25,3 +25,9 @@
   white-space: nowrap;
   pointer-events: none;
 }
+
+@media (forced-colors: active) {
+  .descent, .descent.distant, .kin rect { stroke: CanvasText; }
+  .kin.off-sheet rect { fill: var(--paper); stroke-dasharray: 6 6; }
+  .tracing .kin:not(.traced) { opacity: 1; }
+}

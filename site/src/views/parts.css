@@ -39,3 +39,15 @@ li .override { grid-column: 1 / -1; margin: 0.15rem 0.4rem 0; color: #ffb59c; fo
 @media (height < 46rem) {
   .swatch { width: 2.2rem; height: 2.2rem; }
 }
+
+@media (forced-colors: active) {
+  .lock[aria-pressed="true"] {
+    forced-color-adjust: auto;
+    padding: calc(0.35rem - 3px);
+    padding-inline-end: calc(0.65rem - 3px);
+    border: 4px solid Highlight;
+  }
+
+  [aria-pressed="true"] .swatch { fill: var(--ink); }
+  .faint { opacity: 1; outline: 1px dashed; }
+}

@@ -54,3 +54,7 @@ hgroup p { color: var(--faded-ink); }
   .squint { grid-template-columns: 44px 28px 18px; column-gap: 0.3rem; }
   h2 { font-size: 1.5rem; }
 }
+
+@media (forced-colors: active) and (hover: hover) {
+  .part:hover, .part.pointed-at { fill: Highlight; }
+}
