@@ -22,8 +22,12 @@ class Tab:
     def __init__(self, commands, replies, address):
         self.commands, self.replies, self.address = commands, replies, address
         self.last_id, self.unread, self.session = 0, b"", None
-        target = self.call("Target.createTarget", url="about:blank")["targetId"]
+        target = self.call("Target.createTarget", url="about:blank", newWindow=True)["targetId"]
         self.session = self.call("Target.attachToTarget", targetId=target, flatten=True)["sessionId"]
+
+    def another(self):
+        """Opens a blank tab in the same profile. Use the two from one thread."""
+        return Tab(self.commands, self.replies, self.address)
 
     def call(self, method, **params):
         self.last_id += 1
