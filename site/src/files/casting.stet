@@ -33,6 +33,9 @@ pub action add_picture(file: File) {
     return toasts.show("{file_name} {refusal.words}", kind: :error)
   }
 
+  // Reading can take seconds, and a tab sees what others have saved meanwhile only once it has
+  // paused.
+  await sleep(100ms)
   session.change(:add_picture(name, stamp, filled, edge, misreading))
 
   // The card goes at the end of the cast, where its warning could be missed.
