@@ -13,7 +13,7 @@ pub const clear: u32 = 0x00000000
 pub const black: u32 = 0x000000ff
 pub const white: u32 = 0xffffffff
 const cream: u32 = 0xebe1d2ff
-pub const green: u32 = 0x2e8b3cff
+const green: u32 = 0x2e8b3cff
 
 // The belly is all that's more than `rim_width` pixels inside the edge.
 pub table Paint | paper: u32 | line: u32 | rim: u32 | belly: u32 {
