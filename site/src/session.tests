@@ -1,7 +1,7 @@
 import json
 import random
-import test_tabs { BrowserTab, css, open_tab }
-import ./helpers { model_after, offer_after, offered, play, saved_session }
+import test_tabs { BrowserTab, css, open_tab, role }
+import ./helpers { model_after, offer_after, offered, play, saved_session, start_from }
 import ./rules/likeness { Stamp }
 
 with test_tabs
@@ -27,6 +27,34 @@ test "a verdict that's undone leaves no trace, and can be redone" {
   tab.reload()
   play(tab, "kk")
   expect offered(tab) == offer_after("kkk").name
+}
+
+test "just the last hundred steps can be undone" {
+  set_time_limit(300s)
+  tab = open_tab("/")
+  play(tab, "k" + "d".repeat(100))
+  for _ in 0..100 {
+    expect not tab.is_disabled("Undo")
+    tab.click("Undo")
+  }
+
+  expect tab.is_disabled("Undo") and tab.texts(css(".strip .tile")) == ["01 Braezzling"]
+  expect offered(tab) == "Brezra" and tab.has_text(css("#offer-place"), "Shape 2 ")
+}
+
+test "a keeper that's in the cast stays ruled out after starting over, until it's removed" {
+  tab = open_tab("/")
+  play(tab, "k")
+  tab.click(css(".strip .tile"))
+  tab.click("Add to the cast")
+  tab.click("Close")
+  start_from(tab, "amber fox")
+  expect offered(tab) == "Dravyx" and tab.has_text(css("#offer-place"), "Shape 1 ")
+  expect tab.texts(css("#tally")) == ["0 of 50 kept"]
+  tab.click(role(:tab, "Cast"))
+  tab.click("Remove Braezzling")
+  tab.click(role(:tab, "Breed"))
+  expect offered(tab) == "Braezzling" and tab.has_text(css("#offer-place"), "Shape 1 ")
 }
 
 test "two tabs share one session, and neither can undo the other's work" {

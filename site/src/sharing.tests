@@ -81,6 +81,22 @@ test "a tab replaces another's work when it's told to" {
   }
 }
 
+test "if there's no room for the session that was chosen, the next change saves it unasked" {
+  set_time_limit(120s)
+  (first, second) = tabs_after_failed_saves()
+  play(second, "k")
+  first.set_storage_full(true)
+  first.click(use_this)
+  expect keepers_and_cast(first) == five_keepers and warning_in(first) == :unsaved
+  expect second.texts(css("#tally b")) == ["2"]
+  first.set_storage_full(false)
+  play(first, "d")
+  for tab in [first, second] {
+    expect keepers_and_cast(tab) == five_keepers and offered(tab) == "Midus"
+    expect warning_in(tab) is none
+  }
+}
+
 test "if no other tab has saved, the next change saves everything, with no question" {
   set_time_limit(120s)
   (first, second) = tabs_after_failed_saves()

@@ -1,4 +1,5 @@
 import codec
+import crc
 import json
 import test_tabs { BrowserTab, becomes_true, css, open_tab, role }
 import ../helpers {
@@ -7,7 +8,8 @@ import ../helpers {
 import ../rules/cast { Limit }
 import ../rules/likeness { overlap }
 import ../shape/figure { Point, area_within }
-import ./sketches { Paint, Sketch }
+import ./portraits { Portrait }
+import ./sketches { Paint, Sketch, black, clear, png_with, white }
 
 with test_tabs
 
@@ -261,4 +263,100 @@ test "a busy picture that reaches its border is still taken for a scene" {
   lines = Outline.of_field(mesh, ticks_per_pixel)
   expect lines.corner_count() > most_corners and mesh.fill_enclosed()
   expect is_clearer_filled(lines, mesh) == (margin > 0)
+}
+
+// The creature that those verdicts bring, 700 pixels across on a page of 1000 by 800.
+fn portrait_after(verdicts: Str) -> Portrait { Portrait.of(offer_after(verdicts), 700, 1000, 800) }
+
+fn expect_first_offer(tab: BrowserTab, name: Str) {
+  tab.click(role(:tab, "Breed"))
+  expect offered(tab) == name and tab.has_text(css("#offer-place"), "Shape 1 ")
+}
+
+test "files that are dropped together join in order, and one that's refused doesn't stop the rest" {
+  set_time_limit(120s)
+  tab = open_tab("/")
+  tab.click(role(:tab, "Cast"))
+  tab.add_file("boss.v2.final.png", "image/png", portrait_after("").png(black, white))
+  tab.add_file("blank.png", "image/png", png_with([white], List.filled(1000 * 800, u8(0)), 1000))
+  tab.add_file("Grogyx.png", "image/png", portrait_after("ddddd").png(black, white))
+  tab.drop_files(css(".drop-zone"), ["boss.v2.final.png", "blank.png", "Grogyx.png"])
+  expect becomes_true(10s, () => tab.texts(css(".members h3"))[4..] == ["boss.v2.final", "Grogyx"])
+  expect tab.count(css(".members .warning")) == 0
+  expect tab.has_text(css(".toasts"), "blank.png has no clear shape.")
+  expect_first_offer(tab, "Dravyx")
+}
+
+test "a picture that's too large to be read in full still rules out its creature" {
+  set_time_limit(120s)
+  tab = open_tab("/")
+  add_member(tab, "Hero", Portrait.of(offer_after(""), 700, 5000, 1000).png(black, white))
+  expect tab.count(css(".members .warning")) == 0
+  expect_first_offer(tab, "Dravyx")
+}
+
+test "a field of dots is refused" {
+  set_time_limit(120s)
+  dots = List.filled_by(512 * 512, i => u8(if i % 8 < 4 and i / 512 % 8 < 4 { 1 } else { 0 }))
+  tab = open_tab("/")
+  drop_picture(tab, "dots", png_with([clear, black], dots, 512))
+  expect becomes_true(10s, () => tab.has_text(css("body"), "dots.png has no clear shape."))
+  expect tab.count(css(".members li")) == 4
+  expect_first_offer(tab, "Braezzling")
+}
+
+test "the same picture under another name is a copy, unless it's faint" {
+  set_time_limit(120s)
+  faint = portrait_after("").with_eye(14).png(0xd3d3d3ff, white)
+  plain = portrait_after("").png(black, white)
+  tab = open_tab("/")
+  for name in ["a", "b"] { add_member(tab, name, faint) }
+  add_member(tab, "c", plain)
+  drop_picture(tab, "d", plain)
+  expect becomes_true(10s, () => tab.is_visible("d.png is in the cast already."))
+  expect tab.texts(css(".members h3"))[4..] == ["a", "b", "c"]
+  expect tab.count(css(".members .warning")) == 2
+  for card in [5, 6] {
+    expect tab.has_text(css(".members li:nth-child({card}) .warning"), "may be too faint")
+  }
+}
+
+test "adding a picture is one step of Undo and Redo" {
+  set_time_limit(120s)
+  tab = open_tab("/")
+  add_member(tab, "Hero", portrait_after("").png(black, white))
+  expect_first_offer(tab, "Dravyx")
+  for (button, cards, name) in [("Undo", 4, "Braezzling"), ("Redo", 5, "Dravyx")] {
+    tab.click(button)
+    tab.click(role(:tab, "Cast"))
+    expect tab.count(css(".members li")) == cards
+    expect_first_offer(tab, name)
+  }
+}
+
+// If this fails, a picture is read differently, or the text of a save has changed.
+test "pictures of every kind are saved as they always have been" {
+  set_time_limit(300s)
+  tab = open_tab("/")
+  sketch = Sketch.of_creature(offer_after(""))
+  portraits = List.filled_by(5, i => {
+    Portrait.of(offer_after("d".repeat(i)), 300, 340, 320).with_eye(9)
+  })
+
+  for i, png in [
+    sketch.png(:white_belly),
+    sketch.png(:cream_inside),
+    sketch.with_patch(:whited_out, 337, 360, 10, 50).png(:line_on_white),
+    Sketch.of_arc(360, side: 2000).png(:line_on_clear),
+    portraits[0].png(black, clear),
+    portraits[1].png(black, white, eye: 0xaaaaaaff),
+    portraits[2].png(0xb4b4b4ff, white),
+    portraits[3].png(0xd3d3d3ff, white),
+    portraits[4].png(0x00000073, clear),
+  ] {
+    add_member(tab, "Hero {i}", png)
+  }
+
+  saved = tab.stored(:unsent, "session") else panic("the session was saved")
+  expect crc.crc32(0, saved) == 0x3c1202fc
 }
