@@ -80,7 +80,7 @@ test "Usual gives the creatures that it always has, and another brief leaves the
   tab.click(role(:tab, "Cast"))
   expect tab.texts(css(".members h3")) == ["Dire wolf", "Dragon", "Mammoth", "Mantis"]
   for i, member in usual.cast.members {
-    :bred(genome) = member.look else panic("the sample cast is bred")
+    :bred(genome) = member.look else panic("a stock monster is bred")
     expect tab.attribute(css(".members li:nth-child({i + 1}) .pictures > :first-child path"), "d")
       == drawing_of(Creature { name: member.name, genome, stamp: member.stamp, parents: [] })
   }

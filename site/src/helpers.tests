@@ -53,7 +53,7 @@ pub fn set_limit(tab: BrowserTab, limit: Limit) {
 
 // What the rules alone make of those verdicts, with no page.
 pub fn model_after(verdicts: Str) -> Studio {
-  var model = Studio(Plan { seed: "amber fox", cast: Cast.sample() })
+  var model = Studio(Plan { seed: "amber fox", cast: Cast.stock() })
   for letter in verdicts.bytes {
     model.judge(if letter == 'k' { :keep } else { :discard })
   }
@@ -82,7 +82,7 @@ pub fn drawing_of(creature: Creature) -> Text { path_of(figure_of(creature.genom
 pub fn open_empty_cast() -> BrowserTab {
   tab = open_tab("/")
   tab.click(role(:tab, "Cast"))
-  for member in Cast.sample().members { tab.click("Remove {member.name}") }
+  for member in Cast.stock().members { tab.click("Remove {member.name}") }
   tab
 }
 

@@ -135,7 +135,7 @@ fn keepers_in(plan: Plan) -> Text {
 test "a seed and the artist's choices give the creatures that they always have" {
   set_time_limit(120s)
   pin = pins[each(0..pins.size)]
-  var session = Studio(Plan { seed: pin.seed, cast: Cast.sample() }), digest: u32 = 0
+  var session = Studio(Plan { seed: pin.seed, cast: Cast.stock() }), digest: u32 = 0
   for step in pin.steps {
     take_step(edit session, step)
     digest = digest_with(digest, offer_in(session.outcome.offer))
@@ -163,8 +163,8 @@ test "the page gives those creatures too, even if it's reloaded at every step" w
 
 test "the stock monsters are drawn as they always have been" {
   var digest: u32 = 0
-  for member in Cast.sample().members {
-    :bred(genome) = member.look else panic("the sample cast is bred")
+  for member in Cast.stock().members {
+    :bred(genome) = member.look else panic("a stock monster is bred")
     monster = Creature { name: member.name, genome, stamp: member.stamp, parents: [] }
     digest = digest_with(digest, monster)
   }
@@ -180,7 +180,7 @@ test "a seed gives the creatures that it always has with each other preset" {
     (Preset.serpent, 0x1f260d59),
     (Preset.swimmer, 0x69d1505c),
   )
-  var session = Studio(Plan { seed: "amber fox", cast: Cast.sample(), brief: Brief.of(preset) })
+  var session = Studio(Plan { seed: "amber fox", cast: Cast.stock(), brief: Brief.of(preset) })
   var digest: u32 = 0
   for _ in 0..10 {
     digest = digest_with(digest, offer_in(session.outcome.offer))

@@ -12,7 +12,7 @@ const first_seed = "amber fox"
 pub const goal = 50
 
 const unsaved = Snapshot {
-  plan: Plan { seed: first_seed, cast: Cast.sample() },
+  plan: Plan { seed: first_seed, cast: Cast.stock() },
   outcome: Outcome { offer: none, turned_away: 0 },
 }
 

@@ -18,7 +18,7 @@ fn is_like_newest(tab: BrowserTab, shape: Stamp, at_least: Limit) -> Bool {
   saved = saved_session(tab).plan.cast
   var newest_alone = saved.with_limit(at_least)
   for member in saved.members[..saved.members.size - 1] { newest_alone.remove(member.id) }
-  not newest_alone.allows(shape)
+  not newest_alone.is_under_limit(shape)
 }
 
 test "a picture of a creature rules that creature out, even at the loosest limit" {

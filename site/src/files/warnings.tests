@@ -82,7 +82,7 @@ test "in any tone that can be told from its background, a character is read whol
   creature = offer_after("k".repeat(Int(level) % 5))
   tab = open_empty_cast()
   add_member(tab, "Hero", Portrait.of(creature, 400, 420, 420).with_eye(8).png(ink, paper))
-  is_read_whole = not saved_session(tab).plan.cast.with_limit(70).allows(creature.stamp)
+  is_read_whole = not saved_session(tab).plan.cast.with_limit(70).is_under_limit(creature.stamp)
   expect warnings(tab) == if is_read_whole { List<Text>() } else { [of_faintness] }
 }
 
@@ -125,7 +125,7 @@ test "a picture either rules out its character or has a warning, whatever its fl
   }
 
   expect warnings(tab).first() == expected
-  expect not saved_session(tab).plan.cast.allows(creature.stamp) or expected is not none
+  expect not saved_session(tab).plan.cast.is_under_limit(creature.stamp) or expected is not none
 }
 
 test "a picture in an older save has no warning until it's removed and added again" {

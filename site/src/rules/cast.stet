@@ -77,8 +77,8 @@ pub fn Cast.new() -> Cast { Cast {} }
 pub fn Cast.with_limit(self, limit: Limit) -> Cast { Cast { ..self, limit } }
 
 // A few stock monsters, to stand in until the artist adds her own.
-pub fn Cast.sample() -> Cast {
-  var sample = Cast()
+pub fn Cast.stock() -> Cast {
+  var monsters = Cast()
   for (name, forms) in [
     ("Dire wolf", [20, 5, 15, 65, 5, 5, 5, 45]),
     ("Dragon", [5, 35, 25, 25, 40, 5, 22, 65]),
@@ -86,10 +86,10 @@ pub fn Cast.sample() -> Cast {
     ("Mantis", [95, 20, 85, 75, 85, 80, 40, 5]),
   ] {
     genes = stock_genome(forms)
-    sample.add(name, stamp_of(genes), :bred(genes))
+    monsters.add(name, stamp_of(genes), :bred(genes))
   }
 
-  sample
+  monsters
 }
 
 fn stock_genome(forms: [Int; 8]) -> Genome {
@@ -109,9 +109,9 @@ pub fn Cast.add(
   claim has_joined(self, old self, name, stamp, look, filled, misreading)
 
   // It rules out its own double, and lets in nothing that was ruled out before.
-  claim not @allows(stamp) and not @allows(filled else stamp)
+  claim not @is_under_limit(stamp) and not @is_under_limit(filled else stamp)
   claim every shape: Stamp {
-    if @allows(shape) { (old self).allows(shape) }
+    if @is_under_limit(shape) { (old self).is_under_limit(shape) }
   }
 
   @members.push(Member { id: @next_id, name, stamp, look, filled, misreading })
@@ -200,8 +200,13 @@ pub fn Cast.has_picture(self, stamp: Stamp, filled: Stamp, look: Look) -> Bool {
   })
 }
 
-// A shape that's exactly at the limit counts as within it.
-pub fn Cast.allows(self, stamp: Stamp) -> Bool {
+// Whether the creature is far enough from every member to be offered.
+pub fn Cast.allows(self, creature: Creature) -> Bool {
+  @is_under_limit(creature.stamp) and not @is_copied_by(creature)
+}
+
+// The first half of `allows`. A shape that's exactly at the limit isn't under it.
+pub fn Cast.is_under_limit(self, stamp: Stamp) -> Bool {
   claim result == (every member in @members {
     likeness(stamp, member.stamp) < @limit
       and (if member.filled is some(filled) { likeness(stamp, filled) < @limit })
@@ -228,10 +233,11 @@ pub fn Cast.allows(self, stamp: Stamp) -> Bool {
   @members.all(member => member.likeness_to(stamp) < @limit)
 }
 
-// Finds the near copies that `allows` can miss at a loose limit.
+// The second half of `allows`, which finds the near copies that the first can miss at a loose
+// limit.
 pub fn Cast.is_copied_by(self, creature: Creature) -> Bool {
   // At a stricter limit, it refuses nothing more.
-  claim if @limit <= suspicious_likeness and @allows(creature.stamp) { not result }
+  claim if @limit <= suspicious_likeness and @is_under_limit(creature.stamp) { not result }
 
   @members.any(member => {
     member.likeness_to(creature.stamp) >= suspicious_likeness
@@ -260,7 +266,7 @@ pub proof fn warnings_change_nothing(one: Cast, other: Cast, creature: Creature)
     other.members[i].likeness_to(creature.stamp) == member.likeness_to(creature.stamp)
   }
 
-  claim one.allows(creature.stamp) == other.allows(creature.stamp)
+  claim one.is_under_limit(creature.stamp) == other.is_under_limit(creature.stamp)
   claim if one.is_copied_by(creature) returns first {
     if other.is_copied_by(creature) returns second { first == second }
   }

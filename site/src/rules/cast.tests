@@ -17,12 +17,12 @@ fn cast_of(counts: [Int], limit: Limit) -> Cast {
 }
 
 test "a shape at the limit is refused, and one just under it is allowed" {
-  expect not cast_of([1, 10], 60).allows(stripes(6))
-  expect cast_of([1, 10], 61).allows(stripes(6))
+  expect not cast_of([1, 10], 60).is_under_limit(stripes(6))
+  expect cast_of([1, 10], 61).is_under_limit(stripes(6))
 }
 
-test "an empty cast allows anything" {
-  expect cast_of([], 30).allows(stripes(6)) and cast_of([], 30).nearest(stripes(6)) is none
+test "an empty cast rules out nothing" {
+  expect cast_of([], 30).is_under_limit(stripes(6)) and cast_of([], 30).nearest(stripes(6)) is none
 }
 
 test "the nearest member is the most alike, until it's removed" {
@@ -35,7 +35,7 @@ test "the nearest member is the most alike, until it's removed" {
 test "a member with new horns is still too like itself" {
   var disguised = stock_genes(each(0..4))
   disguised.set(:horns, Gene { form: 45 })
-  expect not Cast.sample().allows(stamp_of(disguised))
+  expect not Cast.stock().is_under_limit(stamp_of(disguised))
 }
 
 fn picture_with(ink: Int, filled: Int) -> Member {
@@ -49,8 +49,8 @@ test "a picture counts by its closer reading, and by its ink alone on a tie" {
   expect member.closest_reading(stripes(shape)) == stripes(reading)
   expect member.likeness_to(stripes(shape)) == percent
   troupe = Cast { members: [member], next_id: member.id + 1 }
-  expect not troupe.with_limit(percent).allows(stripes(shape))
-  expect troupe.with_limit(percent + 1).allows(stripes(shape))
+  expect not troupe.with_limit(percent).is_under_limit(stripes(shape))
+  expect troupe.with_limit(percent + 1).is_under_limit(stripes(shape))
 }
 
 test "either reading can make a picture the nearest member" {

@@ -86,7 +86,7 @@ spec fn leaves_the_offer(choice: Choice, was: Outcome, now: Plan) -> Bool {
     :unlock_all | :set_on_sheet(_, _) => true
     else => is_setting(choice)
       and was.is_held
-      and now.cast.allows(offer.stamp)
+      and now.cast.is_under_limit(offer.stamp)
       and not now.cast.is_copied_by(offer)
   }
 }

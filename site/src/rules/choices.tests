@@ -11,7 +11,7 @@ import ./studio { Snapshot }
 type Choices = List<Choice> where it.size <= 8
 
 fn with_two_keepers(seed: Str) -> Studio {
-  var session = Studio(Plan { seed, cast: Cast.sample() })
+  var session = Studio(Plan { seed, cast: Cast.stock() })
   for _ in 0..2 { apply(edit session, :judge(:keep)) }
   session
 }

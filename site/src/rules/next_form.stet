@@ -41,9 +41,7 @@ pub fn next_form(plan: Plan, offer: Creature, part: Part) -> NextForm {
   forms = plan.brief.forms_after(form_of(part, offer.genome.gene(part)))
   for at, form in forms {
     changed = with_form(offer, form, plan.locks)
-    if plan.cast.allows(changed.stamp) and not plan.cast.is_copied_by(changed) {
-      return :found(changed, forms[..at])
-    }
+    if plan.cast.allows(changed) { return :found(changed, forms[..at]) }
   }
 
   :blocked(:cast)

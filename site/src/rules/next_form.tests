@@ -50,7 +50,7 @@ test "each press gives the next form that the brief, the locks and the cast allo
   set_time_limit(120s)
   (seed, preset) = (each(0..4), Preset.all[each(0..5)])
   var rng = random.new(seed * 5 + Int(preset))
-  cast = Cast.sample().with_limit(35)
+  cast = Cast.stock().with_limit(35)
   var session = Studio(Plan { seed: "{seed}", cast, brief: Brief.of(preset) })
   locked = Part.all[rng.below(8)]
   session.lock(locked, offer_of(session).genome.gene(locked))
@@ -88,7 +88,7 @@ test "a part that the pose doesn't depend on goes round, and nothing else moves"
 }
 
 test "Flippers keep a limb's proportions, and the form after None has middling ones" {
-  var session = Studio(Plan { seed: "amber fox", cast: Cast.sample() })
+  var session = Studio(Plan { seed: "amber fox", cast: Cast.stock() })
   session.lock(:head, offer_of(session).genome.gene(:head))
   session.set_brief(all_ticked())
   for member in 0..4 { session.remove_member(member) }

@@ -4,7 +4,7 @@ import ./genome { Gene, Genome }
 import ./likeness { Stamp }
 
 pub fn stock_genes(index: Int) -> Genome {
-  :bred(genes) = Cast.sample().members[index].look else panic("the sample cast is bred")
+  :bred(genes) = Cast.stock().members[index].look else panic("a stock monster is bred")
   genes
 }
 

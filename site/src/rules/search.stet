@@ -73,14 +73,13 @@ pub fn Plan.permits(self, creature: Creature) -> Bool {
   creature.genome.carries(@locks)
     and @brief.admits(creature.genome, @locks)
     and creature.stamp == stamp_of(creature.genome)
-    and @cast.allows(creature.stamp)
-    and not @cast.is_copied_by(creature)
+    and @cast.allows(creature)
     and creature.parents.all(parent => @family.line.has(parent))
     and (@family.ancestor is none or not creature.parents.is_empty())
 }
 
 pub spec fn Plan.is_too_close(self, child: Creature) -> Bool {
-  not @cast.allows(child.stamp) or @cast.is_copied_by(child)
+  not @cast.is_under_limit(child.stamp) or @cast.is_copied_by(child)
 }
 
 pub fn find_offer(plan: Plan) -> Outcome {
@@ -95,7 +94,7 @@ pub fn find_offer(plan: Plan) -> Outcome {
 
   // The shapes that are said to have come too close are the ones that the cast refused.
   claim result.turned_away
-    == Cast.allows.calls.count(call => call.result == false)
+    == Cast.is_under_limit.calls.count(call => call.result == false)
       + Cast.is_copied_by.calls.count(call => call.result == true)
 
   var rng = random.stream(number_of(plan.seed), plan.verdicts)
@@ -110,7 +109,7 @@ pub fn find_offer(plan: Plan) -> Outcome {
     // A run of discards, or a search that's going badly, calls for bolder changes.
     unrest = min(3 * plan.misses, 30) + attempt / 2
     child = breed(edit rng, plan.family, plan.locks, plan.brief, plan.drift, unrest)
-    if not plan.cast.allows(child.stamp) {
+    if not plan.cast.is_under_limit(child.stamp) {
       outcome.turned_away += 1
       continue
     }
@@ -118,7 +117,8 @@ pub fn find_offer(plan: Plan) -> Outcome {
     if plan.has_judged(child) { continue }
     staleness = plan.staleness_of(child)
     if staleness < least_staleness {
-      // This can be slow, so it's asked only of a child that would be offered.
+      // This half of `Cast.allows` can be slow, so it's asked only of a child that would be
+      // offered.
       if plan.cast.is_copied_by(child) {
         outcome.turned_away += 1
       } else {

@@ -11,7 +11,7 @@ fn offer_for(plan: Plan) -> Creature { find_offer(plan).offer else panic("there'
 expect number_of("a") == 0xaf63dc4c8601ec8c
 
 test "a strict limit turns shapes away, and still finds one" {
-  plan = Plan { seed: "{each(0..6)}", cast: Cast.sample().with_limit(30) }
+  plan = Plan { seed: "{each(0..6)}", cast: Cast.stock().with_limit(30) }
   offer = offer_for(plan)
   expect plan.cast.members.all(member => likeness(offer.stamp, member.stamp) < 30)
   expect find_offer(plan).turned_away > 0
@@ -27,7 +27,7 @@ test "the creature that a seed would give is skipped once it's in the cast" {
 test "nothing is offered if the locks spell out a member of the cast" {
   wolf = stock_genes(0)
   locks = Map.of(Part.all, part => (part, wolf.gene(part)))
-  outcome = find_offer(Plan { seed: "", cast: Cast.sample(), locks })
+  outcome = find_offer(Plan { seed: "", cast: Cast.stock(), locks })
   expect outcome == Outcome { offer: none, turned_away: 150 }
 }
 

@@ -89,7 +89,7 @@ spec fn Studio.follows_a_setting(self, was: Outcome) -> Bool {
   if was.is_held
       and was.offer is some(offer)
       and @plan.brief.admits(offer.genome, @plan.locks)
-      and @plan.cast.allows(offer.stamp)
+      and @plan.cast.is_under_limit(offer.stamp)
       and not @plan.cast.is_copied_by(offer) {
     @outcome == was
   } else {

@@ -4,7 +4,7 @@ import ./family { Creature }
 import ./genome { Genome }
 import ./samples { stock_genes }
 
-fn fresh(seed: Str) -> Studio { Studio(Plan { seed, cast: Cast.sample() }) }
+fn fresh(seed: Str) -> Studio { Studio(Plan { seed, cast: Cast.stock() }) }
 
 fn offer_of(session: Studio) -> Creature { session.outcome.offer else panic("there's an offer") }
 
@@ -52,9 +52,9 @@ test "saving, tidying the sheet and trying a setting don't change what comes nex
   saved = json.decode<Snapshot>(json.encode(Snapshot { plan: plain.plan, outcome: plain.outcome }))
   var fiddled = Studio.resume(saved.plan, saved.outcome)
   fiddled.set_on_sheet(0, false)
-  fiddled.set_cast(Cast.sample().with_limit(30))
+  fiddled.set_cast(Cast.stock().with_limit(30))
   fiddled.set_drift(:wild)
-  fiddled.set_cast(Cast.sample())
+  fiddled.set_cast(Cast.stock())
   fiddled.set_drift(:roaming)
   expect play(edit fiddled, "kdkk") == play(edit plain, "kdkk")
 }
@@ -175,7 +175,7 @@ test "an offer with one pair of legs stands on them" {
     if form.part() == lone { brief = brief.with_tick(form, form.special() is not none) }
   }
 
-  var session = Studio(Plan { seed: "moth", cast: Cast.sample(), brief })
+  var session = Studio(Plan { seed: "moth", cast: Cast.stock(), brief })
   for creature in play(edit session, "kd".repeat(10)) {
     figure = figure_of(creature.genome)
     feet = figure.bounds_of(if lone == :forelimbs { :hindlimbs } else { :forelimbs })

@@ -20,7 +20,7 @@ test "each member shows its likeness to the creature on offer" {
   tab = open_cast()
   expect tab.texts(css(".members h3")) == ["Dire wolf", "Dragon", "Mammoth", "Mantis"]
   stamp = offer_after("").stamp
-  expect percentages(tab) == Cast.sample().members.map(member => likeness(stamp, member.stamp))
+  expect percentages(tab) == Cast.stock().members.map(member => likeness(stamp, member.stamp))
 }
 
 test "tightening the limit withdraws an offer that's now too close" {

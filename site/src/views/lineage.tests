@@ -40,7 +40,7 @@ test "the nearest member of the cast is the one that's most alike" {
   verdicts = each("", "d", "dd")
   play(tab, verdicts)
   stamp = offer_after(verdicts).stamp
-  scores = Cast.sample().members.map(member => (likeness(stamp, member.stamp), member.name))
+  scores = Cast.stock().members.map(member => (likeness(stamp, member.stamp), member.name))
   (percent, name) = scores.sorted_by(score => -score.0)[0]
   expect tab.texts(css(".nearest b, .nearest p"))
     == ["{percent}%", "like {name}, under your limit of 45%"]

@@ -15,7 +15,7 @@ test "each member is shown under the offer, facing the way that gives its likene
   tab = open_tab("/")
   tab.click(role(:tab, "Cast"))
   offer = offer_after("").stamp
-  for i, member in Cast.sample().members {
+  for i, member in Cast.stock().members {
     card = ".members li:nth-child({i + 1})"
     expect tab.attribute(css("{card} .offer"), "d") == stamp_path(offer)
     drawn = tab.attribute(css("{card} .member"), "d")
