@@ -2,6 +2,7 @@
 import widgets/toasts
 import ../rules/likeness { Stamp }
 import ../rules/misreading { Misreading, misreading_of }
+import ../rules/scan { Scan }
 import ../session
 import ../shape/field { Field }
 import ../shape/outline { Outline }
@@ -29,14 +30,14 @@ pub action add_picture(file: File) {
 
   file_name = Files.name(file)
   name: Text = file_name.cut_last('.').0
-  (stamp, filled, edge, misreading) = await read_shape(file, name) catch refusal {
+  scan = await read_shape(file, name) catch refusal {
     return toasts.show("{file_name} {refusal.words}", kind: :error)
   }
 
   // Reading can take seconds, and a tab sees what others have saved meanwhile only once it has
   // paused.
   await sleep(100ms)
-  session.change(:add_picture(name, stamp, filled, edge, misreading))
+  session.change(:add_picture(name, scan))
 
   // The card goes at the end of the cast, where its warning could be missed.
   if session.plan.cast.members.last() is some(added) {
@@ -44,7 +45,7 @@ pub action add_picture(file: File) {
   }
 }
 
-fn read_shape(file: File, name: Str) -> (Stamp, Stamp, Outline, Misreading?) {
+fn read_shape(file: File, name: Str) -> Scan {
   bytes = await Files.read_bytes(file) else fail Refusal.unreadable
   picture = await picture_of(bytes, largest_side) catch _ { fail Refusal.unreadable }
   page = picture.contrast()
@@ -69,7 +70,7 @@ fn read_shape(file: File, name: Str) -> (Stamp, Stamp, Outline, Misreading?) {
     fail Refusal.duplicate
   }
 
-  (stamp, filled, edge, misreading)
+  Scan { stamp, filled, edge, misreading }
 }
 
 // Two faint characters can be read as the same eye, and each needs its warning.

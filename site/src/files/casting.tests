@@ -139,12 +139,11 @@ test "a picture in an older save keeps its one reading until it's removed and ad
   tab = open_empty_cast()
   add_member(tab, "Hero", png)
   var older = saved_session(tab)
-  hero = copy older.plan.cast.members[0]
-  older.plan.cast.remove(hero.id)
-  older.plan.cast.add(hero.name, hero.stamp, hero.look)
   older.outcome.offer = offer_after("")
-  expect not json.encode(older).contains("filled")
-  tab.store(:unsent, "session", json.encode(older))
+  filled = json.encode(older.plan.cast.members[0].filled)
+  text = json.encode(older).replace(`,"filled":` + filled, "")
+  expect not text.contains("filled") and not text.contains("misreading")
+  tab.store(:unsent, "session", text)
   tab.reload()
 
   drop_picture(tab, "Hero", png)

@@ -7,6 +7,7 @@ import ./family { Creature }
 import ./genome { Gene, Genome }
 import ./likeness { Percent, Stamp, is_near_copy, likeness }
 import ./misreading { Misreading }
+import ./scan { Scan }
 
 // Two creatures that are picked at random are about 30% alike.
 pub const strictest_limit = 25
@@ -21,10 +22,8 @@ const suspicious_likeness = 70
 pub type Look = bred(Genome) | traced(Outline)
 pub Look is Json
 
-// A picture can't say whether an area that its ink encloses is a white belly or a real gap, so it
-// has two readings: `stamp` is its ink alone, and `filled` has every such area filled in. A bred
-// member has only the first, and so may a picture in an older save. `misreading` is only for its
-// card.
+// A picture's member has all that its `Scan` had. A bred one has no `filled` or `misreading`, and
+// a picture in an older save may lack them too.
 pub data Member {
   key id: Int,
   name: Text,
@@ -35,6 +34,9 @@ pub data Member {
 }
 
 pub Member is Json
+
+// What can join the cast. A creature is a keeper or a stock monster.
+pub type Newcomer = creature(Creature) | picture(name: Text, scan: Scan)
 
 // A picture itself isn't saved, so there's nothing to hold its readings to.
 spec fn matches_its_look(member: Member) -> Bool {
@@ -85,8 +87,8 @@ pub fn Cast.stock() -> Cast {
     ("Mammoth", [30, 5, 75, 5, 28, 35, 12, 5]),
     ("Mantis", [95, 20, 85, 75, 85, 80, 40, 5]),
   ] {
-    genes = stock_genome(forms)
-    monsters.add(name, stamp_of(genes), :bred(genes))
+    genome = stock_genome(forms)
+    monsters.add(:creature(Creature { name, genome, stamp: stamp_of(genome), parents: [] }))
   }
 
   monsters
@@ -98,42 +100,52 @@ fn stock_genome(forms: [Int; 8]) -> Genome {
   settled(stock, Map())
 }
 
-pub fn Cast.add(
-  edit self,
-  name: Str,
-  stamp: Stamp,
-  look: Look,
-  filled: Stamp? = none,
-  misreading: Misreading? = none,
-) {
-  claim has_joined(self, old self, name, stamp, look, filled, misreading)
+pub fn Cast.add(edit self, newcomer: Newcomer) {
+  claim has_joined(self, old self, newcomer)
 
   // It rules out its own double, and lets in nothing that was ruled out before.
-  claim not @is_under_limit(stamp) and not @is_under_limit(filled else stamp)
+  claim match newcomer {
+    :creature(creature) => not @is_under_limit(creature.stamp)
+    :picture(_, scan) => not @is_under_limit(scan.stamp) and not @is_under_limit(scan.filled)
+  }
+
   claim every shape: Stamp {
     if @is_under_limit(shape) { (old self).is_under_limit(shape) }
   }
 
-  @members.push(Member { id: @next_id, name, stamp, look, filled, misreading })
+  @members.push(newcomer.as_member(@next_id))
   @next_id += 1
 }
 
+fn Newcomer.as_member(self, id: Int) -> Member {
+  match self {
+    :creature(bred) => Member { id, name: bred.name, stamp: bred.stamp, look: :bred(bred.genome) }
+    :picture(name, scan) => Member {
+      id,
+      name,
+      stamp: scan.stamp,
+      look: :traced(scan.edge),
+      filled: scan.filled,
+      misreading: scan.misreading,
+    }
+  }
+}
+
 // There's one more member, at the end, and all else is as it was.
-pub spec fn has_joined(
-  now: Cast,
-  was: Cast,
-  name: Str,
-  stamp: Stamp,
-  look: Look,
-  filled: Stamp?,
-  misreading: Misreading?,
-) -> Bool {
+pub spec fn has_joined(now: Cast, was: Cast, newcomer: Newcomer) -> Bool {
   added = now.members.last() else return false
-  now.members == was.members + [added]
-    and now.limit == was.limit
-    and added.name == name
-    and (added.stamp, added.look, added.filled, added.misreading)
-      == (stamp, look, filled, misreading)
+  now.members == was.members + [added] and now.limit == was.limit and match newcomer {
+    :creature(creature) => added.name == creature.name
+      and added.stamp == creature.stamp
+      and added.look == :bred(creature.genome)
+      and added.filled is none
+      and added.misreading is none
+    :picture(name, scan) => added.name == name
+      and added.stamp == scan.stamp
+      and added.look == :traced(scan.edge)
+      and added.filled == scan.filled
+      and added.misreading == scan.misreading
+  }
 }
 
 pub fn Cast.remove(edit self, id: Int) {

@@ -1,4 +1,4 @@
-import ./samples { stock_genes }
+import ./samples { scan_with, stock_genes }
 
 // Stamps of 10 and of n full words have a likeness of n * 10 percent.
 fn stripes(count: Int) -> Stamp {
@@ -7,11 +7,18 @@ fn stripes(count: Int) -> Stamp {
   stamp
 }
 
+fn striped_creature(count: Int) -> Newcomer {
+  :creature(Creature {
+    name: "{count}",
+    genome: stock_genome([0; 8]),
+    stamp: stripes(count),
+    parents: [],
+  })
+}
+
 fn cast_of(counts: [Int], limit: Limit) -> Cast {
   var troupe = Cast { limit }
-  for count in counts {
-    troupe.add("{count}", stripes(count), :bred(stock_genome([0; 8])))
-  }
+  for count in counts { troupe.add(striped_creature(count)) }
 
   troupe
 }
@@ -38,25 +45,20 @@ test "a member with new horns is still too like itself" {
   expect not Cast.stock().is_under_limit(stamp_of(disguised))
 }
 
-fn picture_with(ink: Int, filled: Int) -> Member {
-  look = Look.traced(Outline { width: 0, height: 0, loops: [] })
-  Member { id: 99, name: "picture", stamp: stripes(ink), look, filled: stripes(filled) }
-}
-
 test "a picture counts by its closer reading, and by its ink alone on a tie" {
   (shape, reading, percent) = each((5, 4, 80), (12, 16, 75), (8, 4, 50))
-  member = picture_with(4, 16)
+  var troupe = Cast()
+  troupe.add(:picture("picture", scan_with(stripes(4), stripes(16))))
+  member = troupe.members[0]
   expect member.closest_reading(stripes(shape)) == stripes(reading)
   expect member.likeness_to(stripes(shape)) == percent
-  troupe = Cast { members: [member], next_id: member.id + 1 }
   expect not troupe.with_limit(percent).is_under_limit(stripes(shape))
   expect troupe.with_limit(percent + 1).is_under_limit(stripes(shape))
 }
 
 test "either reading can make a picture the nearest member" {
   var troupe = cast_of([3, 10], 90)
-  picture = picture_with(4, 16)
-  troupe.add(picture.name, picture.stamp, picture.look, filled: picture.filled)
+  troupe.add(:picture("picture", scan_with(stripes(4), stripes(16))))
   expect [3, 4, 12, 13].filter_map(count => troupe.nearest(stripes(count))?.name)
     == ["3", "picture", "10", "picture"]
 }
@@ -64,7 +66,7 @@ test "either reading can make a picture the nearest member" {
 test "a removed member's id isn't used again" {
   var troupe = cast_of([1, 2, 3], 45)
   troupe.remove(0)
-  troupe.add("4", stripes(4), :bred(stock_genes(0)))
+  troupe.add(striped_creature(4))
   troupe.remove(2)
   troupe.remove(0)
   expect troupe.members.map(member => member.name) == ["2", "4"]

@@ -1,14 +1,12 @@
 // All that the artist can do to a session. The page changes one only by passing a Choice to
 // `apply`, so the claims there cover every control, and any choice that's added later.
 import ../anatomy/forms { Form }
-import ../shape/outline { Outline }
 import ./breeding { Drift }
 import ./brief { Brief, Preset, has_set_tick }
 import ./cast { Limit, has_joined }
 import ./family { has_kept, has_set_on_sheet }
 import ./genome { Gene, Part }
-import ./likeness { Stamp }
-import ./misreading { Misreading }
+import ./scan { Scan }
 import ./search { Outcome, Plan }
 import ./studio { Studio, Verdict }
 
@@ -25,7 +23,7 @@ pub type Choice =
   | set_drift(Drift)
   | set_limit(Limit)
   | recruit(keeper: Int)
-  | add_picture(name: Text, ink: Stamp, filled: Stamp, edge: Outline, misreading: Misreading?)
+  | add_picture(name: Text, scan: Scan)
   | remove_member(id: Int)
   | restart(seed: Text)
 
@@ -53,10 +51,9 @@ spec fn is_carried_out(choice: Choice, now: Plan, was: Studio) -> Bool {
     :set_limit(limit) => now.cast.limit == limit
     :recruit(keeper) => {
       kept = was.plan.family.keepers.get(keeper)?.creature else return false
-      has_joined(now.cast, was.plan.cast, kept.name, kept.stamp, :bred(kept.genome), none, none)
+      has_joined(now.cast, was.plan.cast, :creature(kept))
     }
-    :add_picture(name, ink, filled, edge, misreading) =>
-      has_joined(now.cast, was.plan.cast, name, ink, :traced(edge), filled, misreading)
+    :add_picture(name, scan) => has_joined(now.cast, was.plan.cast, :picture(name, scan))
     :remove_member(id) => every member in now.cast.members { member.id != id }
     :restart(seed) => identical(now, Plan {
       seed,
@@ -73,7 +70,7 @@ spec fn is_setting(choice: Choice) -> Bool {
     | :set_drift(_)
     | :set_limit(_)
     | :recruit(_)
-    | :add_picture(_, _, _, _, _)
+    | :add_picture(_, _)
     | :remove_member(_)
 }
 
@@ -168,8 +165,7 @@ pub fn apply(edit studio: Studio, choice: Choice) {
     :set_drift(drift) => studio.set_drift(drift)
     :set_limit(limit) => studio.set_limit(limit)
     :recruit(keeper) => studio.recruit(keeper)
-    :add_picture(name, ink, filled, edge, misreading) =>
-      studio.add_picture(name, ink, filled, edge, misreading)
+    :add_picture(name, scan) => studio.add_picture(name, scan)
     :remove_member(id) => studio.remove_member(id)
     :restart(seed) => studio.restart(seed)
   }

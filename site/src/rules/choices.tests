@@ -4,7 +4,7 @@ import ./breeding { stamp_of }
 import ./cast { Cast }
 import ./family { Creature }
 import ./likeness { likeness }
-import ./samples { stock_genes }
+import ./samples { scan_with, stock_genes }
 import ./search { find_offer }
 import ./studio { Snapshot }
 
@@ -47,7 +47,7 @@ test "any choices give the same session, with or without reloads" (seed: Text, c
 
 // Every kind of choice, with settings that do and don't rule out the creature on offer.
 fn choices_about(offer: Creature, plan: Plan) -> List<Choice> {
-  (edge, stranger) = (Outline { width: 0, height: 0, loops: [] }, stamp_of(stock_genes(3)))
+  stranger = stamp_of(stock_genes(3))
   [
     :toggle_lock(:head, offer.genome.gene(:head)),
     :toggle_lock(:tail, stock_genes(0).gene(:tail)),
@@ -63,8 +63,8 @@ fn choices_about(offer: Creature, plan: Plan) -> List<Choice> {
     :set_limit(30),
     :recruit(0),
     :remove_member(2),
-    :add_picture("Stranger", stranger, stranger, edge, :rectangle),
-    :add_picture("Double", stranger, offer.stamp, edge, none),
+    :add_picture("Stranger", Scan { ..scan_with(stranger, stranger), misreading: :rectangle }),
+    :add_picture("Double", scan_with(stranger, offer.stamp)),
     :choose_preset(:flier),
     :set_tick(form_of(:head, offer.genome.gene(:head)), false),
     :set_tick(form_of(:tail, offer.genome.gene(:tail)), false),

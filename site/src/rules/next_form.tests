@@ -136,7 +136,7 @@ test "at the loosest limit, a press still can't turn the offer into a member" {
   offer = offer_of(session)
   :found(double, _) = next_form(session.plan, offer, :body) else panic("there's another body")
   var cast = copy session.plan.cast
-  cast.add("Double", double.stamp, :bred(double.genome))
+  cast.add(:creature(double))
   :found(changed, skipped) =
     next_form(Plan { ..session.plan, cast }, offer, :body) else panic("there's a third body")
   expect skipped == [:body(:sinuous)] and form_name(:body, changed.genome.gene(:body)) == "Waisted"

@@ -1,7 +1,9 @@
+import ../shape/outline { Outline }
 import ./cast { Cast }
 import ./family { Creature, Family }
 import ./genome { Gene, Genome }
 import ./likeness { Stamp }
+import ./scan { Scan }
 
 pub fn stock_genes(index: Int) -> Genome {
   :bred(genes) = Cast.stock().members[index].look else panic("a stock monster is bred")
@@ -22,4 +24,9 @@ pub fn family_of(parents_of_each: [List<Int>]) -> Family {
   }
 
   kin
+}
+
+// A picture with those two readings, and nothing on its card.
+pub fn scan_with(stamp: Stamp, filled: Stamp) -> Scan {
+  Scan { stamp, filled, edge: Outline { width: 0, height: 0, loops: [] } }
 }

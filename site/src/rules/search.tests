@@ -1,10 +1,9 @@
 import ../anatomy/posture { settled }
 import ../shape/field { Field }
-import ../shape/outline { Outline }
 import ./brief { Preset }
 import ./genome { Gene, Genome, Part }
 import ./likeness { Stamp, likeness }
-import ./samples { stock_genes }
+import ./samples { scan_with, stock_genes }
 
 fn offer_for(plan: Plan) -> Creature { find_offer(plan).offer else panic("there's an offer") }
 
@@ -20,7 +19,7 @@ test "a strict limit turns shapes away, and still finds one" {
 test "the creature that a seed would give is skipped once it's in the cast" {
   var plan = Plan { seed: "moth", cast: Cast().with_limit(90) }
   first = offer_for(plan)
-  plan.cast.add(first.name, first.stamp, :bred(first.genome))
+  plan.cast.add(:creature(first))
   expect offer_for(plan).genome != first.genome and find_offer(plan).turned_away == 1
 }
 
@@ -38,10 +37,13 @@ test "the search steers away from what looks like a recent discard" {
   expect overlap(offer_for(plan).stamp, first.stamp) < 56
 }
 
+fn creature_of(genome: Genome) -> Creature {
+  Creature { name: "", genome, stamp: stamp_of(genome), parents: [] }
+}
+
 fn founder(seed: Int) -> Creature {
   var rng = random.new(seed)
-  genes = settled(Genome.random(edit rng), Map())
-  Creature { name: "", genome: genes, stamp: stamp_of(genes), parents: [] }
+  creature_of(settled(Genome.random(edit rng), Map()))
 }
 
 // Ways for a shape to be in the cast already. A twin's part is longer or shorter by 2% or so.
@@ -53,15 +55,15 @@ fn loosest_plan_with(double: Double, genes: Genome) -> Plan {
     :picture(side) => {
       figure = figure_of(genes)
       step = max(figure.bounds().width(), figure.bounds().height()).ceil_div(side)
-      ink = Stamp.of_field(Field.of_figure(figure, step)) else panic("a body has ink")
-      troupe.add("Hero", ink, :traced(Outline { width: 0, height: 0, loops: [] }))
+      stamp = Stamp.of_field(Field.of_figure(figure, step)) else panic("a body has ink")
+      troupe.add(:picture("Hero", scan_with(stamp, stamp)))
     }
     :twin(part) => {
       gene = genes.gene(part)
       length = if gene.length > 50 { gene.length - 3 } else { gene.length + 3 }
       var twin = genes
       twin.set(part, Gene { ..gene, length })
-      troupe.add("Hero", stamp_of(twin), :bred(twin))
+      troupe.add(:creature(creature_of(twin)))
     }
   }
 

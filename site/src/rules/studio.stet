@@ -1,15 +1,14 @@
 // A whole session: the artist's choices so far, and the creature that awaits her verdict.
 import json { Json }
 import ../anatomy/forms { form_of }
-import ../shape/outline { Outline }
 import ./breeding { Drift, fine_stamp_of, stamp_of }
 import ./brief { Brief }
 import ./cast { Cast, Limit, has_joined }
 import ./family { Family, has_kept, has_set_on_sheet }
 import ./genome { Gene, Part }
-import ./likeness { Stamp, likeness, percent_shared }
-import ./misreading { Misreading }
+import ./likeness { likeness, percent_shared }
 import ./next_form { differs_in_one_form, next_form }
+import ./scan { Scan }
 import ./search { Outcome, Plan, find_offer }
 
 pub type Verdict = keep | discard
@@ -288,36 +287,20 @@ pub fn Studio.recruit(edit self, keeper: Int) {
   spec kept = (old @plan.family.keepers)[keeper].creature
   claim identical(@plan, Plan { ..old @plan, cast: @plan.cast })
   claim @follows_a_setting(old @outcome)
-  claim has_joined(
-    @plan.cast,
-    old @plan.cast,
-    kept.name,
-    stamp_of(kept.genome),
-    :bred(kept.genome),
-    none,
-    none,
-  )
+  claim has_joined(@plan.cast, old @plan.cast, :creature(kept)) and kept.has_true_stamp()
 
-  recruit = @plan.family.keepers[keeper].creature
   var larger = copy @plan.cast
-  larger.add(recruit.name, recruit.stamp, :bred(recruit.genome))
+  larger.add(:creature(@plan.family.keepers[keeper].creature))
   @set_cast(larger)
 }
 
-pub fn Studio.add_picture(
-  edit self,
-  name: Str,
-  ink: Stamp,
-  filled: Stamp,
-  edge: Outline,
-  misreading: Misreading?,
-) {
+pub fn Studio.add_picture(edit self, name: Str, scan: Scan) {
   claim identical(@plan, Plan { ..old @plan, cast: @plan.cast })
   claim @follows_a_setting(old @outcome)
-  claim has_joined(@plan.cast, old @plan.cast, name, ink, :traced(edge), filled, misreading)
+  claim has_joined(@plan.cast, old @plan.cast, :picture(name, scan))
 
   var larger = copy @plan.cast
-  larger.add(name, ink, :traced(edge), filled: filled, misreading: misreading)
+  larger.add(:picture(name, scan))
   @set_cast(larger)
 }
 

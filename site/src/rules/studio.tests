@@ -2,7 +2,8 @@ import ../anatomy/anatomy { figure_of, form_name }
 import ../anatomy/forms { all_forms }
 import ./family { Creature }
 import ./genome { Genome }
-import ./samples { stock_genes }
+import ./misreading { Misreading }
+import ./samples { scan_with, stock_genes }
 
 fn fresh(seed: Str) -> Studio { Studio(Plan { seed, cast: Cast.stock() }) }
 
@@ -119,15 +120,11 @@ test "another tab's keeper doesn't get the stamp of a different one that had its
 
 test "a warning never changes an offer" {
   var plain = fresh("moth"), warned = fresh("moth")
-  (double, edge) = (offer_of(plain).stamp, Outline { width: 0, height: 0, loops: [] })
-  plain.add_picture("Hero", double, double, edge, none)
-  warned.add_picture(
-    "Hero",
-    double,
-    double,
-    edge,
-    each(Misreading.broken_outline, Misreading.rectangle),
-  )
+  double = offer_of(plain).stamp
+  scan = scan_with(double, double)
+  misreading = each(Misreading.broken_outline, Misreading.rectangle)
+  plain.add_picture("Hero", scan)
+  warned.add_picture("Hero", Scan { ..scan, misreading })
   expect warned.outcome == plain.outcome and offer_of(warned).stamp != double
   expect play(edit warned, "kdkk") == play(edit plain, "kdkk")
 }
