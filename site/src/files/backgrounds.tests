@@ -3,6 +3,7 @@ import test_tabs { BrowserTab }
 import ../helpers { add_member, offer_after, open_empty_cast, saved_session }
 import ../rules/cast { Member }
 import ../shape/field { Field }
+import ../shape/ink { ink_of }
 import ./portraits { Portrait }
 import ./sketches { black, clear, white }
 
@@ -38,8 +39,8 @@ test "any color on any that contrasts with it is read as on a transparent backgr
   set_time_limit(120s)
   if [0, 1, 2].all(i => (Int(ink[i]) - Int(paper[i])).abs() <= 48) { return }
   portrait = Portrait.of(offer_after("d".repeat(discards)), size, size + 8, size + 8)
-  on_nothing = portrait.picture(black, clear).contrast().silhouette()
-  on_paper = portrait.picture(opaque(ink), opaque(paper)).contrast().silhouette()
+  on_nothing = ink_of(portrait.picture(black, clear).contrast())
+  on_paper = ink_of(portrait.picture(opaque(ink), opaque(paper)).contrast())
   expect differing_percent(on_nothing, on_paper) < 5
 }
 
@@ -54,8 +55,8 @@ test "black on white gives the very same card and readings as on a transparent b
 
 test "a pale patch on a character doesn't fatten its edge" {
   portrait = Portrait.of(offer_after("d".repeat(each(0..4))), 300, 308, 308).with_eye(9)
-  on_nothing = portrait.picture(black, clear).contrast().silhouette()
-  on_paper = portrait.picture(black, white, eye: 0xaaaaaaff).contrast().silhouette()
+  on_nothing = ink_of(portrait.picture(black, clear).contrast())
+  on_paper = ink_of(portrait.picture(black, white, eye: 0xaaaaaaff).contrast())
   expect differing_percent(on_nothing, on_paper) < 2
 }
 

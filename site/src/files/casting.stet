@@ -5,6 +5,7 @@ import ../rules/misreading { Misreading, misreading_of }
 import ../rules/scan { Scan }
 import ../session
 import ../shape/field { Field }
+import ../shape/ink { filled_in, ink_of }
 import ../shape/outline { Outline }
 import ./canvas { picture_of }
 
@@ -50,9 +51,9 @@ fn read_shape(file: File, name: Str) -> Scan {
   picture = await picture_of(bytes, largest_side) catch _ { fail Refusal.unreadable }
   page = picture.contrast()
   character = page.cropped() else fail Refusal.no_shape
-  full_size = character.silhouette()
+  full_size = ink_of(character)
   ink = full_size.scaled(working_side)
-  closed = character.filled_in(full_size)
+  closed = filled_in(character, full_size)
   (solid, encloses) = (closed else full_size, closed is not none)
   filled = Stamp.of_field(if encloses { solid } else { ink }) else fail Refusal.no_shape
 

@@ -1,3 +1,5 @@
+import ./ink { ink_of }
+
 // Paints a shape that touches the top left corner, and reads it back.
 fn read_back(ink: [u8; 4], background: [u8; 4]) -> Text {
   var bytes = List<u8>()
@@ -5,8 +7,7 @@ fn read_back(ink: [u8; 4], background: [u8; 4]) -> Text {
     bytes.extend(if mark == '#' { ink } else { background })
   }
 
-  Picture { width: 4, height: 3, bytes }.contrast()
-    .silhouette().depths
+  ink_of(Picture { width: 4, height: 3, bytes }.contrast()).depths
     .map(depth => if depth > 0 { "#" } else { "." })
     .join("")
 }
