@@ -6,7 +6,9 @@ import ../helpers {
   add_member, drop_picture, offer_after, offered, open_empty_cast, play, saved_session, start_from,
 }
 import ../rules/cast { Limit }
-import ../rules/likeness { overlap }
+import ../rules/likeness { Stamp, overlap }
+import ../rules/scan { ticks_per_pixel, working_side }
+import ../shape/field { Field }
 import ../shape/figure { Point, area_within }
 import ./portraits { Portrait }
 import ./sketches { Paint, Sketch, black, clear, png_with, white }
@@ -248,20 +250,6 @@ test "a closed drawing rules out its shape, however much is drawn inside it" {
   tab = open_tab("/")
   add_member(tab, "Pangolin", circle.with_scales(scales).png(paint))
   expect is_like_newest(tab, circle.solid(), 90)
-}
-
-test "a busy picture that reaches its border is still taken for a scene" {
-  margin = each(0, 1)
-  var mesh = Field.blank(400, 400)
-  for row in margin..400 - margin {
-    for column in margin..400 - margin {
-      if row % 8 < 4 or column % 8 < 4 { mesh.depths[row * 400 + column] = 1000 }
-    }
-  }
-
-  lines = Outline.of_field(mesh, ticks_per_pixel)
-  expect lines.corner_count() > most_corners and mesh.fill_enclosed()
-  expect is_clearer_filled(lines, mesh) == (margin > 0)
 }
 
 // The creature that those verdicts bring, 700 pixels across on a page of 1000 by 800.

@@ -183,33 +183,50 @@ pub spec fn is_same_member(now: Member, was: Member) -> Bool {
 
 pub fn Cast.has(self, stamp: Stamp) -> Bool { @members.any(member => member.stamp == stamp) }
 
-// Thin outlines can sample alike and enclose different shapes, so both readings have to match. A
-// picture that was saved with only one is known by its tracing.
-pub fn Cast.has_picture(self, stamp: Stamp, filled: Stamp, look: Look) -> Bool {
+// Whether this picture would be a copy of a member. Two faint characters can be read as the same
+// eye, and each needs its warning, so a faint picture also has to have the name of a faint member.
+pub fn Cast.has_picture(self, name: Str, scan: Scan) -> Bool {
+  spec is_new_faint = scan.misreading == :faint
+    and (every member in @members { member.name != name or member.misreading != :faint })
+
+  claim if is_new_faint { not result }
+
   // A blank reading says nothing about a picture, so it can't make that a copy of another.
-  claim if result and filled.is_blank() {
-    any member in @members { member.look == look }
+  claim if result and scan.filled.is_blank() {
+    any member in @members { member.look == :traced(scan.edge) }
   }
 
-  // The same picture is always known, and one that's new in its tracing and in a reading never is.
+  // Any other picture is always known again, and one that's new in its tracing and in a reading
+  // never is.
   claim every member in @members {
-    if member.look == look and member.stamp == stamp and member.filled == filled { result }
+    if member.look == :traced(scan.edge)
+        and member.stamp == scan.stamp
+        and member.filled == scan.filled {
+      result or is_new_faint
+    }
   }
 
   claim if result {
     any member in @members {
-      member.look == look or (member.stamp == stamp and (member.filled else stamp) == filled)
+      member.look == :traced(scan.edge)
+        or (member.stamp == scan.stamp and (member.filled else scan.stamp) == scan.filled)
     }
   }
 
-  @members.any(member => {
-    reads_alike = member.stamp == stamp and (member.filled else member.stamp) == filled
-    if member.look == look {
-      reads_alike or member.filled is none
-    } else {
-      reads_alike and not filled.is_blank()
-    }
-  })
+  @members.any(member => member.reads_as(scan))
+    and (scan.misreading != :faint
+      or @members.any(member => member.name == name and member.misreading == :faint))
+}
+
+// Thin outlines can sample alike and enclose different shapes, so both readings have to match. A
+// picture that was saved with only one is known by its tracing.
+fn Member.reads_as(self, scan: Scan) -> Bool {
+  has_same_readings = @stamp == scan.stamp and (@filled else @stamp) == scan.filled
+  if @look is :traced(edge) and edge == scan.edge {
+    has_same_readings or @filled is none
+  } else {
+    has_same_readings and not scan.filled.is_blank()
+  }
 }
 
 // Whether the creature is far enough from every member to be offered.

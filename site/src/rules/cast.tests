@@ -78,3 +78,15 @@ test "a saved cast can't be read if its ids clash, or soon would" {
   expect json.try_decode<Cast>(saved.replace(`"id":1`, `"id":0`)) is none
   expect json.try_decode<Cast>(saved.replace(`"next_id":2`, `"next_id":1`)) is none
 }
+
+test "a picture is a copy if both readings match, and a faint one only under a faint one's name" {
+  plain = scan_with(stripes(4), stripes(16))
+  faint = Scan { ..scan_with(stripes(1), stripes(1)), misreading: :faint }
+  var troupe = Cast()
+  troupe.add(:picture("plain", plain))
+  troupe.add(:picture("faint", faint))
+  expect troupe.has_picture("another", plain)
+  expect not troupe.has_picture("plain", Scan { ..plain, filled: stripes(17) })
+  expect ["faint", "plain", "another"].map(name => troupe.has_picture(name, faint))
+    == [true, false, false]
+}
