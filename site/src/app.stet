@@ -6,6 +6,7 @@ import ./keyboard
 import ./navigation
 import ./rules/choices { apply }
 import ./rules/studio { Studio }
+import ./saving
 import ./session
 import ./views/breed { BreedScreen }
 import ./views/cast_screen { CastScreen }
@@ -36,10 +37,14 @@ claim never uses Studio.lock except [apply]
 claim never uses Studio.unlock except [apply]
 claim never uses Studio.restart except [apply]
 
+// A whole session, with other locks, can come in only from the storage.
+claim never uses session.take_up except [saving.follow_other_tab]
+
 // Only the artist's answer can replace a save without first looking for another tab's. `png_of`
 // stores nothing, but its opt-out counts as every operation.
-claim never uses Storage.set except [session.overwrite, canvas.png_of]
-claim never uses session.overwrite except [session.save, SessionQuestion]
+claim never uses Storage.set except [saving.overwrite, canvas.png_of]
+claim never uses saving.overwrite except [saving.save, SessionQuestion]
+claim never uses saving.save except [session.carry_out, session.undo, session.redo]
 
 view Page() {
   <div class="app dark" on.keydown={keyboard.press(event)}>

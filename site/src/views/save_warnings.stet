@@ -1,13 +1,13 @@
 // What the artist is told when the session that she sees isn't the one that's saved.
-import ../session
+import ../saving
 
 pub view SaveWarnings() {
-  if session.is_save_unreadable {
+  if saving.status.is_unreadable {
     <p class="alert warning" role="alert">
       "Your saved session couldn't be read, so this is a new one."
     </p>
   }
-  match session.standing {
+  match saving.status.standing {
     :in_step => {}
     :save_failed => <p class="alert warning" role="alert">
       "Your latest changes couldn't be saved on this device, and will be lost if you close or reload the page."
@@ -18,7 +18,7 @@ pub view SaveWarnings() {
 
 pub view SessionQuestion() {
   fn answer(is_this_tabs: Bool) {
-    if is_this_tabs { session.overwrite() } else { session.follow_other_tab() }
+    if is_this_tabs { saving.overwrite() } else { saving.follow_other_tab() }
     Window.focus("screen")
   }
 

@@ -1,11 +1,100 @@
-// Tabs share one saved session, and none may replace another's work unasked.
 import json
 import random
 import test_tabs { BrowserTab, css, open_tab, role }
-import ./helpers { model_after, offered, play, saved_session }
-import ./rules/studio { Snapshot }
+import ./helpers { model_after, offer_after, offered, play, saved_session }
+import ./rules/likeness { Stamp }
 
 with test_tabs
+
+test "a reload carries on with the same creature and locks" {
+  tab = open_tab("/")
+  play(tab, "kdk")
+  tab.click(css("[data-lock=tail]"))
+  tab.reload()
+  expect offered(tab) == offer_after("kdk").name
+  expect tab.texts(css(".parts [aria-pressed=true] small")) == ["Tail"]
+}
+
+test "a damaged save is reported, and the page still works" {
+  tab = open_tab("/")
+  tab.store(:unsent, "session", "\{\"plan\": 3}")
+  tab.reload()
+  expect tab.is_visible("Your saved session couldn't be read, so this is a new one.")
+  expect play(tab, "k") == [offer_after("").name]
+}
+
+// Stands in for a save that was edited, or made by a build or a browser that sampled differently.
+fn reload_with_blanked(tab: BrowserTab, stamps: [Stamp]) {
+  var text = json.encode(saved_session(tab))
+  for stamp in stamps {
+    expect text.contains(json.encode(stamp))
+    text = text.replace(json.encode(stamp), json.encode(Stamp { words: [0; 128] }))
+  }
+
+  tab.store(:unsent, "session", text)
+  tab.reload()
+}
+
+test "a member whose saved stamp is wrong still rules out its double" {
+  tab = open_tab("/")
+  kept = play(tab, "k")
+  tab.click(css(".strip .tile"))
+  tab.click("Add to the cast")
+  reload_with_blanked(tab, [offer_after("").stamp])
+  tab.click("Seed: amber fox")
+  tab.click("Start over")
+  expect offered(tab) != kept[0] and offered(tab) != ""
+}
+
+test "wrong stamps on saved keepers and discards don't change what comes next" {
+  tab = open_tab("/")
+  play(tab, "kdkk")
+  reload_with_blanked(tab, ["", "k", "kd", "kdk"].map(verdicts => offer_after(verdicts).stamp))
+  play(tab, "kkk")
+  expect saved_session(tab).plan == model_after("kdkkkkk").plan
+}
+
+test "the page goes on saying that it can't save, for as long as it can't" {
+  tab = open_tab("/")
+  tab.set_storage_full(true)
+  play(tab, "k")
+  if tab.is_visible("Dismiss") { tab.click("Dismiss") }
+  play(tab, "kk")
+  expect tab.has_text(css("body"), "couldn't be saved")
+}
+
+test "after any steps, what's shown is what's saved, or else the page says that it isn't" {
+  set_time_limit(120s)
+  var rng = random.new(each(0..4))
+  tab = open_tab("/")
+  play(tab, "k")
+  var is_full = false
+  for _ in 0..30 {
+    if rng.below(4) == 0 { is_full = not is_full }
+    tab.set_storage_full(is_full)
+    before = tab.screen()
+    tab.press(["right", "left", "3", "ctrl+z", "ctrl+shift+z"][rng.below(5)])
+    if tab.has_text(css("body"), "couldn't be saved") {
+      expect is_full or tab.screen() == before
+      if tab.is_visible("Dismiss") { tab.click("Dismiss") }
+      continue
+    }
+
+    stored = saved_session(tab)
+    expect stored.outcome.offer?.name == offered(tab)
+    expect tab.texts(css("#tally b")) == ["{stored.plan.family.keepers.size}"]
+    expect tab.count(css(".parts [aria-pressed=true]")) == stored.plan.locks.size
+  }
+}
+
+test "two tabs share one session, and neither can undo the other's work" {
+  (first, second) = (open_tab("/"), open_tab("/"))
+  play(first, "k")
+  play(second, "d")
+  expect first.is_disabled("Undo")
+  play(first, "k")
+  expect offered(first) == offer_after("kdk").name and offered(second) == offered(first)
+}
 
 const use_this = "Use this tab's session"
 const use_other = "Use the other tab's"
