@@ -1,5 +1,5 @@
 import test_tabs { css, open_tab, role }
-import ./helpers { play }
+import ./helpers/page { play }
 
 with test_tabs
 

@@ -4,10 +4,10 @@ import test_tabs { BrowserTab, becomes_true, css, open_tab, role }
 import ./anatomy/anatomy { form_name }
 import ./anatomy/forms { all_forms }
 import ./files/drawings { Traced }
-import ./helpers {
-  brief_shown, drawing_of, edit_brief, form_shown, model_after, offered, play, saved_session,
-  set_limit, start_from,
+import ./helpers/page {
+  brief_shown, edit_brief, form_shown, offered, play, saved_session, set_limit, start_from,
 }
+import ./helpers/samples { drawing_of, model_after }
 import ./rules/family { Creature }
 import ./rules/genome { Part }
 import ./rules/likeness { likeness }

@@ -1,6 +1,6 @@
 // A lock holds the creature on offer through a change of drift, limit or cast.
 import test_tabs { BrowserTab, css, open_tab, role }
-import ./helpers { offered, play, set_limit }
+import ./helpers/page { offered, play, set_limit }
 
 with test_tabs
 

@@ -1,5 +1,6 @@
 import test_tabs { css, open_tab, role }
-import ./helpers { offer_after, offered }
+import ./helpers/page { offered }
+import ./helpers/samples { offer_after }
 
 with test_tabs
 

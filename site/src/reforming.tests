@@ -2,10 +2,10 @@
 import test_tabs { BrowserTab, becomes_true, css, open_tab, role }
 import ./anatomy/anatomy { figure_of, form_name }
 import ./files/drawings { Traced }
-import ./helpers {
-  brief_shown, drawing_of, edit_brief, form_shown, offer_after, offered, play, saved_session,
-  start_from,
+import ./helpers/page {
+  brief_shown, edit_brief, form_shown, offered, play, saved_session, start_from,
 }
+import ./helpers/samples { drawing_of, offer_after }
 import ./rules/family { Creature }
 import ./rules/genome { Part }
 import ./shape/paths { path_of }

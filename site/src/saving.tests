@@ -1,7 +1,8 @@
 import json
 import random
 import test_tabs { BrowserTab, css, open_tab, role }
-import ./helpers { model_after, offer_after, offered, play, saved_session }
+import ./helpers/page { offered, play, saved_session }
+import ./helpers/samples { model_after, offer_after }
 import ./rules/likeness { Stamp }
 
 with test_tabs

@@ -2,7 +2,8 @@
 import crc
 import json
 import test_tabs { BrowserTab, css, open_tab, role }
-import ./helpers { drawing_of, saved_session }
+import ./helpers/page { saved_session }
+import ./helpers/samples { drawing_of }
 import ./rules/breeding { Drift }
 import ./rules/brief { Brief, Preset }
 import ./rules/cast { Cast, Limit }

@@ -1,5 +1,6 @@
 import test_tabs { css, open_tab }
-import ./helpers { offer_after, offered, play }
+import ./helpers/page { offered, play }
+import ./helpers/samples { offer_after }
 
 with test_tabs
 

@@ -1,11 +1,12 @@
 // A solid character is read as the same shape, whatever is behind it or around it.
 import test_tabs { BrowserTab }
-import ../helpers { add_member, offer_after, open_empty_cast, saved_session }
+import ../helpers/page { add_member, open_empty_cast, saved_session }
+import ../helpers/png { black, clear, white }
+import ../helpers/portraits { Portrait }
+import ../helpers/samples { offer_after }
 import ../rules/cast { Member }
 import ../shape/field { Field }
 import ../shape/ink { ink_of }
-import ./portraits { Portrait }
-import ./sketches { black, clear, white }
 
 type Discards = Int where 0 <= it <= 8
 type Side = Int where 120 <= it <= 260

@@ -2,16 +2,19 @@ import codec
 import crc
 import json
 import test_tabs { BrowserTab, becomes_true, css, open_tab, role }
-import ../helpers {
-  add_member, drop_picture, offer_after, offered, open_empty_cast, play, saved_session, start_from,
+import ../helpers/page {
+  add_member, drop_picture, offered, open_empty_cast, play, saved_session, start_from,
 }
+import ../helpers/png { black, clear, png_with, white }
+import ../helpers/portraits { Portrait }
+import ../helpers/samples { offer_after }
+import ../helpers/sketches { Paint, Sketch }
+import ../helpers/spans { closed, spans_at, whole }
 import ../rules/cast { Limit }
 import ../rules/likeness { Stamp, overlap }
 import ../rules/scan { ticks_per_pixel, working_side }
 import ../shape/field { Field }
 import ../shape/figure { Point, area_within }
-import ./portraits { Portrait }
-import ./sketches { Paint, Sketch, black, clear, png_with, white }
 
 with test_tabs
 
@@ -169,20 +172,14 @@ test "broken outlines that all fall off the grid aren't copies of each other" {
 // Inks each row between alternate crossings of the loops, as the member's card does.
 fn stamp_within(loops: [List<Point>]) -> Stamp {
   var field = Field.blank(working_side, working_side)
-  for row in 0..working_side {
-    y = row * ticks_per_pixel + ticks_per_pixel / 2
-    var crossings = List<Int>()
-    for points in loops {
-      for i, from in points {
-        to = points[(i + 1) % points.size]
-        if (from.y > y) == (to.y > y) { continue }
-        x = from.x + (to.x - from.x) * (y - from.y) / (to.y - from.y)
-        crossings.push((x + ticks_per_pixel / 2) / ticks_per_pixel)
-      }
-    }
+  strokes = loops.map(points => closed(points).map(point => {
+    (F64(point.x) / F64(ticks_per_pixel), F64(point.y) / F64(ticks_per_pixel))
+  }))
 
-    for ends in crossings.sorted().chunks(2) {
-      field.depths[row * working_side + ends[0]..row * working_side + ends[1]].fill(1)
+  for row in 0..working_side {
+    start = row * working_side
+    for (left, right) in spans_at(strokes, F64(row) + 0.5) {
+      field.depths[start + whole(left)..start + whole(right)].fill(1)
     }
   }
 
@@ -237,7 +234,7 @@ test "a spindly creature's own picture rules it out at the loosest limit" {
 test "a large, closed drawing in thin, straight lines joins the cast" {
   set_time_limit(120s)
   corners: List<(F64, F64)> = [(99.5, 99.5), (899.5, 99.5), (899.5, 1899.5), (99.5, 1899.5)]
-  sketch = Sketch { side: 2048, strokes: [corners + [corners[0]]] }
+  sketch = Sketch { side: 2048, strokes: [closed(corners)] }
   tab = open_empty_cast()
   add_member(tab, "Monolith", sketch.png(:line_on_white))
   expect is_like_newest(tab, sketch.solid(), 90)

@@ -1,9 +1,11 @@
 // A good picture of the creature on offer rules that creature out.
-import test_tabs { BrowserTab, css, open_tab, role }
-import ../helpers { add_member, offer_after, offered, play, set_limit }
+import test_tabs { css, open_tab, role }
+import ../helpers/page { add_member, offered, play, set_limit }
+import ../helpers/png { black, clear, white }
+import ../helpers/portraits { Portrait }
+import ../helpers/samples { offer_after }
+import ../helpers/sketches { Sketch }
 import ../rules/cast { Limit }
-import ./portraits { Portrait }
-import ./sketches { Sketch, black, clear, white }
 
 with test_tabs
 

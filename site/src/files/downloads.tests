@@ -1,5 +1,6 @@
 import test_tabs { BrowserTab, TestFile, becomes_true, css, open_tab, role }
-import ../helpers { model_after, open_saved, play, start_from }
+import ../helpers/page { open_saved, play, start_from }
+import ../helpers/samples { model_after }
 
 with test_tabs
 

@@ -1,4 +1,4 @@
-import ../rules/samples { family_of }
+import ../helpers/samples { family_of }
 
 test "the eleventh favorite starts a second row, and the seed is escaped" {
   traced = Traced.of(family_of([[]]).keepers[0])

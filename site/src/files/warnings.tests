@@ -1,9 +1,11 @@
 // A picture that may have been misread has a warning on its card.
 import json
 import test_tabs { BrowserTab, becomes_true, css, open_tab, role }
-import ../helpers { add_member, drop_picture, offer_after, open_empty_cast, saved_session }
-import ./portraits { Portrait }
-import ./sketches { Paint, Sketch, black, clear, white }
+import ../helpers/page { add_member, drop_picture, open_empty_cast, saved_session }
+import ../helpers/png { black, clear, white }
+import ../helpers/portraits { Portrait }
+import ../helpers/samples { offer_after }
+import ../helpers/sketches { Paint, Sketch }
 
 with test_tabs
 

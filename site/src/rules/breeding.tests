@@ -1,5 +1,5 @@
 import ../anatomy/forms { all_forms }
-import ./samples { family_of }
+import ../helpers/samples { family_of }
 
 fn litter(
   kin: Family,

@@ -1,4 +1,4 @@
-import ./samples { scan_with, stock_genes }
+import ../helpers/samples { scan_with, stock_genes }
 
 // Stamps of 10 and of n full words have a likeness of n * 10 percent.
 fn stripes(count: Int) -> Stamp {

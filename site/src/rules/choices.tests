@@ -1,10 +1,10 @@
 import json
 import ../anatomy/forms { form_of }
+import ../helpers/samples { scan_with, stock_genes }
 import ./breeding { stamp_of }
 import ./cast { Cast }
 import ./family { Creature }
 import ./likeness { likeness }
-import ./samples { scan_with, stock_genes }
 import ./search { find_offer }
 import ./studio { Snapshot }
 

@@ -1,4 +1,4 @@
-import ./samples { family_of }
+import ../helpers/samples { family_of }
 
 test "a child is a generation later than its later parent" {
   kin = family_of([[], [], [0, 1], [0, 2], [1]])

@@ -1,4 +1,4 @@
-import ./samples { family_of }
+import ../helpers/samples { family_of }
 
 test "generations are centered columns, and children are level with their parents" {
   chart = Pedigree.of(family_of([[], [], [1], [0], [0, 2]]))

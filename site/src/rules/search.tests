@@ -1,9 +1,9 @@
 import ../anatomy/posture { settled }
+import ../helpers/samples { scan_with, stock_genes }
 import ../shape/field { Field }
 import ./brief { Preset }
 import ./genome { Gene, Genome, Part }
 import ./likeness { Stamp, likeness }
-import ./samples { scan_with, stock_genes }
 
 fn offer_for(plan: Plan) -> Creature { find_offer(plan).offer else panic("there's an offer") }
 

@@ -1,9 +1,9 @@
 import ../anatomy/anatomy { figure_of, form_name }
 import ../anatomy/forms { all_forms }
+import ../helpers/samples { scan_with, stock_genes }
 import ./family { Creature }
 import ./genome { Genome }
 import ./misreading { Misreading }
-import ./samples { scan_with, stock_genes }
 
 fn fresh(seed: Str) -> Studio { Studio(Plan { seed, cast: Cast.stock() }) }
 

@@ -1,4 +1,4 @@
-import ./levels { contrast_of }
+import ../helpers/samples { contrast_of }
 
 test "cropping leaves two pixels around what's marked, where the picture has them" {
   expect contrast_of("0000000 0000000 0000000 0100010 0000009 0000000").cropped()

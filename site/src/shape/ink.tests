@@ -1,4 +1,4 @@
-import ./levels { contrast_of }
+import ../helpers/samples { contrast_of }
 
 fn marks_of(field: Field) -> Text {
   field.depths.map(depth => if depth > 0 { "#" } else { "." }).join("")

@@ -1,6 +1,7 @@
 import json
 import test_tabs { css, open_tab, role }
-import ../helpers { brief_shown, edit_brief, form_shown, offer_after, offered, play, saved_session }
+import ../helpers/page { brief_shown, edit_brief, form_shown, offered, play, saved_session }
+import ../helpers/samples { offer_after }
 import ../rules/brief { Brief }
 
 with test_tabs

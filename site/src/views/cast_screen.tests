@@ -1,5 +1,6 @@
 import test_tabs { BrowserTab, becomes_true, css, open_tab, role }
-import ../helpers { offer_after, saved_session }
+import ../helpers/page { saved_session }
+import ../helpers/samples { offer_after }
 import ../rules/cast { Cast }
 import ../rules/likeness { likeness }
 

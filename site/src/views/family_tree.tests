@@ -1,5 +1,6 @@
 import test_tabs { css, open_tab, role }
-import ../helpers { drawing_of, model_after, offer_after, open_saved, play }
+import ../helpers/page { open_saved, play }
+import ../helpers/samples { drawing_of, model_after, offer_after }
 
 with test_tabs
 

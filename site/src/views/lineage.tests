@@ -1,5 +1,6 @@
 import test_tabs { css, open_tab }
-import ../helpers { model_after, offer_after, offered, play }
+import ../helpers/page { offered, play }
+import ../helpers/samples { model_after, offer_after }
 import ../rules/cast { Cast }
 import ../rules/likeness { likeness }
 

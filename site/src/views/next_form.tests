@@ -1,5 +1,6 @@
 import test_tabs { BrowserTab, css, open_blank_tab, open_tab, role, wait }
-import ../helpers { drawing_of, edit_brief, form_shown, offered, play, saved_session, set_limit }
+import ../helpers/page { edit_brief, form_shown, offered, play, saved_session, set_limit }
+import ../helpers/samples { drawing_of }
 
 with test_tabs
 

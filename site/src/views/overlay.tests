@@ -1,6 +1,7 @@
 import test_tabs { css, open_tab, role }
-import ../files/sketches { Sketch }
-import ../helpers { add_member, offer_after, open_empty_cast }
+import ../helpers/page { add_member, open_empty_cast }
+import ../helpers/samples { offer_after }
+import ../helpers/sketches { Sketch }
 import ../rules/cast { Cast }
 import ../rules/likeness { likeness }
 

@@ -1,5 +1,6 @@
 import test_tabs { BrowserTab, css, open_tab }
-import ../helpers { brief_shown, edit_brief, form_shown, offer_after, offered, play }
+import ../helpers/page { brief_shown, edit_brief, form_shown, offered, play }
+import ../helpers/samples { offer_after }
 
 with test_tabs
 

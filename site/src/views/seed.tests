@@ -1,5 +1,6 @@
 import test_tabs { css, open_tab, role }
-import ../helpers { offer_after, offered, play, start_from }
+import ../helpers/page { offered, play, start_from }
+import ../helpers/samples { offer_after }
 
 with test_tabs
 

@@ -1,5 +1,6 @@
 import test_tabs { css, open_tab, role }
-import ../helpers { drawing_of, offer_after, play }
+import ../helpers/page { play }
+import ../helpers/samples { drawing_of, offer_after }
 
 with test_tabs
 

@@ -1,5 +1,6 @@
 import test_tabs { css, open_tab }
-import ../helpers { model_after, offer_after, offered, open_saved, play }
+import ../helpers/page { offered, open_saved, play }
+import ../helpers/samples { model_after, offer_after }
 import ../rules/cast { Limit }
 import ../rules/studio { Studio }
 

@@ -1,5 +1,4 @@
-// Draws the pictures that an artist might add to her cast.
-import crc
+// Draws line drawings, which may be painted in or have flaws.
 import math { pi }
 import ../anatomy/anatomy { figure_of }
 import ../rules/family { Creature }
@@ -7,11 +6,9 @@ import ../rules/likeness { Stamp }
 import ../shape/field { Field }
 import ../shape/figure { Bounds, Point }
 import ../shape/outline { Outline }
+import ./png { black, blends, clear, png_with, white }
+import ./spans { Stroke, closed, spans_at, whole }
 
-// Colors are 0xRRGGBBAA.
-pub const clear: u32 = 0x00000000
-pub const black: u32 = 0x000000ff
-pub const white: u32 = 0xffffffff
 const cream: u32 = 0xebe1d2ff
 const green: u32 = 0x2e8b3cff
 
@@ -38,7 +35,7 @@ pub table Cover | color: u32 {
 data Patch { cover: Cover, left: Int, top: Int, width: Int, height: Int }
 
 // Strokes that are two pixels wide, on a square page.
-pub data Sketch { side: Size, strokes: List<List<(F64, F64)>>, patches: List<Patch> = [] }
+pub data Sketch { side: Size, strokes: List<Stroke>, patches: List<Patch> = [] }
 
 pub fn Sketch.of_creature(
   creature: Creature,
@@ -46,7 +43,7 @@ pub fn Sketch.of_creature(
   margin: Int = usual_margin,
 ) -> Sketch {
   loops = Outline.of_figure(figure_of(creature.genome)).loops
-  Sketch.fitted(loops.map(points => points + [points[0]]), side, margin)
+  Sketch.fitted(loops.map(points => closed(points)), side, margin)
 }
 
 pub fn Sketch.of_arc(degrees: Int, side: Size = 700) -> Sketch {
@@ -137,53 +134,16 @@ pub fn Sketch.png(self, paint: Paint) -> List<u8> {
   png_with(palette, @pixels(), @side)
 }
 
-// This many colors, evenly spaced from one to the other.
-pub fn blends(first: u32, last: u32, count: Size) -> List<u32> {
-  List.filled_by(count, step => {
-    var color: u32 = 0
-    for shift in [24, 16, 8, 0] {
-      (from, to) = (Int(u8.wrap(first >> shift)), Int(u8.wrap(last >> shift)))
-      color |= u32(from + (to - from) * step / (count - 1)) << shift
-    }
-
-    color
-  })
-}
-
-// Each pixel is a position in the palette.
-pub fn png_with(palette: [u32], pixels: [u8], width: Size) -> List<u8> {
-  var header = List<u8>()
-  header.put_be32(u32(width))
-  header.put_be32(u32(pixels.size / width))
-  header.extend([8, 3, 0, 0, 0])
-  var colors = List<u8>()
-  for color in palette {
-    colors.extend([24, 16, 8].map(shift => u8.wrap(color >> shift)))
-  }
-
-  var file: List<u8> = [0x89, 'P', 'N', 'G', 13, 10, 26, 10]
-  add_chunk(edit file, "IHDR", header)
-  add_chunk(edit file, "PLTE", colors)
-  add_chunk(edit file, "tRNS", palette.map(color => u8.wrap(color)))
-  add_chunk(edit file, "IDAT", stored_rows(pixels, width))
-  add_chunk(edit file, "IEND", [])
-  file
-}
-
 fn Sketch.pixels(self) -> List<u8> {
-  segments =
-    @strokes.flat_map(points => List.filled_by(points.size - 1, i => (points[i], points[i + 1])))
   var pixels = List.filled(@side * @side, u8(on_paper))
   for row in 0..@side {
-    crossings = segments
-      .filter(((from, to)) => (from.1 > F64(row)) != (to.1 > F64(row)))
-      .map(((from, to)) => whole(from.0 + (to.0 - from.0) * (F64(row) - from.1) / (to.1 - from.1)))
-      .sorted()
-    for i in 1..crossings.size by 2 {
-      pixels[row * @side + crossings[i - 1]..row * @side + crossings[i]].fill(u8(on_belly))
+    for (left, right) in spans_at(@strokes, F64(row)) {
+      pixels[row * @side + whole(left)..row * @side + whole(right)].fill(u8(on_belly))
     }
   }
 
+  segments =
+    @strokes.flat_map(points => List.filled_by(points.size - 1, i => (points[i], points[i + 1])))
   for (from, to) in segments {
     for row in whole(min(from.1, to.1)) - rim_width..=whole(max(from.1, to.1)) + rim_width {
       for column in whole(min(from.0, to.0)) - rim_width..=whole(max(from.0, to.0)) + rim_width {
@@ -213,37 +173,4 @@ fn distance_to_segment(x: F64, y: F64, from: (F64, F64), to: (F64, F64)) -> F64 
     (((x - from.0) * run + (y - from.1) * rise) / max(run * run + rise * rise, 0.01)).clamp(0, 1)
   (across, down) = (x - from.0 - run * along, y - from.1 - rise * along)
   (across * across + down * down).sqrt()
-}
-
-pub fn whole(number: F64) -> Int { number.round().to_int() else panic("it's finite") }
-
-fn add_chunk(edit file: List<u8>, kind: Str, body: [u8]) {
-  file.put_be32(u32(body.size))
-  file.extend(kind)
-  file.extend(body)
-  file.put_be32(crc.crc32(crc.crc32(0, kind), body))
-}
-
-// A zlib stream with no compression, and a block for each row.
-fn stored_rows(pixels: [u8], width: Size) -> List<u8> {
-  height = pixels.size / width
-  var stream: List<u8> = [0x78, 0x01], low = 1, high = 0
-  for row in 0..height {
-    var bytes: List<u8> = [0]
-    bytes.extend(pixels[row * width..(row + 1) * width])
-    stream.push(if row == height - 1 { 1 } else { 0 })
-    stream.put_le16(u16(bytes.size))
-    stream.put_le16(~u16(bytes.size))
-    stream.extend(bytes)
-    for byte in bytes {
-      low += byte
-      high += low
-    }
-
-    (low, high) = (low % 65521, high % 65521)
-  }
-
-  stream.put_be16(u16(high))
-  stream.put_be16(u16(low))
-  stream
 }

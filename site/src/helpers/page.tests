@@ -1,12 +1,9 @@
+// What page tests do to a tab, and read back from it.
 import json
 import test_tabs { BrowserTab, becomes_true, css, open_tab, role }
-import ./anatomy/anatomy { figure_of }
-import ./rules/cast { Cast, Limit }
-import ./rules/family { Creature }
-import ./rules/genome { Part }
-import ./rules/search { Plan }
-import ./rules/studio { Snapshot, Studio }
-import ./shape/paths { path_of }
+import ../rules/cast { Cast, Limit }
+import ../rules/genome { Part }
+import ../rules/studio { Snapshot, Studio }
 
 pub fn offered(tab: BrowserTab) -> Text { tab.texts(css("#offer-name")).join("") }
 
@@ -51,20 +48,6 @@ pub fn set_limit(tab: BrowserTab, limit: Limit) {
   tab.click(role(:tab, "Breed"))
 }
 
-// What the rules alone make of those verdicts, with no page.
-pub fn model_after(verdicts: Str) -> Studio {
-  var model = Studio(Plan { seed: "amber fox", cast: Cast.stock() })
-  for letter in verdicts.bytes {
-    model.judge(if letter == 'k' { :keep } else { :discard })
-  }
-
-  model
-}
-
-pub fn offer_after(verdicts: Str) -> Creature {
-  model_after(verdicts).outcome.offer else panic("there's an offer")
-}
-
 pub fn open_saved(session: Studio) -> BrowserTab {
   tab = open_tab("/")
   snapshot = Snapshot { plan: session.plan, outcome: session.outcome }
@@ -76,8 +59,6 @@ pub fn open_saved(session: Studio) -> BrowserTab {
 pub fn saved_session(tab: BrowserTab) -> Snapshot {
   json.decode<Snapshot>(tab.stored(:unsent, "session") else panic("the session was saved"))
 }
-
-pub fn drawing_of(creature: Creature) -> Text { path_of(figure_of(creature.genome)) }
 
 pub fn open_empty_cast() -> BrowserTab {
   tab = open_tab("/")

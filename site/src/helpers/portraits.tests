@@ -3,7 +3,8 @@ import ../anatomy/anatomy { figure_of }
 import ../rules/family { Creature }
 import ../shape/outline { Outline }
 import ../shape/picture { Picture }
-import ./sketches { black, blends, png_with, whole }
+import ./png { black, blends, png_with }
+import ./spans { Stroke, closed, spans_at, whole }
 
 // Each pixel is how much of it the creature covers, from 0 to `full`, or else is `in_eye`.
 pub data Portrait { width: Size, height: Size, pixels: List<u8> }
@@ -18,7 +19,7 @@ pub fn Portrait.of(creature: Creature, size: Size, width: Size, height: Size) ->
   outline = Outline.of_figure(figure)
   bounds = outline.bounds() else panic("a creature has ink")
   scale = F64(size) / F64(max(bounds.width(), bounds.height()))
-  loops = outline.loops.map(points => points.map(point => {
+  loops = outline.loops.map(points => closed(points).map(point => {
     (F64(point.x - bounds.left) * scale, F64(point.y - bounds.top) * scale)
   }))
 
@@ -37,23 +38,13 @@ pub fn Portrait.of(creature: Creature, size: Size, width: Size, height: Size) ->
 }
 
 // The share of each pixel in a row that's inside the loops.
-fn coverage(loops: [List<(F64, F64)>], row: Int, width: Size) -> List<F64> {
+fn coverage(loops: [Stroke], row: Int, width: Size) -> List<F64> {
   var shares = List.filled(width + 1, 0.0)
   for scan in 0..scans_per_row {
     y = F64(row) + (F64(scan) + 0.5) / F64(scans_per_row)
-    var crossings = List<F64>()
-    for points in loops {
-      for i, from in points {
-        to = points[(i + 1) % points.size]
-        if (from.1 > y) == (to.1 > y) { continue }
-        crossings.push(from.0 + (to.0 - from.0) * (y - from.1) / (to.1 - from.1))
-      }
-    }
-
-    crossings.sort_with((a, b) => a < b)
-    for ends in crossings.chunks(2) {
-      for column in whole(ends[0].floor())..whole(ends[1].ceil()) {
-        covered = min(ends[1], F64(column + 1)) - max(ends[0], F64(column))
+    for (left, right) in spans_at(loops, y) {
+      for column in whole(left.floor())..whole(right.ceil()) {
+        covered = min(right, F64(column + 1)) - max(left, F64(column))
         shares[column] += covered / F64(scans_per_row)
       }
     }
