@@ -1,13 +1,14 @@
 // Whole sessions that are bred to a brief.
 import random
-import test_tabs { BrowserTab, becomes_true, css, open_tab, role }
+import test_tabs { BrowserTab, css, open_tab, role }
 import ./anatomy/anatomy { form_name }
 import ./anatomy/forms { all_forms }
 import ./files/drawings { Traced }
 import ./helpers/page {
-  brief_shown, edit_brief, form_shown, offered, play, saved_session, set_limit, start_from,
+  brief_shown, click_lock, edit_brief, form_shown, offered, part_picture, play, save_file,
+  saved_offer, saved_session, set_limit, start_from,
 }
-import ./helpers/samples { drawing_of, model_after }
+import ./helpers/samples { drawing_of, model_after, stock_monster }
 import ./rules/family { Creature }
 import ./rules/genome { Part }
 import ./rules/likeness { likeness }
@@ -28,18 +29,8 @@ fn keepers(tab: BrowserTab) -> List<Creature> {
   saved_session(tab).plan.family.keepers.map(keeper => keeper.creature)
 }
 
-fn offer(tab: BrowserTab) -> Creature {
-  saved_session(tab).outcome.offer else panic("there's an offer")
-}
-
 fn forms_in(creature: Creature) -> List<Text> {
   Part.all.map(part => form_name(part, creature.genome.gene(part)))
-}
-
-fn toggle_lock(tab: BrowserTab, part: Part) { tab.click(css("[data-lock={part.name}]")) }
-
-fn drawn(tab: BrowserTab, part: Part) -> Text? {
-  tab.attribute(css("[data-lock={part.name}] .swatch path"), "d")
 }
 
 fn has_beast_limbs(tab: BrowserTab) -> Bool {
@@ -80,9 +71,8 @@ test "Usual gives the creatures that it always has, and another brief leaves the
   tab.click(role(:tab, "Cast"))
   expect tab.texts(css(".members h3")) == ["Dire wolf", "Dragon", "Mammoth", "Mantis"]
   for i, member in usual.cast.members {
-    :bred(genome) = member.look else panic("a stock monster is bred")
     expect tab.attribute(css(".members li:nth-child({i + 1}) .pictures > :first-child path"), "d")
-      == drawing_of(Creature { name: member.name, genome, stamp: member.stamp, parents: [] })
+      == drawing_of(stock_monster(member))
   }
 }
 
@@ -107,20 +97,20 @@ test "ticks that match a preset are that preset, in any order, and the last can'
 test "a lock beats the brief, and unlocking that part replaces even a held offer" {
   set_time_limit(120s)
   tab = open_tab("/")
-  wing = drawn(tab, :back)
-  toggle_lock(tab, :back)
+  wing = part_picture(tab, :back)
+  click_lock(tab, :back)
   expect tab.count(css(".override")) == 0
   edit_brief(tab, ["Beast"])
   expect offered(tab) != "Braezzling"
   for verdict in ["", "k", "d", "k", "d"] {
     play(tab, verdict)
-    expect drawn(tab, :back) == wing and has_beast_limbs(tab)
+    expect part_picture(tab, :back) == wing and has_beast_limbs(tab)
     expect tab.texts(css(".parts li:nth-child(7) .override")) == ["The lock overrides the brief."]
   }
 
-  (fifth, head) = (offered(tab), drawn(tab, :head))
-  for part in [Part.head, :back] { toggle_lock(tab, part) }
-  expect offered(tab) != fifth and drawn(tab, :head) == head
+  (fifth, head) = (offered(tab), part_picture(tab, :head))
+  for part in [Part.head, :back] { click_lock(tab, part) }
+  expect offered(tab) != fifth and part_picture(tab, :head) == head
   expect not wings.has(form_shown(tab, :back)) and tab.count(css(".override")) == 0
 }
 
@@ -130,15 +120,15 @@ test "a held offer stays through a change of brief just when it's still allowed"
   play(tab, "k")
   expect (offered(tab), form_shown(tab, :back), form_shown(tab, :tail))
     == ("Brezra", "Bat wing", "Plumes")
-  head = drawn(tab, :head)
-  toggle_lock(tab, :head)
+  head = part_picture(tab, :head)
+  click_lock(tab, :head)
   edit_brief(tab, ["Flier"])
   expect offered(tab) == "Brezra"
   tab.click("Untick head: Maw")
   expect offered(tab) == "Brezra"
   tab.click("Untick tail: Plumes")
   expect offered(tab) != "Brezra"
-    and drawn(tab, :head) == head
+    and part_picture(tab, :head) == head
     and form_shown(tab, :tail) != "Plumes"
   tab.click("Undo")
   expect offered(tab) == "Brezra" and saved_session(tab).plan.brief.has(:tail(:plumes))
@@ -163,10 +153,7 @@ test "a keeper outside the brief breeds serpents, whose missing limbs can be loc
   }
 
   tab.click(role(:tab, "Sheet"))
-  tab.click("Save the sheet")
-  tab.click("Solid shapes (SVG)")
-  expect becomes_true(10s, () => tab.downloads().size == 1)
-  sheet = tab.downloads()[0].text()
+  sheet = save_file(tab, "Save the sheet", :solid_svg).text()
   for keeper in saved_session(tab).plan.family.keepers {
     outline = Traced.of(keeper).outline
     expect sheet.contains("\"{outline.path()}\"")
@@ -174,7 +161,7 @@ test "a keeper outside the brief breeds serpents, whose missing limbs can be loc
   }
 
   tab.click(role(:tab, "Breed"))
-  toggle_lock(tab, :forelimbs)
+  click_lock(tab, :forelimbs)
   edit_brief(tab, ["Usual"])
   for verdict in "kdkdkdkdkd".chars {
     expect form_shown(tab, :forelimbs) == "None"
@@ -236,7 +223,7 @@ test "every ticked form of a swimmer turns up, and one in the cast rules out its
   recruit = keepers(tab)[49]
   expect saved_session(tab).plan.cast.members[4].name == recruit.name
   for _ in 0..10 {
-    expect likeness(offer(tab).stamp, recruit.stamp) < 45
+    expect likeness(saved_offer(tab).stamp, recruit.stamp) < 45
     play(tab, "k")
   }
 }

@@ -1,6 +1,6 @@
 // A lock holds the creature on offer through a change of drift, limit or cast.
 import test_tabs { BrowserTab, css, open_tab, role }
-import ./helpers/page { offered, play, set_limit }
+import ./helpers/page { click_lock, offered, play, set_limit, stored_text }
 
 with test_tabs
 
@@ -10,15 +10,13 @@ fn after(verdicts: Str) -> BrowserTab {
   tab
 }
 
-fn toggle_head(tab: BrowserTab) { tab.click(css("[data-lock=head]")) }
-
 test "a lock holds the offer through a change of drift, a reload and an unlock" {
   tab = after("k")
-  toggle_head(tab)
+  click_lock(tab, :head)
   tab.click("Subtle")
   expect offered(tab) == "Brezra"
   tab.reload()
-  toggle_head(tab)
+  click_lock(tab, :head)
   tab.click("Wild")
   expect offered(tab) == "Brezra"
   tab.click("Keep")
@@ -28,7 +26,7 @@ test "a lock holds the offer through a change of drift, a reload and an unlock" 
 
 test "a lock holds the offer through a change of limit or cast" {
   tab = after("kd")
-  toggle_head(tab)
+  click_lock(tab, :head)
   for limit in [60, 45] {
     set_limit(tab, limit)
     expect offered(tab) == "Jaelka"
@@ -42,7 +40,7 @@ test "a lock holds the offer through a change of limit or cast" {
 
 test "a held offer that reaches the limit is replaced, by one that isn't held" {
   tab = after("k")
-  toggle_head(tab)
+  click_lock(tab, :head)
   expect tab.texts(css(".nearest b")) == ["42%"]
   set_limit(tab, 42)
   expect offered(tab) == "Doldus"
@@ -53,7 +51,7 @@ test "a held offer that reaches the limit is replaced, by one that isn't held" {
 test "an offer isn't held without a lock, or once the lock is undone" {
   tab = after("k")
   if each(false, true) {
-    toggle_head(tab)
+    click_lock(tab, :head)
     tab.click("Undo")
   }
 
@@ -63,7 +61,7 @@ test "an offer isn't held without a lock, or once the lock is undone" {
 
 test "a lock that was set before a creature came on offer doesn't hold it" {
   tab = after("")
-  toggle_head(tab)
+  click_lock(tab, :head)
   tab.click("Keep")
   expect offered(tab) == "Rilka"
   tab.click("Subtle")
@@ -72,8 +70,8 @@ test "a lock that was set before a creature came on offer doesn't hold it" {
 
 test "a session that was saved before offers could be held opens with its offer not held" {
   tab = after("k")
-  toggle_head(tab)
-  saved = tab.stored(:unsent, "session") else panic("the session was saved")
+  click_lock(tab, :head)
+  saved = stored_text(tab)
   expect saved.contains(`,"is_held":true`)
   tab.store(:unsent, "session", saved.replace(`,"is_held":true`, ""))
   tab.reload()
@@ -84,7 +82,7 @@ test "a session that was saved before offers could be held opens with its offer 
 
 test "a hold comes back with Redo, and is shared with another tab" {
   (first, second) = (after("k"), after(""))
-  toggle_head(first)
+  click_lock(first, :head)
   first.click("Undo")
   first.click("Redo")
   second.click("Subtle")

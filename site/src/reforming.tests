@@ -1,9 +1,10 @@
 // Whole sessions in which parts are moved to their next forms.
-import test_tabs { BrowserTab, becomes_true, css, open_tab, role }
+import test_tabs { BrowserTab, css, open_tab, role }
 import ./anatomy/anatomy { figure_of, form_name }
 import ./files/drawings { Traced }
 import ./helpers/page {
-  brief_shown, edit_brief, form_shown, offered, play, saved_session, start_from,
+  brief_shown, edit_brief, form_shown, offered, play, save_file, saved_offer, saved_session,
+  start_from,
 }
 import ./helpers/samples { drawing_of, offer_after }
 import ./rules/family { Creature }
@@ -21,7 +22,7 @@ fn press(tab: BrowserTab, part: Part) -> ignorable Text {
 fn forms(tab: BrowserTab) -> Text { tab.texts(css(".parts b")).join(", ") }
 
 // Each part's path on the stage.
-fn drawn(tab: BrowserTab) -> List<Text> {
+fn stage_paths(tab: BrowserTab) -> List<Text> {
   Part.all.map(part => tab.attribute(css("[data-part={part.name}]"), "d") else panic("it's drawn"))
 }
 
@@ -29,13 +30,9 @@ fn paths_of(creature: Creature) -> List<Text> {
   Part.all.map(part => path_of(figure_of(creature.genome), parts: [part]))
 }
 
-fn offer(tab: BrowserTab) -> Creature {
-  saved_session(tab).outcome.offer else panic("there's an offer")
-}
-
 test "the keyboard takes the tail through every form, and back to how it began" {
   tab = open_tab("/")
-  start = drawn(tab)
+  start = stage_paths(tab)
   tab.focus("Lock tail: Plumes")
   tab.press("tab")
   for i, tail in [
@@ -44,25 +41,25 @@ test "the keyboard takes the tail through every form, and back to how it began" 
     tab.press(if i % 2 == 0 { "enter" } else { "space" })
     expect form_shown(tab, :tail) == tail and tab.is_focused("Next form: tail")
     expect offered(tab) == "Braezzling" and tab.is_visible("Shape 1 · generation 1")
-    expect drawn(tab)[..7] == start[..7] and (drawn(tab) == start) == (tail == "Plumes")
+    expect stage_paths(tab)[..7] == start[..7] and (stage_paths(tab) == start) == (tail == "Plumes")
   }
 }
 
 test "Pincers become Paws that are level with the hind feet, in one step of Undo and Redo" {
   tab = open_tab("/")
-  pincers = drawn(tab)
+  pincers = stage_paths(tab)
   press(tab, :forelimbs)
-  paws = drawn(tab)
+  paws = stage_paths(tab)
   expect forms(tab) == "Hulking, Swan, Maw, Lance, Paws, Talons, Bat wing, Plumes"
-  expect paws == paths_of(offer(tab))
-  figure = figure_of(offer(tab).genome)
+  expect paws == paths_of(saved_offer(tab))
+  figure = figure_of(saved_offer(tab).genome)
   fore = figure.bounds_of(:forelimbs) else panic("a leg has bones")
   hind = figure.bounds_of(:hindlimbs) else panic("a leg has bones")
   expect (fore.bottom - hind.bottom).abs() <= 30
   tab.click("Undo")
-  expect drawn(tab) == pincers and tab.is_disabled("Undo")
+  expect stage_paths(tab) == pincers and tab.is_disabled("Undo")
   tab.click("Redo")
-  expect drawn(tab) == paws
+  expect stage_paths(tab) == paws
 }
 
 test "a changed creature is held through settings and a reload, and the brief stays as it is" {
@@ -73,10 +70,10 @@ test "a changed creature is held through settings and a reload, and the brief st
   expect offered(tab) == "Braezzling" and form_shown(tab, :tail) == "Stub"
   for back in ["Feathers", "Fly wings", "Bat wing"] { expect press(tab, :back) == back }
   expect brief_shown(tab) == "Flier"
-  before = drawn(tab)
+  before = stage_paths(tab)
   tab.reload()
   tab.click("Subtle")
-  expect offered(tab) == "Braezzling" and drawn(tab) == before
+  expect offered(tab) == "Braezzling" and stage_paths(tab) == before
 }
 
 // Returns Brezra as she was last seen.
@@ -85,8 +82,9 @@ fn keep_brezra_with_nubs(tab: BrowserTab) -> Creature {
   expect offered(tab) == "Brezra" and form_shown(tab, :horns) == "Frill"
   for horns in ["Lure", "Nubs"] { expect press(tab, :horns) == horns }
   expect tab.attribute(css(".strip .tile path"), "d") == drawing_of(offer_after(""))
-  seen = offer(tab)
-  expect drawn(tab) == paths_of(seen) and form_name(:horns, seen.genome.gene(:horns)) == "Nubs"
+  seen = saved_offer(tab)
+  expect stage_paths(tab) == paths_of(seen)
+    and form_name(:horns, seen.genome.gene(:horns)) == "Nubs"
   play(tab, "k")
   seen
 }
@@ -105,10 +103,8 @@ test "a changed creature is kept as it was last seen, and the same presses give 
   expect tab.attribute(css(".tile:nth-child(2) path"), "d") == drawing_of(brezra)
   tab.click("02 Brezra")
   expect tab.is_visible("Generation 2, child of 01 Braezzling")
-  tab.click("Save")
-  tab.click("Outlines only (SVG)")
-  expect becomes_true(10s, () => tab.downloads().size == 1)
-  expect tab.downloads()[0].text().contains("\"{Traced.of(keeper).outline.path()}\"")
+  svg = save_file(tab, "Save", :line_svg).text()
+  expect svg.contains("\"{Traced.of(keeper).outline.path()}\"")
   tab.click("Close")
   tab.click(role(:tab, "Breed"))
   start_from(tab, "amber fox")
@@ -137,7 +133,7 @@ test "children inherit the form that their parent was kept with" {
 test "a serpent's body and limbs have no other form, and pressing them adds no step to Undo" {
   tab = open_tab("/")
   edit_brief(tab, ["Serpent"])
-  (before, saved) = (drawn(tab), saved_session(tab))
+  (before, saved) = (stage_paths(tab), saved_session(tab))
   for part in [Part.body, :forelimbs, :hindlimbs] {
     button = css("#next-{part.name}")
     expect tab.is_disabled(button)
@@ -146,7 +142,7 @@ test "a serpent's body and limbs have no other form, and pressing them adds no s
     expect tab.is_visible("{part.label}: No other form is ticked")
   }
 
-  expect offered(tab) == "Chamo" and drawn(tab) == before and saved_session(tab) == saved
+  expect offered(tab) == "Chamo" and stage_paths(tab) == before and saved_session(tab) == saved
   tab.click("Undo")
   expect brief_shown(tab) == "Usual" and offered(tab) == "Braezzling"
 }
@@ -162,6 +158,6 @@ test "presses that are undone leave no trace" {
 test "two tabs can take turns at changing one creature" {
   (first, second) = (open_tab("/"), open_tab("/"))
   for (tab, tail) in [(first, "Stub"), (second, "Whip"), (first, "Club")] {
-    expect press(tab, :tail) == tail and drawn(first) == drawn(second)
+    expect press(tab, :tail) == tail and stage_paths(first) == stage_paths(second)
   }
 }

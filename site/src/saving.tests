@@ -1,8 +1,8 @@
 import json
 import random
 import test_tabs { BrowserTab, css, open_tab, role }
-import ./helpers/page { offered, play, saved_session }
-import ./helpers/samples { model_after, offer_after }
+import ./helpers/page { click_lock, offered, play, saved_session }
+import ./helpers/samples { model_after, offer_after, save_text }
 import ./rules/likeness { Stamp }
 
 with test_tabs
@@ -10,7 +10,7 @@ with test_tabs
 test "a reload carries on with the same creature and locks" {
   tab = open_tab("/")
   play(tab, "kdk")
-  tab.click(css("[data-lock=tail]"))
+  click_lock(tab, :tail)
   tab.reload()
   expect offered(tab) == offer_after("kdk").name
   expect tab.texts(css(".parts [aria-pressed=true] small")) == ["Tail"]
@@ -284,13 +284,7 @@ test "no change replaces a save that the tab hasn't shown, even one that it didn
   tab.set_storage_full(has_failed)
   tab.click("Undo")
   tab.set_storage_full(false)
-  other = model_after("ddk")
-  text = if is_readable {
-    json.encode(Snapshot { plan: other.plan, outcome: other.outcome })
-  } else {
-    "?"
-  }
-
+  text = if is_readable { save_text(model_after("ddk")) } else { "?" }
   tab.store(:unsent, "session", text, is_heard: false)
   for key in ["right", "ctrl+z", "ctrl+shift+z", "3"] {
     tab.press(key)

@@ -1,9 +1,9 @@
 // If one of these fails, a change has given the seeds that people have written down a new meaning.
 import crc
 import json
-import test_tabs { BrowserTab, css, open_tab, role }
-import ./helpers/page { saved_session }
-import ./helpers/samples { drawing_of }
+import test_tabs { BrowserTab, css, open_tab }
+import ./helpers/page { click_lock, saved_offer, saved_session, set_limit, start_from }
+import ./helpers/samples { drawing_of, new_studio, offer_of, stock_monster }
 import ./rules/breeding { Drift }
 import ./rules/brief { Brief, Preset }
 import ./rules/cast { Cast, Limit }
@@ -80,7 +80,7 @@ fn take_step(edit studio: Studio, step: Step) {
   match step {
     :keep => studio.judge(:keep)
     :discard => studio.judge(:discard)
-    :lock(part) => studio.lock(part, offer_in(studio.outcome.offer).genome.gene(part))
+    :lock(part) => studio.lock(part, offer_of(studio).genome.gene(part))
     :borrow(id, part) => studio.lock(part, plan.family.keepers[id].creature.genome.gene(part))
     :unlock(part) => studio.unlock([part])
     :pull_back(id) => studio.pull_back(id)
@@ -95,7 +95,7 @@ fn click_step(tab: BrowserTab, step: Step) {
   match step {
     :keep => tab.click("Keep")
     :discard => tab.click("Discard")
-    :lock(part) | :unlock(part) => tab.click(css("[data-lock={part.name}]"))
+    :lock(part) | :unlock(part) => click_lock(tab, part)
     :borrow(id, part) => {
       open_keeper(tab, id)
       tab.click(css("dialog [data-lock={part.name}]"))
@@ -107,12 +107,7 @@ fn click_step(tab: BrowserTab, step: Step) {
     }
     :new_line => tab.click("Start a new line")
     :drift(drift) => tab.click(drift.label)
-    :limit(limit) => {
-      tab.click(role(:tab, "Cast"))
-      tab.type("Similarity limit", "{limit}")
-      tab.press("enter")
-      tab.click(role(:tab, "Breed"))
-    }
+    :limit(limit) => set_limit(tab, limit)
     :recruit(id) => {
       open_keeper(tab, id)
       tab.click("Add to the cast")
@@ -122,8 +117,6 @@ fn click_step(tab: BrowserTab, step: Step) {
 }
 
 fn open_keeper(tab: BrowserTab, id: Int) { tab.click(css(".strip .tile:nth-last-child({id + 1})")) }
-
-fn offer_in(offer: Creature?) -> Creature { offer else panic("there's an offer") }
 
 fn digest_with(digest: u32, offer: Creature) -> u32 {
   crc.crc32(digest, json.encode(offer) + drawing_of(offer))
@@ -136,10 +129,10 @@ fn keepers_in(plan: Plan) -> Text {
 test "a seed and the artist's choices give the creatures that they always have" {
   set_time_limit(120s)
   pin = pins[each(0..pins.size)]
-  var session = Studio(Plan { seed: pin.seed, cast: Cast.stock() }), digest: u32 = 0
+  var session = new_studio(pin.seed), digest: u32 = 0
   for step in pin.steps {
     take_step(edit session, step)
-    digest = digest_with(digest, offer_in(session.outcome.offer))
+    digest = digest_with(digest, offer_of(session))
   }
 
   expect (keepers_in(session.plan), digest) == (pin.keepers, pin.digest)
@@ -149,13 +142,11 @@ test "the page gives those creatures too, even if it's reloaded at every step" w
   set_time_limit(120s)
   (pin, reloads) = (pins[each(0..pins.size)], each(false, true))
   tab = open_tab("/")
-  tab.click("Seed: amber fox")
-  tab.type("Seed", pin.seed)
-  tab.click("Start over")
+  start_from(tab, pin.seed)
   var digest: u32 = 0
   for step in pin.steps {
     click_step(tab, step)
-    digest = digest_with(digest, offer_in(saved_session(tab).outcome.offer))
+    digest = digest_with(digest, saved_offer(tab))
     if reloads { tab.reload() }
   }
 
@@ -164,11 +155,7 @@ test "the page gives those creatures too, even if it's reloaded at every step" w
 
 test "the stock monsters are drawn as they always have been" {
   var digest: u32 = 0
-  for member in Cast.stock().members {
-    :bred(genome) = member.look else panic("a stock monster is bred")
-    monster = Creature { name: member.name, genome, stamp: member.stamp, parents: [] }
-    digest = digest_with(digest, monster)
-  }
+  for member in Cast.stock().members { digest = digest_with(digest, stock_monster(member)) }
 
   expect digest == 0xd8ff53b4
 }
@@ -184,7 +171,7 @@ test "a seed gives the creatures that it always has with each other preset" {
   var session = Studio(Plan { seed: "amber fox", cast: Cast.stock(), brief: Brief.of(preset) })
   var digest: u32 = 0
   for _ in 0..10 {
-    digest = digest_with(digest, offer_in(session.outcome.offer))
+    digest = digest_with(digest, offer_of(session))
     session.judge(:keep)
   }
 

@@ -3,7 +3,8 @@ import crc
 import json
 import test_tabs { BrowserTab, becomes_true, css, open_tab, role }
 import ../helpers/page {
-  add_member, drop_picture, offered, open_empty_cast, play, saved_session, start_from,
+  add_member, drop_picture, offered, open_cast, open_empty_cast, play, save_file, saved_session,
+  start_from, stored_text,
 }
 import ../helpers/png { black, clear, png_with, white }
 import ../helpers/portraits { Portrait }
@@ -31,10 +32,8 @@ test "a picture of a creature rules that creature out, even at the loosest limit
   tab = open_tab("/")
   name = play(tab, "k")[0]
   tab.click(css(".strip .tile"))
-  tab.click("Save")
-  tab.click("Picture to paint over (PNG)")
-  expect becomes_true(10s, () => tab.downloads().size == 1)
-  tab.add_file("Final boss.png", "image/png", tab.downloads()[0].body)
+  png = save_file(tab, "Save", :png).body
+  tab.add_file("Final boss.png", "image/png", png)
   tab.click("Close")
   tab.click("Undo")
   tab.click(role(:tab, "Cast"))
@@ -51,8 +50,7 @@ test "a picture of a creature rules that creature out, even at the loosest limit
 }
 
 test "a file that isn't a picture, or has nothing in it, is refused with a reason" {
-  tab = open_tab("/")
-  tab.click(role(:tab, "Cast"))
+  tab = open_cast()
   clear_pixel = codec.from_base64("R0lGODlhAQABAIAAAAAAAP///yH5BAEAAAAALAAAAAABAAEAAAIBRAA7")
     else panic("it's base64")
   tab.add_file("blank.gif", "image/gif", clear_pixel)
@@ -103,11 +101,9 @@ test "a picture of a creature with real gaps is still nearly its double" {
   tab = open_tab("/")
   play(tab, "kk")
   tab.click(css(".strip .tile", text: "02 Brezra"))
-  tab.click("Save")
-  tab.click("Picture to paint over (PNG)")
-  expect becomes_true(10s, () => tab.downloads().size == 1)
+  png = save_file(tab, "Save", :png).body
   tab.click("Close")
-  add_member(tab, "Hero", tab.downloads()[0].body)
+  add_member(tab, "Hero", png)
   expect is_like_newest(tab, offer_after("k").stamp, 85)
 }
 
@@ -219,12 +215,10 @@ test "a spindly creature's own picture rules it out at the loosest limit" {
   start_from(tab, "moth 19")
   expect play(tab, "k") == ["Janling"]
   tab.click(css(".strip .tile"))
-  tab.click("Save")
-  tab.click("Picture to paint over (PNG)")
-  expect becomes_true(10s, () => tab.downloads().size == 1)
+  png = save_file(tab, "Save", :png).body
   tab.click("Close")
   tab.click("Undo")
-  add_member(tab, "Hero", tab.downloads()[0].body)
+  add_member(tab, "Hero", png)
   tab.click(role(:tab, "Breed"))
   expect tab.has_text(css(".nearest"), "limit of 90%")
   expect offered(tab) != "Janling" and offered(tab) != ""
@@ -259,8 +253,7 @@ fn expect_first_offer(tab: BrowserTab, name: Str) {
 
 test "files that are dropped together join in order, and one that's refused doesn't stop the rest" {
   set_time_limit(120s)
-  tab = open_tab("/")
-  tab.click(role(:tab, "Cast"))
+  tab = open_cast()
   tab.add_file("boss.v2.final.png", "image/png", portrait_after("").png(black, white))
   tab.add_file("blank.png", "image/png", png_with([white], List.filled(1000 * 800, u8(0)), 1000))
   tab.add_file("Grogyx.png", "image/png", portrait_after("ddddd").png(black, white))
@@ -341,6 +334,6 @@ test "pictures of every kind are saved as they always have been" {
     add_member(tab, "Hero {i}", png)
   }
 
-  saved = tab.stored(:unsent, "session") else panic("the session was saved")
+  saved = stored_text(tab)
   expect crc.crc32(0, saved) == 0x3c1202fc
 }

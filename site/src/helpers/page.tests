@@ -1,9 +1,12 @@
 // What page tests do to a tab, and read back from it.
 import json
-import test_tabs { BrowserTab, becomes_true, css, open_tab, role }
+import test_tabs { BrowserTab, TestFile, becomes_true, css, open_tab, role }
+import ../files/downloads { FileKind }
 import ../rules/cast { Cast, Limit }
+import ../rules/family { Creature }
 import ../rules/genome { Part }
 import ../rules/studio { Snapshot, Studio }
+import ./samples { offer_in, save_text }
 
 pub fn offered(tab: BrowserTab) -> Text { tab.texts(css("#offer-name")).join("") }
 
@@ -41,6 +44,13 @@ pub fn form_shown(tab: BrowserTab, part: Part) -> Text {
   tab.texts(css("[data-lock={part.name}] b")).join("")
 }
 
+// The picture beside a part's name depends only on its gene.
+pub fn part_picture(tab: BrowserTab, part: Part) -> Text? {
+  tab.attribute(css("[data-lock={part.name}] .swatch path"), "d")
+}
+
+pub fn click_lock(tab: BrowserTab, part: Part) { tab.click(css("[data-lock={part.name}]")) }
+
 pub fn set_limit(tab: BrowserTab, limit: Limit) {
   tab.click(role(:tab, "Cast"))
   tab.type("Similarity limit", "{limit}")
@@ -50,19 +60,40 @@ pub fn set_limit(tab: BrowserTab, limit: Limit) {
 
 pub fn open_saved(session: Studio) -> BrowserTab {
   tab = open_tab("/")
-  snapshot = Snapshot { plan: session.plan, outcome: session.outcome }
-  tab.store(:unsent, "session", json.encode(snapshot))
+  tab.store(:unsent, "session", save_text(session))
   tab.reload()
   tab
 }
 
-pub fn saved_session(tab: BrowserTab) -> Snapshot {
-  json.decode<Snapshot>(tab.stored(:unsent, "session") else panic("the session was saved"))
+pub fn stored_text(tab: BrowserTab) -> Text {
+  tab.stored(:unsent, "session") else panic("the session was saved")
+}
+
+pub fn saved_session(tab: BrowserTab) -> Snapshot { json.decode<Snapshot>(stored_text(tab)) }
+
+pub fn saved_offer(tab: BrowserTab) -> Creature { offer_in(saved_session(tab).outcome) }
+
+// Chooses that kind of file from a menu, and waits for it. It has to be the tab's first download.
+pub fn save_file(tab: BrowserTab, menu: Str, kind: FileKind) -> TestFile {
+  tab.click(menu)
+  tab.click(match kind {
+    :solid_svg => "Solid shapes (SVG)"
+    :line_svg => "Outlines only (SVG)"
+    :png => "Picture to paint over (PNG)"
+  })
+
+  expect becomes_true(10s, () => tab.downloads().size == 1)
+  tab.downloads()[0]
+}
+
+pub fn open_cast() -> BrowserTab {
+  tab = open_tab("/")
+  tab.click(role(:tab, "Cast"))
+  tab
 }
 
 pub fn open_empty_cast() -> BrowserTab {
-  tab = open_tab("/")
-  tab.click(role(:tab, "Cast"))
+  tab = open_cast()
   for member in Cast.stock().members { tab.click("Remove {member.name}") }
   tab
 }

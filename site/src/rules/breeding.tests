@@ -1,5 +1,4 @@
-import ../anatomy/forms { all_forms }
-import ../helpers/samples { family_of }
+import ../helpers/samples { all_ticked, family_of }
 
 fn litter(
   kin: Family,
@@ -64,12 +63,6 @@ test "children inherit a ticked form as usual, and get a ticked one in place of 
   }
 }
 
-fn everything() -> Brief {
-  var brief = Brief.of(:usual)
-  for form in all_forms() { brief = brief.with_tick(form, true) }
-  brief
-}
-
 test "flippers and missing parts are inherited, and a missing part is always the same gene" {
   var rng = random.new(1), kin = Family()
   swimmer = breed(
@@ -82,7 +75,7 @@ test "flippers and missing parts are inherited, and a missing part is always the
   )
   kin.keep(swimmer)
   kin.pull_back(0)
-  genomes = litter(kin, :subtle, brief: everything()).map(child => child.genome)
+  genomes = litter(kin, :subtle, brief: all_ticked()).map(child => child.genome)
   expect genomes.count(genome => form_name(:forelimbs, genome.gene(:forelimbs)) == "Flippers") >= 50
   expect genomes.count(genome => genome.gene(:hindlimbs) == absent_gene) >= 50
 }

@@ -1,17 +1,14 @@
-import json
 import ../anatomy/forms { form_of }
-import ../helpers/samples { scan_with, stock_genes }
+import ../helpers/samples { new_studio, offer_of, reloaded, scan_with, stock_genes }
 import ./breeding { stamp_of }
-import ./cast { Cast }
 import ./family { Creature }
 import ./likeness { likeness }
 import ./search { find_offer }
-import ./studio { Snapshot }
 
 type Choices = List<Choice> where it.size <= 8
 
 fn with_two_keepers(seed: Str) -> Studio {
-  var session = Studio(Plan { seed, cast: Cast.stock() })
+  var session = new_studio(seed)
   for _ in 0..2 { apply(edit session, :judge(:keep)) }
   session
 }
@@ -27,12 +24,6 @@ fn aimed(choice: Choice, keepers: Int) -> Choice {
   }
 }
 
-fn reloaded(session: Studio) -> Studio {
-  text = json.encode(Snapshot { plan: session.plan, outcome: session.outcome })
-  saved = json.decode<Snapshot>(text)
-  Studio.resume(saved.plan, saved.outcome)
-}
-
 test "any choices give the same session, with or without reloads" (seed: Text, choices: Choices) {
   set_time_limit(120s)
   var steady = with_two_keepers(seed), interrupted = copy steady
@@ -45,7 +36,8 @@ test "any choices give the same session, with or without reloads" (seed: Text, c
   }
 }
 
-// Every kind of choice, with settings that do and don't rule out the creature on offer.
+// Every kind of choice, with settings that do and don't rule out the creature on offer. The
+// first is a lock.
 fn choices_about(offer: Creature, plan: Plan) -> List<Choice> {
   stranger = stamp_of(stock_genes(3))
   [
@@ -76,14 +68,16 @@ fn choices_about(offer: Creature, plan: Plan) -> List<Choice> {
 test "after a lock, any two choices and reloads leave the offer just when they should" {
   set_time_limit(300s)
   var session = with_two_keepers("amber fox"), is_held = false
-  for index in [0, each(0..21), each(0..21)] {
-    offer = copy session.outcome.offer else panic("there's an offer")
-    choice = aimed(choices_about(offer, session.plan)[index], session.plan.family.keepers.size)
+  for turn in 0..3 {
+    offer = offer_of(session)
+    listed = choices_about(offer, session.plan)
+    picked = if turn == 0 { listed[0] } else { listed[each(0..listed.size)] }
+    choice = aimed(picked, session.plan.family.keepers.size)
     apply(edit session, choice)
     session = reloaded(session)
     plan = session.plan
     if choice is :next_form(part) and not plan.locks.has(part) {
-      changed = session.outcome.offer else panic("there's an offer")
+      changed = offer_of(session)
       expect (changed.name, changed.parents) == (offer.name, offer.parents)
       expect form_of(part, changed.genome.gene(part)) != form_of(part, offer.genome.gene(part))
       is_held = true

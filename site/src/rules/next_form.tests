@@ -3,6 +3,7 @@ import ../anatomy/anatomy { figure_of, form_name }
 import ../anatomy/arms { ArmForm }
 import ../anatomy/forms { all_forms }
 import ../anatomy/legs { LegForm }
+import ../helpers/samples { all_ticked, new_studio, offer_of }
 import ./brief { Brief, Preset }
 import ./cast { Cast }
 import ./choices { apply }
@@ -10,17 +11,9 @@ import ./genome { Gene, Genome, absent_gene }
 import ./likeness { likeness }
 import ./studio { Studio }
 
-fn offer_of(session: Studio) -> Creature { session.outcome.offer else panic("there's an offer") }
-
 // With nobody in the cast, no form is skipped.
 fn uncast(seed: Int, brief: Brief) -> Studio {
   Studio(Plan { seed: "{seed}", cast: Cast(), brief })
-}
-
-fn all_ticked() -> Brief {
-  var brief = Brief.of(:usual)
-  for form in all_forms() { brief = brief.with_tick(form, true) }
-  brief
 }
 
 fn press(edit session: Studio, part: Part) -> ignorable Genome {
@@ -88,7 +81,7 @@ test "a part that the pose doesn't depend on goes round, and nothing else moves"
 }
 
 test "Flippers keep a limb's proportions, and the form after None has middling ones" {
-  var session = Studio(Plan { seed: "amber fox", cast: Cast.stock() })
+  var session = new_studio("amber fox")
   session.lock(:head, offer_of(session).genome.gene(:head))
   session.set_brief(all_ticked())
   for member in 0..4 { session.remove_member(member) }

@@ -1,11 +1,11 @@
 import ../anatomy/posture { settled }
-import ../helpers/samples { scan_with, stock_genes }
+import ../helpers/samples { creature_of, offer_in, scan_with, stock_genes }
 import ../shape/field { Field }
 import ./brief { Preset }
 import ./genome { Gene, Genome, Part }
 import ./likeness { Stamp, likeness }
 
-fn offer_for(plan: Plan) -> Creature { find_offer(plan).offer else panic("there's an offer") }
+fn offer_for(plan: Plan) -> Creature { offer_in(find_offer(plan)) }
 
 expect number_of("a") == 0xaf63dc4c8601ec8c
 
@@ -35,10 +35,6 @@ test "the search steers away from what looks like a recent discard" {
   first = offer_for(plan)
   plan.recent_discards.push(Creature { ..first, genome: stock_genes(0) })
   expect overlap(offer_for(plan).stamp, first.stamp) < 56
-}
-
-fn creature_of(genome: Genome) -> Creature {
-  Creature { name: "", genome, stamp: stamp_of(genome), parents: [] }
 }
 
 fn founder(seed: Int) -> Creature {

@@ -1,16 +1,10 @@
-import test_tabs { BrowserTab, becomes_true, css, open_tab, role }
-import ../helpers/page { saved_session }
+import test_tabs { BrowserTab, becomes_true, css }
+import ../helpers/page { open_cast, saved_session }
 import ../helpers/samples { offer_after }
 import ../rules/cast { Cast }
 import ../rules/likeness { likeness }
 
 with test_tabs
-
-fn open_cast() -> BrowserTab {
-  tab = open_tab("/")
-  tab.click(role(:tab, "Cast"))
-  tab
-}
 
 fn percentages(tab: BrowserTab) -> List<Int> {
   tab.texts(css(".members small"))

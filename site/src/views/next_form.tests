@@ -1,5 +1,7 @@
 import test_tabs { BrowserTab, css, open_blank_tab, open_tab, role, wait }
-import ../helpers/page { edit_brief, form_shown, offered, play, saved_session, set_limit }
+import ../helpers/page {
+  click_lock, edit_brief, form_shown, offered, play, saved_offer, saved_session, set_limit,
+}
 import ../helpers/samples { drawing_of }
 
 with test_tabs
@@ -47,10 +49,10 @@ test "a locked part says so and stays as it is, until it's unlocked" {
 
 test "posing leaves a locked part alone" {
   tab = open_tab("/")
-  for part in [Part.body, :hindlimbs] { tab.click(css("[data-lock={part.name}]")) }
+  for part in [Part.body, :hindlimbs] { click_lock(tab, part) }
   locks = saved_session(tab).plan.locks
   tab.click("Next form: forelimbs")
-  offer = saved_session(tab).outcome.offer else panic("there's an offer")
+  offer = saved_offer(tab)
   expect form_shown(tab, :forelimbs) == "Paws" and locks.size == 2 and offer.genome.carries(locks)
 }
 
@@ -70,7 +72,7 @@ test "a form that would reach the limit is skipped, and named" {
 
 fn with_only_close_necks() -> BrowserTab {
   tab = open_tab("/")
-  for _ in 0..2 { tab.click(css("[data-lock=head]")) }
+  for _ in 0..2 { click_lock(tab, :head) }
   edit_brief(tab, ["Neck: Tall", "Neck: Slung", "Neck: Stout"])
   set_limit(tab, 43)
   tab.reload()
@@ -108,7 +110,7 @@ test "on a phone, a tap changes the tail with the creature in view, or says why 
   tab.visit("/")
   tab.tap("Next form: tail")
   expect form_shown(tab, :tail) == "Stub" and not tab.overflows_horizontally(css("html"))
-  offer = saved_session(tab).outcome.offer else panic("there's an offer")
+  offer = saved_offer(tab)
   expect tab.attribute(css(".glimpse path"), "d") == drawing_of(offer)
   (glimpse, button) = (tab.bounding_box(css(".glimpse")), tab.bounding_box("Next form: tail"))
   expect glimpse.y >= 0 and glimpse.y + glimpse.height <= button.y <= 640 - button.height

@@ -1,13 +1,10 @@
-import test_tabs { BrowserTab, css, open_tab }
-import ../helpers/page { brief_shown, edit_brief, form_shown, offered, play }
+import test_tabs { css, open_tab }
+import ../helpers/page {
+  brief_shown, click_lock, edit_brief, form_shown, offered, part_picture, play,
+}
 import ../helpers/samples { offer_after }
 
 with test_tabs
-
-// The picture beside a part's name depends only on its gene.
-fn picture(tab: BrowserTab, part: Part) -> Text? {
-  tab.attribute(css("[data-lock={part.name}] .swatch path"), "d")
-}
 
 test "the list names each part of the creature on offer" {
   genes = offer_after("").genome
@@ -17,24 +14,24 @@ test "the list names each part of the creature on offer" {
 
 test "a locked part stays through every verdict, until it's unlocked" {
   tab = open_tab("/")
-  (name, head, tail) = (offered(tab), picture(tab, :head), picture(tab, :tail))
-  tab.click(css("[data-lock=head]"))
+  (name, head, tail) = (offered(tab), part_picture(tab, :head), part_picture(tab, :tail))
+  click_lock(tab, :head)
   expect offered(tab) == name
   for verdict in ["d", "k", "k", "d"] {
     play(tab, verdict)
-    expect picture(tab, :head) == head and picture(tab, :tail) != tail
+    expect part_picture(tab, :head) == head and part_picture(tab, :tail) != tail
     expect tab.texts(css(".parts [aria-pressed=true] small")) == ["Head"]
     expect tab.attribute(css("#offer .halo"), "d") == tab.attribute(css("[data-part=head]"), "d")
   }
 
-  tab.click(css("[data-lock=head]"))
+  click_lock(tab, :head)
   play(tab, "d")
-  expect picture(tab, :head) != head
+  expect part_picture(tab, :head) != head
 }
 
 test "locking everything runs out of shapes, and the page offers a way out" {
   tab = open_tab("/")
-  for part in Part.all { tab.click(css("[data-lock={part.name}]")) }
+  for part in Part.all { click_lock(tab, part) }
   play(tab, "k")
   expect tab.has_text(css(".stuck"), "nothing is left to vary")
   expect tab.is_disabled("Keep") and tab.is_disabled("Discard")
@@ -83,7 +80,7 @@ test "a keeper's part that's outside the brief can be locked, and its rows say s
 
 test "the notice names the brief only if it isn't Usual" {
   tab = open_tab("/")
-  for part in Part.all { tab.click(css("[data-lock={part.name}]")) }
+  for part in Part.all { click_lock(tab, part) }
   play(tab, "k")
   expect tab.count(css(".stuck")) == 1 and not tab.has_text(css(".stuck"), "brief")
   edit_brief(tab, ["Beast"])

@@ -1,5 +1,5 @@
 import test_tabs { css, open_tab, role }
-import ../helpers/page { offered, play, start_from }
+import ../helpers/page { click_lock, offered, play, start_from }
 import ../helpers/samples { offer_after }
 
 with test_tabs
@@ -7,7 +7,7 @@ with test_tabs
 test "a seed gives the same creatures in another browser, whatever came before" {
   (desk, laptop) = (open_tab("/"), open_tab("/", browser: "laptop"))
   before = play(desk, "kdkk")
-  desk.click(css("[data-lock=body]"))
+  click_lock(desk, :body)
   for tab in [desk, laptop] {
     tab.click("Seed: amber fox")
     tab.type("Seed", " bog witch ")

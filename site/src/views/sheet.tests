@@ -1,5 +1,5 @@
 import test_tabs { css, open_tab, role }
-import ../helpers/page { play }
+import ../helpers/page { click_lock, part_picture, play }
 import ../helpers/samples { drawing_of, offer_after }
 
 with test_tabs
@@ -44,11 +44,11 @@ test "a part that's locked on a keeper appears on the creature on offer" {
   kept = play(tab, "kd")
   tab.click(role(:tab, "Sheet"))
   tab.click("01 {kept[0]}")
-  tail = tab.attribute(css("[data-lock=tail] .swatch path"), "d")
-  tab.click(css("[data-lock=tail]"))
+  tail = part_picture(tab, :tail)
+  click_lock(tab, :tail)
   tab.click("Close")
   tab.click(role(:tab, "Breed"))
-  expect tab.attribute(css("[data-lock=tail] .swatch path"), "d") == tail
+  expect part_picture(tab, :tail) == tail
 }
 
 test "a keeper joins the cast just once" {
