@@ -5,6 +5,7 @@ import ../files/downloads { FileKind }
 import ../rules/cast { Cast, Limit }
 import ../rules/family { Creature }
 import ../rules/genome { Part }
+import ../rules/likeness { Stamp }
 import ../rules/studio { Snapshot, Studio }
 import ./samples { offer_in, save_text }
 
@@ -107,4 +108,12 @@ pub fn drop_picture(tab: BrowserTab, name: Str, png: [u8]) {
 pub fn add_member(tab: BrowserTab, name: Str, png: [u8]) {
   drop_picture(tab, name, png)
   expect becomes_true(10s, () => tab.texts(css(".members h3")).has(name))
+}
+
+// The page shows a likeness only for the creature on offer, so this asks the cast that it saved.
+pub fn is_like_newest(tab: BrowserTab, shape: Stamp, at_least: Limit) -> Bool {
+  saved = saved_session(tab).plan.cast
+  var newest_alone = saved.with_limit(at_least)
+  for member in saved.members[..saved.members.size - 1] { newest_alone.remove(member.id) }
+  not newest_alone.is_under_limit(shape)
 }

@@ -1,6 +1,7 @@
-import test_tabs { css, open_tab }
+import test_tabs { BrowserTab, css, open_tab, role }
 import ../helpers/page {
-  brief_shown, click_lock, edit_brief, form_shown, offered, part_picture, play,
+  brief_shown, click_lock, edit_brief, form_shown, offered, part_picture, play, set_limit,
+  stored_text,
 }
 import ../helpers/samples { offer_after }
 
@@ -85,4 +86,91 @@ test "the notice names the brief only if it isn't Usual" {
   expect tab.count(css(".stuck")) == 1 and not tab.has_text(css(".stuck"), "brief")
   edit_brief(tab, ["Beast"])
   expect tab.is_visible("Your brief (Beast) may be the cause. Try ticking more forms.")
+}
+
+// The rest are about how a lock holds the creature on offer through a change of setting.
+
+fn after(verdicts: Str) -> BrowserTab {
+  tab = open_tab("/")
+  play(tab, verdicts)
+  tab
+}
+
+test "a lock holds the offer through a change of drift, a reload and an unlock" {
+  tab = after("k")
+  click_lock(tab, :head)
+  tab.click("Subtle")
+  expect offered(tab) == "Brezra"
+  tab.reload()
+  click_lock(tab, :head)
+  tab.click("Wild")
+  expect offered(tab) == "Brezra"
+  tab.click("Keep")
+  tab.click(role(:tab, "Sheet"))
+  expect tab.texts(css(".contact-sheet .tile")) == ["01 Braezzling", "02 Brezra"]
+}
+
+test "a lock holds the offer through a change of limit or cast" {
+  tab = after("kd")
+  click_lock(tab, :head)
+  for limit in [60, 45] {
+    set_limit(tab, limit)
+    expect offered(tab) == "Jaelka"
+  }
+
+  tab.click(role(:tab, "Cast"))
+  tab.click("Remove Mammoth")
+  tab.click(role(:tab, "Breed"))
+  expect offered(tab) == "Jaelka"
+}
+
+test "a held offer that reaches the limit is replaced, by one that isn't held" {
+  tab = after("k")
+  click_lock(tab, :head)
+  expect tab.texts(css(".nearest b")) == ["42%"]
+  set_limit(tab, 42)
+  expect offered(tab) == "Doldus"
+  set_limit(tab, 45)
+  expect offered(tab) == "Brezra"
+}
+
+test "an offer isn't held without a lock, or once the lock is undone" {
+  tab = after("k")
+  if each(false, true) {
+    click_lock(tab, :head)
+    tab.click("Undo")
+  }
+
+  tab.click("Subtle")
+  expect offered(tab) == "Pelet"
+}
+
+test "a lock that was set before a creature came on offer doesn't hold it" {
+  tab = after("")
+  click_lock(tab, :head)
+  tab.click("Keep")
+  expect offered(tab) == "Rilka"
+  tab.click("Subtle")
+  expect offered(tab) == "Kaezuk"
+}
+
+test "a session that was saved before offers could be held opens with its offer not held" {
+  tab = after("k")
+  click_lock(tab, :head)
+  saved = stored_text(tab)
+  expect saved.contains(`,"is_held":true`)
+  tab.store(:unsent, "session", saved.replace(`,"is_held":true`, ""))
+  tab.reload()
+  expect offered(tab) == "Brezra"
+  tab.click("Subtle")
+  expect offered(tab) == "Glergra"
+}
+
+test "a hold comes back with Redo, and is shared with another tab" {
+  (first, second) = (after("k"), after(""))
+  click_lock(first, :head)
+  first.click("Undo")
+  first.click("Redo")
+  second.click("Subtle")
+  expect offered(first) == "Brezra" and offered(second) == "Brezra"
 }
