@@ -1,7 +1,29 @@
 import test_tabs { css, open_tab, role }
-import ./helpers/page { play }
+import ./helpers/page { form_shown, offered, part_picture, play, save_file }
 
 with test_tabs
+
+test "the example in README.md runs as it's shown" {
+  set_time_limit(120s)
+  tab = open_tab("/")
+  for (name, key) in [("Braezzling", "right"), ("Brezra", "left"), ("Jaelka", "3")] {
+    expect offered(tab) == name
+    if name == "Brezra" { expect tab.texts(css(".parents .tile")) == ["01 Braezzling"] }
+    tab.press(key)
+  }
+
+  head = part_picture(tab, :head)
+  expect form_shown(tab, :head) == "Muzzle" and form_shown(tab, :tail) == "Stub"
+  tab.click("Next form: tail")
+  expect form_shown(tab, :tail) == "Whip"
+  tab.press("right")
+  expect offered(tab) == "Govwick" and part_picture(tab, :head) == head
+  expect tab.texts(css(".parents .tile")) == ["01 Braezzling", "02 Jaelka"]
+  tab.press("right")
+  tab.click(role(:tab, "Sheet"))
+  expect tab.texts(css(".contact-sheet .tile")) == ["01 Braezzling", "02 Jaelka", "03 Govwick"]
+  expect save_file(tab, "Save the sheet", :solid_svg).name == "inkbrood-sheet.svg"
+}
 
 test "every screen fits a phone" {
   tab = open_tab("/")
