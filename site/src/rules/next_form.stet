@@ -41,7 +41,9 @@ pub fn next_form(plan: Plan, offer: Creature, part: Part) -> NextForm {
   forms = plan.brief.forms_after(form_of(part, offer.genome.gene(part)))
   for at, form in forms {
     changed = with_form(offer, form, plan.locks)
-    if plan.cast.allows(changed) { return :found(changed, forms[..at]) }
+    if not plan.cast.allows(changed) { continue }
+    prove if plan.permits(offer) { plan.brief.admits(changed.genome, plan.locks) }
+    return :found(changed, forms[..at])
   }
 
   :blocked(:cast)
