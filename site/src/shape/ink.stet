@@ -33,10 +33,11 @@ pub fn ink_of(contrast: Contrast) -> Field {
 // The commonest level that's reached just inside the edge of what's marked.
 fn edge_level(contrast: Contrast) -> u8 {
   levels = contrast.levels
-  var counts = [0; 256]
+  var counts = [0; 256], is_in_mark = false
   for pixel, level in levels {
-    if not contrast.is_marked(level) { continue }
-    if pixel > 0 and contrast.is_marked(levels[pixel - 1]) { continue }
+    was_in_mark = is_in_mark
+    is_in_mark = contrast.is_marked(level)
+    if was_in_mark or not is_in_mark { continue }
     peak = levels[pixel..min(pixel + edge_width + 1, levels.size)].max() else level
     counts[Int(peak)] += 1
   }

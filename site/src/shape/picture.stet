@@ -13,8 +13,8 @@ pub fn Picture.contrast(self) -> Contrast {
   if not is_opacity {
     (red, green, blue) = (@border_median(0), @border_median(1), @border_median(2))
     for pixel in 0..count {
-      most =
-        max(@distance(pixel, 0, red), max(@distance(pixel, 1, green), @distance(pixel, 2, blue)))
+      at = 4 * pixel
+      most = max(gap(@bytes[at], red), max(gap(@bytes[at + 1], green), gap(@bytes[at + 2], blue)))
       levels[pixel] = if levels[pixel] < 128 { 0 } else { most }
     }
   }
@@ -22,10 +22,7 @@ pub fn Picture.contrast(self) -> Contrast {
   Contrast { width: @width, height: @height, levels, is_opacity }
 }
 
-fn Picture.distance(self, pixel: Int, channel: Int, level: u8) -> u8 {
-  own = @bytes[4 * pixel + channel]
-  max(own, level) - min(own, level)
-}
+fn gap(one: u8, other: u8) -> u8 { max(one, other) - min(one, other) }
 
 fn Picture.border_median(self, channel: Int) -> u8 {
   var border = List<Int>()
